@@ -1,0 +1,3 @@
+# snippets
+
+A Stet package that expands text snippets with numbered blanks, nested defaults and transformed copies.
