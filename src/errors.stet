@@ -1,0 +1,34 @@
+// The reasons for refusing a snippet, or the values that came with it.
+import scan
+
+pub type Problem = expected_number | number_too_large | unclosed | unexpected(Char)
+
+// The offset is in bytes. Lines and columns are counted from 1.
+pub data InvalidSnippet { problem: Problem, offset: Size, line: Int, column: Int }
+
+// A value was given for a number that the snippet doesn't have, and so would have been lost.
+pub data UnknownBlank { number: Int }
+
+pub fn invalid(source: Str, offset: Size, take problem: Problem) -> InvalidSnippet {
+  position = scan.position(source, offset)
+  InvalidSnippet { problem, offset, line: position.line, column: position.column }
+}
+
+Problem is Shown {
+  fn text(self) -> Text {
+    match self {
+      :expected_number => `expected a blank's number (write \$ for a plain dollar sign)`
+      :number_too_large => "this blank's number is too large"
+      :unclosed => "this blank is never closed"
+      :unexpected(found) => "didn't expect '{found}' in a blank"
+    }
+  }
+}
+
+InvalidSnippet is Shown {
+  fn text(self) -> Text { "line {@line}, column {@column}: {@problem}" }
+}
+
+UnknownBlank is Shown {
+  fn text(self) -> Text { "the snippet has no blank {@number}" }
+}
