@@ -6,19 +6,21 @@
 pub module
 
 import ./src/errors
+import ./src/filling { fill }
+import ./src/layout { lay_out }
 import ./src/parser
+import ./src/visiting { visited_blanks, visiting_order }
 
 pub type InvalidSnippet = errors.InvalidSnippet
 pub type Problem = errors.Problem
 pub type UnknownBlank = errors.UnknownBlank
-
-// Where a blank or a copy is: `text[start..end]`, in bytes.
-pub data Place { number: Int, start: Size, end: Size }
+pub type Place = layout.Place
 
 pub data Expansion {
   text: Text,
-  blanks: List<Place>,  // In the order for visiting them.
-  copies: List<Place>,  // In the order of the text.
+  blanks: List<Place>,     // In the order for visiting them.
+  copies: List<Place>,     // In the order of the text.
+  values: Map<Int, Text>,  // Every blank's current value, whether or not it's still visited.
 }
 
 // Returns the blanks' numbers, in the order for visiting them.
@@ -32,24 +34,13 @@ pub fn expand(source: Str, entered: Map<Int, Text> = Map()) -> Expansion
     if not snippet.blanks.has(number) { fail UnknownBlank { number } }
   }
 
-  var text = "", blanks = List<Place>(), copies = List<Place>()
-  for piece in snippet.body {
-    match piece {
-      :text(plain) => text.add(plain)
-      :slot(slot) => {
-        start = text.size
-        text.add(entered.get(slot.number) else "")
-        place = Place { number: slot.number, start, end: text.size }
-        if snippet.blanks[slot.number].home == slot.offset {
-          blanks.push(place)
-        } else {
-          copies.push(place)
-        }
-      }
-    }
+  filled = fill(snippet, entered)
+  visited = visited_blanks(snippet.blanks, entered)
+  places = lay_out(snippet, filled, visited.filter(number => not entered.has(number)))
+  Expansion {
+    text: filled.body.join(""),
+    blanks: visiting_order(visited).map(number => places.homes[number]),
+    copies: places.copies.sorted_by(((offset, _)) => offset).map(((_, place)) => place),
+    values: filled.values,
   }
-
-  // Blank 0 is where the cursor ends up.
-  blanks.sort_by(blank => (blank.number == 0, blank.number))
-  Expansion { text, blanks, copies }
 }

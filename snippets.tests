@@ -22,7 +22,7 @@ test "positions count bytes" {
   expect spans(filled("é$1→$2", [(1, "🙂"), (2, "x")]).blanks) == [(1, 2, 6), (2, 9, 10)]
 }
 
-expect filled("") == Expansion { text: "", blanks: [], copies: [] }
+expect filled("") == Expansion { text: "", blanks: [], copies: [], values: Map() }
 expect filled("$0 $10 $2 $1 $02").order() == [1, 2, 10, 0]
 expect filled("$1", [(2, "x")]) fails UnknownBlank { number: 2 }
 
@@ -45,4 +45,78 @@ test "a malformed blank is refused, with its position" {
 test "a refusal gives the line and column" {
   message = filled("a\né $\{1").text catch e { "{e}" }
   expect message == "line 2, column 3: this blank is never closed"
+}
+
+const letter = `${1:Dear ${2:Dr. ${3:Who}}}, $4 ($1)`
+
+test "nested defaults are filled in, and a copy has no blanks of its own" {
+  expansion = filled(letter, [(3, "No")])
+  expect expansion.text == "Dear Dr. No,  (Dear Dr. No)"
+  expect spans(expansion.blanks) == [(1, 0, 11), (2, 5, 11), (3, 9, 11), (4, 13, 13)]
+  expect spans(expansion.copies) == [(1, 15, 26)]
+}
+
+test "overwriting a default removes the blanks nested in it, at any depth" {
+  expect filled(letter, [(2, "Ann")]).order() == [1, 2, 4]
+  expect filled(letter, [(1, "Hi"), (3, "No")]).order() == [1, 4]
+  expect filled(letter, [(1, "Dear Dr. Who")]).order() == [1, 4]
+
+  emptied = filled(letter, [(1, "")])
+  expect emptied.text == ",  ()" and emptied.order() == [1, 4]
+}
+
+test "a copy outlives its blank" {
+  source = `${1:a ${2:b}} $2`
+  expect filled(source, [(1, "x")]).text == "x b"
+
+  expansion = filled(source, [(1, "x"), (2, "y")])
+  expect expansion.text == "x y" and expansion.order() == [1]
+  expect spans(expansion.copies) == [(2, 2, 3)] and expansion.values[2] == "y"
+}
+
+test "a default follows the blank that it refers to, until it's overwritten" {
+  source = `$1 ${1:<$2>} ${2:a}`
+  expect filled(source).text == "<a> <a> a"
+  expect filled(source, [(2, "b")]).text == "<b> <b> b"
+  expect spans(filled(source).copies) == [(1, 0, 3), (2, 5, 6)]
+
+  overwritten = filled(source, [(1, "x"), (2, "b")])
+  expect overwritten.text == "x x b" and overwritten.order() == [1, 2]
+}
+
+test "a blank with no default is visited where it's least deeply nested" {
+  expect spans(filled(`${1:$2} $2`, [(1, "x")]).blanks) == [(1, 0, 1), (2, 2, 2)]
+  expect filled(`${1:$2}`, [(1, "x")]).order() == [1]
+}
+
+test "a default can be repeated, but not contradicted" {
+  expansion = filled(`${1:i${2:j}} ${1:i${2:j}}`)
+  expect expansion.text == "ij ij" and spans(expansion.copies) == [(1, 3, 5)]
+
+  source = each(`${1:i} ${1:j}`, `${1:i} ${1:ii}`, `${1:i} ${1:}`, `${1:iii${1:i}}`)
+  expect filled(source) fails InvalidSnippet { problem: :two_defaults(1), offset: 7, .. }
+}
+
+expect filled(`${1:{\}}`).values[1] == `{}`
+expect filled(`${1:${2:a}`) fails InvalidSnippet { problem: :unclosed, offset: 0, .. }
+
+test "a circle is refused, even if a value would break it" {
+  expect filled(`${1:$1}`) fails InvalidSnippet { problem: :circle([1]), .. }
+  expect filled(`${1:${2:$1}}`, [(1, "x")]) fails InvalidSnippet { problem: :circle([1, 2]), .. }
+
+  message = filled(`${4:$1} ${3:$1} ${1:$2} ${2:$3}`).text catch e { "{e}" }
+  expect message
+    == "line 1, column 9: defaults depend on each other in a circle: $3 -> $1 -> $2 -> $3"
+}
+
+test "two routes to the same blank aren't a circle" {
+  expect filled(`${1:$2$3} ${2:$4} ${3:$4} ${4:x}`).text == "xx x x x"
+}
+
+test "defaults nest to any depth" {
+  depth = 20_000
+  var source = ""
+  for number in 1..=depth { source.add("$\{{number}:") }
+  expansion = filled(source + "x" + `}`.repeat(depth))
+  expect expansion.text == "x" and expansion.blanks.size == depth
 }

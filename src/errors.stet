@@ -1,7 +1,13 @@
 // The reasons for refusing a snippet, or the values that came with it.
 import scan
 
-pub type Problem = expected_number | number_too_large | unclosed | unexpected(Char)
+pub type Problem =
+  | expected_number
+  | number_too_large
+  | unclosed
+  | unexpected(Char)
+  | two_defaults(Int)
+  | circle(List<Int>)  // Each blank's default mentions the next, and the last mentions the first.
 
 // The offset is in bytes. Lines and columns are counted from 1.
 pub data InvalidSnippet { problem: Problem, offset: Size, line: Int, column: Int }
@@ -21,8 +27,14 @@ Problem is Shown {
       :number_too_large => "this blank's number is too large"
       :unclosed => "this blank is never closed"
       :unexpected(found) => "didn't expect '{found}' in a blank"
+      :two_defaults(number) => "blank {number} already has a different default"
+      :circle(numbers) => "defaults depend on each other in a circle: {chain(numbers)}"
     }
   }
+}
+
+fn chain(circle: [Int]) -> Text {
+  (circle + circle.first_items(1)).map(number => "${number}").join(" -> ")
 }
 
 InvalidSnippet is Shown {

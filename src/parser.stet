@@ -1,19 +1,80 @@
 // Reads a snippet, and decides which appearance of each blank is the one to visit.
-import scan
-import ./syntax { Blank, Piece, Snippet }
+//
+// Open defaults are kept in a list and not on the call stack, so they can nest to any depth.
+import scan { Scanner }
+import ./dependencies { in_dependency_order }
+import ./errors { invalid }
+import ./syntax { Blank, Piece, Slot, Snippet }
 import ./tokens { read_token }
 
+type Parser {
+  input: Scanner,
+  body: List<Piece> = [],
+  open: List<OpenDefault> = [],
+  blanks: Map<Int, Blank> = Map(),
+  home_ranks: Map<Int, HomeRank> = Map(),
+  written_defaults: Map<Int, Str> = Map(),  // The source of each closed default, with its brace.
+}
+
+// A default whose closing brace is still to come. Its source begins at `start`.
+type OpenDefault { slot: Slot, start: Size, pieces: List<Piece> = [] }
+
+// A blank's home is the first of its slots with the lowest rank. Depth counts, so that in
+// "${1:$2} $2" the default only refers to blank 2, and overwriting it doesn't take that away.
+type HomeRank { lacks_default: Bool, depth: Size }
+
+HomeRank is Ordered
+
 pub fn parse(source: Str) -> Snippet {
-  var input = scan.new(source), body = List<Piece>(), blanks = Map<Int, Blank>()
-  while not input.is_at_end() {
-    match read_token(edit input) {
-      :text(text) => body.push(:text(text))
-      :slot(slot) => {
-        if not blanks.has(slot.number) { blanks[slot.number] = Blank { home: slot.offset } }
-        body.push(:slot(slot))
-      }
+  var parser = Parser { input: scan.new(source) }
+  while not parser.input.is_at_end() {
+    match read_token(edit parser.input) {
+      :text(text) => parser.add(:text(text))
+      :slot(slot) => parser.add_slot(slot)
+      :open(slot) => parser.open_default(slot)
+      :close => parser.close_default()
     }
   }
 
-  Snippet { body, blanks }
+  if parser.open.last() is some(open) { fail invalid(source, open.slot.offset, :unclosed) }
+  Snippet { body: parser.body, blanks: in_dependency_order(source, parser.blanks) }
+}
+
+fn Parser.add(edit self, take piece: Piece) {
+  if edit @open.last() is some(open) { open.pieces.push(piece) } else { @body.push(piece) }
+}
+
+fn Parser.add_slot(edit self, slot: Slot) {
+  @offer_home(slot, lacks_default: true)
+  @add(:slot(slot))
+}
+
+fn Parser.offer_home(edit self, slot: Slot, lacks_default: Bool) {
+  rank = HomeRank { lacks_default, depth: @open.size }
+  if @home_ranks.get(slot.number) is some(best) and best <= rank { return }
+  @home_ranks[slot.number] = rank
+  @blanks[slot.number] = Blank { home: slot.offset, parent: @open.last()?.slot.number }
+}
+
+fn Parser.open_default(edit self, slot: Slot) {
+  if @home_ranks.get(slot.number) is some(rank) and not rank.lacks_default {
+    // Editors' snippets often repeat a default word for word. Of two that differ, one would be
+    // lost.
+    if @written_defaults.get(slot.number) is some(written) and @input.eat(written) {
+      return @add_slot(slot)
+    }
+
+    fail invalid(@input.text, slot.offset, :two_defaults(slot.number))
+  }
+
+  @offer_home(slot, lacks_default: false)
+  @open.push(OpenDefault { slot, start: @input.offset() })
+}
+
+// A brace that has nothing to close is plain text.
+fn Parser.close_default(edit self) {
+  OpenDefault { slot, start, pieces } = @open.pop() else return @add(:text(`}`))
+  @written_defaults[slot.number] = @input.text_since(start)
+  @blanks[slot.number].default = pieces
+  @add(:slot(slot))
 }

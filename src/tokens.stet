@@ -3,15 +3,17 @@ import scan { Scanner }
 import ./errors { invalid }
 import ./syntax { Slot }
 
-pub type Token = text(Str) | slot(Slot)
+// `open` is a "${1:", which begins a default, and `close` is any "}" that might end one.
+pub type Token = text(Str) | slot(Slot) | open(Slot) | close
 
 const digits = ascii_set("0123456789")
-const special = ascii_set(`$\`)
+const special = ascii_set(`$\}`)
 
 // Consumes one token, which is at least one byte unless the input has ended.
 pub fn read_token(edit input: Scanner) -> Token {
   offset = input.offset()
   if input.eat(`\`) { return :text(read_escape(edit input)) }
+  if input.eat(`}`) { return :close }
   if not input.eat("$") { return :text(input.eat_until_one_of(special)) }
   if input.eat(`{`) { return read_braced(edit input, offset) }
   if input.peek_byte() is not some('0'..='9') { return :text("$") }
@@ -30,6 +32,7 @@ fn read_escape(edit input: Scanner) -> Str {
 // Reads what follows the "${" at the given offset.
 fn read_braced(edit input: Scanner, offset: Size) -> Token {
   number = read_number(edit input)
+  if input.eat(":") { return :open(Slot { number, offset }) }
   if input.eat(`}`) { return :slot(Slot { number, offset }) }
 
   found = input.peek() else fail invalid(input.text, offset, :unclosed)

@@ -1,0 +1,40 @@
+// Finds where each blank and each copy is in the expanded text.
+import ./filling { Filled }
+import ./syntax { Blank, Piece, Snippet }
+
+// Where a blank or a copy is: `text[start..end]`, in bytes.
+pub data Place { number: Int, start: Size, end: Size }
+
+// Each copy comes with its offset in the source. That tells the order of two in the text even if
+// they're empty.
+pub data Layout { homes: Map<Int, Place> = Map(), copies: List<(Size, Place)> = [] }
+
+// `showing_default` has the blanks whose defaults are in the text, each after its parent.
+pub fn lay_out(snippet: Snippet, filled: Filled, showing_default: [Int]) -> Layout {
+  var layout = Layout {}
+  layout.add(snippet.blanks, snippet.body, filled.body, 0)
+  for number in showing_default {
+    start = layout.homes[number].start
+    layout.add(snippet.blanks, snippet.blanks[number].default, filled.defaults[number], start)
+  }
+
+  layout
+}
+
+// Adds the slots among some pieces, whose texts are `parts` and begin at `start`.
+fn Layout.add(edit self, blanks: Map<Int, Blank>, pieces: [Piece], parts: [Text], start: Size) {
+  var at = start
+  for index, piece in pieces {
+    end = at + parts[index].size
+    if piece is :slot(slot) {
+      place = Place { number: slot.number, start: at, end }
+      if blanks[slot.number].home == slot.offset {
+        @homes[slot.number] = place
+      } else {
+        @copies.push((slot.offset, place))
+      }
+    }
+
+    at = end
+  }
+}
