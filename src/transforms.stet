@@ -1,0 +1,104 @@
+// The ways in which a copy can differ from its blank.
+import unicode
+
+pub type Style =
+  | upper
+  | lower
+  | capitalize
+  | title
+  | trim
+  | first_word
+  | snake
+  | kebab
+  | camel
+  | pascal
+
+pub type Transform = style(Style) | replace(Text, Text)
+
+// Applies the transforms from first to last.
+pub fn transformed(value: Str, transforms: [Transform]) -> Text {
+  var text: Text = value
+  for transform in transforms {
+    text = match transform {
+      :style(style) => styled(text, style)
+      :replace(part, replacement) => text.replace(part, replacement)
+    }
+  }
+
+  text
+}
+
+fn styled(text: Str, style: Style) -> Text {
+  match style {
+    :upper => unicode.upper(text)
+    :lower => unicode.lower(text)
+    :capitalize => capitalized(text)
+    :title => each_word_capitalized(text)
+    :trim => unicode.trim(text)
+    :first_word => unicode.words(text).first() else ""
+    :snake => name_words(text).join("_")
+    :kebab => name_words(text).join("-")
+    :camel => camel_case(name_words(text))
+    :pascal => name_words(text).map(word => capitalized(word)).join("")
+  }
+}
+
+// Capitalizes the first letter, unless a digit comes before it, as in "3rd". The rest is left as
+// it was typed, so that "mcDonald" becomes "McDonald".
+fn capitalized(text: Str) -> Text {
+  var (lead, rest) = unicode.split_prefix_where(text, c => not is_letter_or_digit(c))
+  first = rest.next_char() else return text
+  "{lead}{unicode.title_char(first)}{rest}"
+}
+
+fn each_word_capitalized(text: Str) -> Text {
+  var result = "", is_due = true
+  for c in text.chars {
+    result.push_char(if is_due and is_letter_or_digit(c) { unicode.title_char(c) } else { c })
+    if is_letter_or_digit(c) { is_due = false } else if c.is_space() or c == '-' { is_due = true }
+  }
+
+  result
+}
+
+fn camel_case(words: [Text]) -> Text {
+  var result = ""
+  for index, word in words {
+    result.add(if index == 0 { word } else { capitalized(word) })
+  }
+
+  result
+}
+
+// Splits a name into lowercase words, so that "parseHTTPReply now" has parse, http, reply and now.
+fn name_words(text: Str) -> List<Text> {
+  var words = List<Text>()
+  for run in unicode.split_where(text, c => not is_letter_or_digit(c) and not is_mark(c)) {
+    // Going by graphemes keeps an accent with its letter.
+    letters = unicode.graphemes(run).list()
+    var word = ""
+    for index, letter in letters {
+      if starts_word(letters, index) { words.push(unicode.lower(replace(edit word, ""))) }
+      word.add(letter)
+    }
+
+    if not word.is_empty() { words.push(unicode.lower(word)) }
+  }
+
+  words
+}
+
+// A capital starts a new word after anything but a capital, or if a lowercase letter follows it.
+fn starts_word(letters: [Str], index: Size) -> Bool {
+  if index == 0 or not is_capital(letters[index]) { return false }
+  not is_capital(letters[index - 1])
+    or (letters.get(index + 1) is some(next) and next.chars.any(c => unicode.is_lower(c)))
+}
+
+fn is_capital(letter: Str) -> Bool { letter.chars.any(c => unicode.is_upper(c)) }
+
+fn is_letter_or_digit(c: Char) -> Bool { unicode.is_letter(c) or unicode.is_digit(c) }
+
+fn is_mark(c: Char) -> Bool {
+  unicode.category(c) is :nonspacing_mark | :spacing_mark | :enclosing_mark
+}

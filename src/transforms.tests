@@ -1,0 +1,45 @@
+expect styled("straße é", :upper) == "STRASSE É"
+expect styled("ΟΔΟΣ É", :lower) == "οδος é"
+expect styled("\u{a0} a b\n", :trim) == "a b"
+expect styled("  Ann-Marie\tLee", :first_word) == "Ann-Marie"
+
+test "capitalizing changes only the first letter" {
+  expect styled("élan mcDonald", :capitalize) == "Élan mcDonald"
+  expect styled(" ¿qué?", :capitalize) == " ¿Qué?"
+  expect styled("3rd", :capitalize) == "3rd"
+  expect styled("?!", :capitalize) == "?!"
+}
+
+test "a title has a capital after each space and hyphen" {
+  expect styled("jean-luc's  (3rd) mcDonald\n\"élan\"", :title)
+    == "Jean-Luc's  (3rd) McDonald\n\"Élan\""
+}
+
+test "a name is split into the same words however it's spelled" {
+  name = each("parse HTTP reply", "parseHTTPReply", "ParseHttpReply", "_PARSE_HTTP--reply!")
+  expect styled(name, :snake) == "parse_http_reply"
+  expect styled(name, :kebab) == "parse-http-reply"
+  expect styled(name, :camel) == "parseHttpReply"
+  expect styled(name, :pascal) == "ParseHttpReply"
+}
+
+test "digits and accents stay in their words" {
+  expect styled("utf8Text v2", :snake) == "utf8_text_v2"
+  expect styled("E\u{301}TE\u{301}Cafe\u{301}Noir", :kebab) == "e\u{301}te\u{301}-cafe\u{301}-noir"
+  expect styled("नमस्ते दुनिया", :snake) == "नमस्ते_दुनिया"
+}
+
+test "an empty value stays empty" { expect styled("", each(Style.all)) == "" }
+
+test "transforms apply from first to last" {
+  expect transformed("a b a", [:replace("a", "aa"), :style(:upper)]) == "AA B AA"
+  expect transformed("a b a", [:style(:upper), :replace("a", "aa")]) == "A B A"
+}
+
+test "changing a name's style loses no letter or digit" (text: Text) {
+  kept = text.bytes.filter(byte => byte.is_letter() or byte.is_digit())
+  if not text.bytes.is_ascii() { return }
+  style: Style = each(:snake, :kebab, :camel, :pascal)
+  expect styled(text, style).replace("_", "").replace("-", "").lower_ascii().bytes
+    == kept.lower_ascii()
+}
