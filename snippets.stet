@@ -9,12 +9,15 @@ import ./src/errors
 import ./src/filling { fill }
 import ./src/layout { lay_out }
 import ./src/parser
+import ./src/transforms
 import ./src/visiting { visited_blanks, visiting_order }
 
 pub type InvalidSnippet = errors.InvalidSnippet
 pub type Problem = errors.Problem
 pub type UnknownBlank = errors.UnknownBlank
 pub type Place = layout.Place
+pub type Style = transforms.Style
+pub type Transform = transforms.Transform
 
 pub data Expansion {
   text: Text,

@@ -120,3 +120,43 @@ test "defaults nest to any depth" {
   expansion = filled(source + "x" + `}`.repeat(depth))
   expect expansion.text == "x" and expansion.blanks.size == depth
 }
+
+test "each copy has its own transformations, and positions follow their sizes" {
+  expansion = filled(`${1|upper} $1 ${1 | trim | replace('ŉ', "n") | snake }`, [(1, "ŉ x ")])
+  expect expansion.text == "ʼN X  ŉ x  n_x"
+  expect spans(expansion.blanks) == [(1, 7, 12)]
+  expect spans(expansion.copies) == [(1, 0, 6), (1, 13, 16)]
+  expect expansion.copies[0].transforms == [:style(:upper)]
+}
+
+test "transformed copies work in defaults, and of defaults" {
+  source = `${1:user id} ${2:get${1|pascal}} ${2|kebab}`
+  expect filled(source).text == "user id getUserId get-user-id"
+  expect filled(source, [(1, "age")]).text == "age getAge get-age"
+  expect filled(source, [(1, "age"), (2, "howOld")]).text == "age howOld how-old"
+  expect filled(`${1:${1|upper}}`) fails InvalidSnippet { problem: :circle([1]), .. }
+}
+
+test "a blank that's only ever transformed is visited there" {
+  expansion = filled(`${1|title} ${1|upper}`, [(1, "ann")])
+  expect expansion.text == "Ann ANN" and spans(expansion.blanks) == [(1, 0, 3)]
+}
+
+test "quoted text can hold any character" {
+  expect filled(`${1|replace('\n', "\t}|$2'\"\\\d")}`, [(1, "a\nb")]).text == "a\t}|$2'\"\\\\db"
+}
+
+test "a malformed transformation is refused" {
+  expect filled(`${1|uper}`) fails InvalidSnippet {
+    problem: :unknown_transform("uper"),
+    offset: 4,
+    ..,
+  }
+
+  expect filled(`${1|upper,lower|}`) fails InvalidSnippet { problem: :unexpected(','), .. }
+  expect filled(`${1|upper|}`) fails InvalidSnippet { problem: :unexpected('}'), .. }
+  expect filled(`${1|upper:a}`) fails InvalidSnippet { problem: :unexpected(':'), .. }
+  expect filled(`${1|replace(a, b)}`) fails InvalidSnippet { problem: :unexpected('a'), .. }
+  expect filled(`${1|replace('', 'b')}`) fails InvalidSnippet { problem: :nothing_to_replace, .. }
+  expect filled(`${1|replace('a', 'b)}`) fails InvalidSnippet { problem: :unclosed, offset: 0, .. }
+}

@@ -5,7 +5,7 @@ import ./syntax { Blank }
 
 // Returns the blanks, each after all those that its default mentions. If there's no such order,
 // it fails with one of the circles, whose first blank is the one that's written first.
-pub fn in_dependency_order(source: Str, blanks: Map<Int, Blank>) -> Map<Int, Blank> {
+pub fn in_dependency_order(source: Str, take blanks: Map<Int, Blank>) -> Map<Int, Blank> {
   var mentions = List<(Int, Int)>()
   for number, blank in blanks {
     for piece in blank.default {

@@ -6,6 +6,8 @@ pub type Problem =
   | number_too_large
   | unclosed
   | unexpected(Char)
+  | unknown_transform(Text)
+  | nothing_to_replace
   | two_defaults(Int)
   | circle(List<Int>)  // Each blank's default mentions the next, and the last mentions the first.
 
@@ -27,6 +29,8 @@ Problem is Shown {
       :number_too_large => "this blank's number is too large"
       :unclosed => "this blank is never closed"
       :unexpected(found) => "didn't expect '{found}' in a blank"
+      :unknown_transform(name) => "no transformation is called '{name}'"
+      :nothing_to_replace => "the text to replace is empty"
       :two_defaults(number) => "blank {number} already has a different default"
       :circle(numbers) => "defaults depend on each other in a circle: {chain(numbers)}"
     }

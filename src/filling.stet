@@ -1,5 +1,6 @@
 // Works out every blank's value, and what each piece of a snippet shows.
 import ./syntax { Piece, Snippet }
+import ./transforms { transformed }
 
 // `body` has the text of each piece of the snippet's body. `defaults` has the same for each
 // default that hasn't been overwritten.
@@ -26,7 +27,7 @@ fn fill_pieces(pieces: [Piece], values: Map<Int, Text>) -> List<Text> {
   for piece in pieces {
     match piece {
       :text(text) => parts.push(text)
-      :slot(slot) => parts.push(values[slot.number])
+      :slot(slot) => parts.push(transformed(values[slot.number], slot.transforms))
     }
   }
 

@@ -1,9 +1,11 @@
 // Finds where each blank and each copy is in the expanded text.
 import ./filling { Filled }
 import ./syntax { Blank, Piece, Snippet }
+import ./transforms { Transform }
 
-// Where a blank or a copy is: `text[start..end]`, in bytes.
-pub data Place { number: Int, start: Size, end: Size }
+// Where a blank or a copy is: `text[start..end]`, in bytes. It shows the blank's value under the
+// transforms.
+pub data Place { number: Int, start: Size, end: Size, transforms: List<Transform> }
 
 // Each copy comes with its offset in the source. That tells the order of two in the text even if
 // they're empty.
@@ -27,7 +29,7 @@ fn Layout.add(edit self, blanks: Map<Int, Blank>, pieces: [Piece], parts: [Text]
   for index, piece in pieces {
     end = at + parts[index].size
     if piece is :slot(slot) {
-      place = Place { number: slot.number, start: at, end }
+      place = Place { number: slot.number, start: at, end, transforms: slot.transforms }
       if blanks[slot.number].home == slot.offset {
         @homes[slot.number] = place
       } else {

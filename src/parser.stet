@@ -21,7 +21,7 @@ type OpenDefault { slot: Slot, start: Size, pieces: List<Piece> = [] }
 
 // A blank's home is the first of its slots with the lowest rank. Depth counts, so that in
 // "${1:$2} $2" the default only refers to blank 2, and overwriting it doesn't take that away.
-type HomeRank { lacks_default: Bool, depth: Size }
+type HomeRank { lacks_default: Bool, is_transformed: Bool, depth: Size }
 
 HomeRank is Ordered
 
@@ -50,7 +50,12 @@ fn Parser.add_slot(edit self, slot: Slot) {
 }
 
 fn Parser.offer_home(edit self, slot: Slot, lacks_default: Bool) {
-  rank = HomeRank { lacks_default, depth: @open.size }
+  rank = HomeRank {
+    lacks_default,
+    is_transformed: not slot.transforms.is_empty(),
+    depth: @open.size,
+  }
+
   if @home_ranks.get(slot.number) is some(best) and best <= rank { return }
   @home_ranks[slot.number] = rank
   @blanks[slot.number] = Blank { home: slot.offset, parent: @open.last()?.slot.number }

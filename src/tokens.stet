@@ -1,12 +1,14 @@
 // Splits a snippet's source into plain text and the marks of its blanks.
 import scan { Scanner }
-import ./errors { invalid }
+import ./errors { InvalidSnippet, invalid }
 import ./syntax { Slot }
+import ./transforms { Style, Transform }
 
 // `open` is a "${1:", which begins a default, and `close` is any "}" that might end one.
 pub type Token = text(Str) | slot(Slot) | open(Slot) | close
 
 const digits = ascii_set("0123456789")
+const name_bytes = ascii_set_where(c => c is 'a'..='z' | 'A'..='Z' | '0'..='9' | '_')
 const special = ascii_set(`$\}`)
 
 // Consumes one token, which is at least one byte unless the input has ended.
@@ -33,10 +35,60 @@ fn read_escape(edit input: Scanner) -> Str {
 fn read_braced(edit input: Scanner, offset: Size) -> Token {
   number = read_number(edit input)
   if input.eat(":") { return :open(Slot { number, offset }) }
-  if input.eat(`}`) { return :slot(Slot { number, offset }) }
 
-  found = input.peek() else fail invalid(input.text, offset, :unclosed)
-  fail invalid(input.text, input.offset(), :unexpected(found))
+  var transforms = List<Transform>()
+  while input.eat_token("|") { transforms.push(read_transform(edit input, offset)) }
+  expect_mark(edit input, `}`, offset)
+  :slot(Slot { number, offset, transforms })
+}
+
+// From here on, `opened_at` is the offset of the blank that's being read.
+fn read_transform(edit input: Scanner, opened_at: Size) -> Transform {
+  _ = input.skip_to_token()
+  offset = input.offset()
+  name = input.eat_while(name_bytes)
+  if name.is_empty() { fail stuck(input, opened_at) }
+  if Style.from_name(name) is some(style) { return :style(style) }
+  if name != "replace" { fail invalid(input.text, offset, :unknown_transform(name)) }
+
+  expect_mark(edit input, "(", opened_at)
+  part = read_quoted(edit input, opened_at)
+  expect_mark(edit input, ",", opened_at)
+  replacement = read_quoted(edit input, opened_at)
+  expect_mark(edit input, ")", opened_at)
+
+  // Some languages take empty text to match everywhere and some nowhere, so don't guess.
+  if part.is_empty() { fail invalid(input.text, offset, :nothing_to_replace) }
+  :replace(part, replacement)
+}
+
+fn read_quoted(edit input: Scanner, opened_at: Size) -> Text {
+  quote = ["'", `"`].first_where(mark => input.eat_token(mark)) else fail stuck(input, opened_at)
+  var text = ""
+  while not input.eat(quote) {
+    c = input.next() else fail stuck(input, opened_at)
+    if c == '\\' { text.add(read_quoted_escape(edit input)) } else { text.push_char(c) }
+  }
+
+  text
+}
+
+fn read_quoted_escape(edit input: Scanner) -> Str {
+  if input.eat("n") { return "\n" }
+  if input.eat("t") { return "\t" }
+  if input.eat("'") { return "'" }
+  if input.eat(`"`) { return `"` }
+  read_escape(edit input)
+}
+
+fn expect_mark(edit input: Scanner, mark: Str, opened_at: Size) {
+  if not input.eat_token(mark) { fail stuck(input, opened_at) }
+}
+
+// Says why a blank can't go on with what comes next.
+fn stuck(input: Scanner, opened_at: Size) -> InvalidSnippet {
+  found = input.peek() else return invalid(input.text, opened_at, :unclosed)
+  invalid(input.text, input.offset(), :unexpected(found))
 }
 
 fn read_number(edit input: Scanner) -> Int {
