@@ -10,4 +10,4 @@
 3. The text at a reported position is that blank or copy, and nothing else.
 4. Once I overwrite a default, I'm never sent to a blank that was nested in it. I'm sent to every other blank once.
 5. A snippet whose defaults depend on each other in a circle is refused, whatever has been entered.
-6. Every line of a multi-line value is indented like the line that it begins on.
+6. Every line of a multi-line value gets the indentation at the insertion point, and that of the snippet's line where its blank or copy is written.

@@ -7,6 +7,7 @@ pub module
 
 import ./src/errors
 import ./src/filling { fill }
+import ./src/indenting { indented }
 import ./src/layout { lay_out }
 import ./src/parser
 import ./src/transforms
@@ -29,8 +30,10 @@ pub data Expansion {
 // Returns the blanks' numbers, in the order for visiting them.
 pub fn Expansion.order(self) -> List<Int> { @blanks.map(blank => blank.number) }
 
-// Expands a snippet with the values that have been entered so far, by blank number.
-pub fn expand(source: Str, entered: Map<Int, Text> = Map()) -> Expansion
+// Expands a snippet with the values that have been entered so far, by blank number. The indentation
+// is that of the line where the text will be inserted, and goes before each later line. It can be
+// any text, such as "> " in a quoted reply.
+pub fn expand(source: Str, indentation: Str = "", entered: Map<Int, Text> = Map()) -> Expansion
     fails errors.InvalidSnippet | errors.UnknownBlank {
   snippet = parser.parse(source)
   for number, _ in entered {
@@ -39,9 +42,9 @@ pub fn expand(source: Str, entered: Map<Int, Text> = Map()) -> Expansion
 
   filled = fill(snippet, entered)
   visited = visited_blanks(snippet.blanks, entered)
-  places = lay_out(snippet, filled, visited.filter(number => not entered.has(number)))
+  places = lay_out(snippet, filled, visited.filter(number => not entered.has(number)), indentation)
   Expansion {
-    text: filled.body.join(""),
+    text: indented(filled.body.join(""), indentation),
     blanks: visiting_order(visited).map(number => places.homes[number]),
     copies: places.copies.sorted_by(((offset, _)) => offset).map(((_, place)) => place),
     values: filled.values,

@@ -1,5 +1,5 @@
-fn filled(source: Str, entered: [(Int, Str)] = []) -> Expansion {
-  expand(source, Map.of(entered, ((number, value)) => (number, "{value}")))
+fn filled(source: Str, entered: [(Int, Str)] = [], indentation: Str = "") -> Expansion {
+  expand(source, indentation, Map.of(entered, ((number, value)) => (number, "{value}")))
 }
 
 fn spans(places: [Place]) -> List<(Int, Int, Int)> {
@@ -159,4 +159,37 @@ test "a malformed transformation is refused" {
   expect filled(`${1|replace(a, b)}`) fails InvalidSnippet { problem: :unexpected('a'), .. }
   expect filled(`${1|replace('', 'b')}`) fails InvalidSnippet { problem: :nothing_to_replace, .. }
   expect filled(`${1|replace('a', 'b)}`) fails InvalidSnippet { problem: :unclosed, offset: 0, .. }
+}
+
+test "a multi-line value lines up with its blank's line, and with each copy's" {
+  expansion = filled("if:\n\t$1\n$\{1|upper}", [(1, "a\n b")], "  ")
+  expect expansion.text == "if:\n  \ta\n  \t b\n  A\n   B"
+  expect spans(expansion.blanks) == [(1, 7, 14)] and spans(expansion.copies) == [(1, 17, 23)]
+  expect expansion.blanks[0].indentation == "  \t" and expansion.values[1] == "a\n b"
+}
+
+test "the first line's margin counts, and empty lines and CR LF are indented too" {
+  expect filled(" - $1.", [(1, "a\r\n\nb\n")], ">").text == " - a\r\n> \n> b\n> ."
+}
+
+test "a transformation sees the value without its indentation" {
+  expect filled("$1\n\t$\{1|replace('\\n', ',')}", [(1, "a\nb")], " ").text == "a\n b\n \ta,b"
+  expect filled("\t$\{1|replace(',', '\\n')}", [(1, "a,b")], " ").text == "\ta\n \tb"
+}
+
+test "a multi-line default comes out as written, and its copies fit their own lines" {
+  expansion = filled("\t$\{1:if:\n\t\t$2\n\tend}\n$1", [(2, "a\nb")], " ")
+  expect expansion.values[1] == "if:\n\ta\n\tb\nend"
+  expect expansion.text == "\tif:\n \t\ta\n \t\tb\n \tend\n if:\n \ta\n \tb\n end"
+  expect spans(expansion.blanks) == [(1, 1, 20), (2, 8, 14)]
+}
+
+test "a default may have lines that are less indented than its first" {
+  expect filled("if:\n\ta$\{1:$\{2:\nelse:\n\t$3}}", [(3, "b\nc")]).text
+    == "if:\n\ta\nelse:\n\tb\n\tc"
+}
+
+test "an empty line doesn't take away a default's margin" {
+  eol = each("\n", "\r\n")
+  expect filled("\t$\{1:a{eol}{eol}\tb}").values[1] == "a{eol}{eol}b"
 }

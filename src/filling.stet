@@ -1,4 +1,5 @@
 // Works out every blank's value, and what each piece of a snippet shows.
+import ./indenting { indented }
 import ./syntax { Piece, Snippet }
 import ./transforms { transformed }
 
@@ -27,7 +28,9 @@ fn fill_pieces(pieces: [Piece], values: Map<Int, Text>) -> List<Text> {
   for piece in pieces {
     match piece {
       :text(text) => parts.push(text)
-      :slot(slot) => parts.push(transformed(values[slot.number], slot.transforms))
+      :line_break(margin) => parts.push("\n{margin}")
+      :slot(slot) =>
+        parts.push(indented(transformed(values[slot.number], slot.transforms), slot.margin))
     }
   }
 

@@ -1,35 +1,68 @@
 // Finds where each blank and each copy is in the expanded text.
 import ./filling { Filled }
+import ./indenting { indented_size }
 import ./syntax { Blank, Piece, Snippet }
 import ./transforms { Transform }
 
-// Where a blank or a copy is: `text[start..end]`, in bytes. It shows the blank's value under the
-// transforms.
-pub data Place { number: Int, start: Size, end: Size, transforms: List<Transform> }
+// Where a blank or a copy is. `text[start..end]`, in bytes, is the blank's value under the
+// transforms, with the indentation after each line break.
+pub data Place {
+  number: Int,
+  start: Size,
+  end: Size,
+  transforms: List<Transform>,
+  indentation: Text,
+}
 
 // Each copy comes with its offset in the source. That tells the order of two in the text even if
 // they're empty.
 pub data Layout { homes: Map<Int, Place> = Map(), copies: List<(Size, Place)> = [] }
 
 // `showing_default` has the blanks whose defaults are in the text, each after its parent.
-pub fn lay_out(snippet: Snippet, filled: Filled, showing_default: [Int]) -> Layout {
+pub fn lay_out(
+  snippet: Snippet,
+  filled: Filled,
+  showing_default: [Int],
+  indentation: Str,
+) -> Layout {
   var layout = Layout {}
-  layout.add(snippet.blanks, snippet.body, filled.body, 0)
+  layout.add(snippet.blanks, snippet.body, filled.body, 0, indentation)
   for number in showing_default {
-    start = layout.homes[number].start
-    layout.add(snippet.blanks, snippet.blanks[number].default, filled.defaults[number], start)
+    home = layout.homes[number]
+    layout.add(
+      snippet.blanks,
+      snippet.blanks[number].default,
+      filled.defaults[number],
+      home.start,
+      home.indentation,
+    )
   }
 
   layout
 }
 
-// Adds the slots among some pieces, whose texts are `parts` and begin at `start`.
-fn Layout.add(edit self, blanks: Map<Int, Blank>, pieces: [Piece], parts: [Text], start: Size) {
+// Adds the slots among some pieces, whose texts are `parts` before they're indented, and begin at
+// `start`.
+fn Layout.add(
+  edit self,
+  blanks: Map<Int, Blank>,
+  pieces: [Piece],
+  parts: [Text],
+  start: Size,
+  indentation: Str,
+) {
   var at = start
   for index, piece in pieces {
-    end = at + parts[index].size
+    end = at + indented_size(parts[index], indentation)
     if piece is :slot(slot) {
-      place = Place { number: slot.number, start: at, end, transforms: slot.transforms }
+      place = Place {
+        number: slot.number,
+        start: at,
+        end,
+        transforms: slot.transforms,
+        indentation: indentation + slot.margin,
+      }
+
       if blanks[slot.number].home == slot.offset {
         @homes[slot.number] = place
       } else {

@@ -7,8 +7,11 @@ import ./errors { invalid }
 import ./syntax { Blank, Piece, Slot, Snippet }
 import ./tokens { read_token }
 
+const margin_bytes = ascii_set(" \t")
+
 type Parser {
   input: Scanner,
+  line_margin: Str,
   body: List<Piece> = [],
   open: List<OpenDefault> = [],
   blanks: Map<Int, Blank> = Map(),
@@ -16,7 +19,8 @@ type Parser {
   written_defaults: Map<Int, Str> = Map(),  // The source of each closed default, with its brace.
 }
 
-// A default whose closing brace is still to come. Its source begins at `start`.
+// A default whose closing brace is still to come. Its source begins at `start`. Its slot's
+// margin is what all of its lines so far have in common, so that it comes out as it was written.
 type OpenDefault { slot: Slot, start: Size, pieces: List<Piece> = [] }
 
 // A blank's home is the first of its slots with the lowest rank. Depth counts, so that in
@@ -26,12 +30,15 @@ type HomeRank { lacks_default: Bool, is_transformed: Bool, depth: Size }
 HomeRank is Ordered
 
 pub fn parse(source: Str) -> Snippet {
-  var parser = Parser { input: scan.new(source) }
+  var input = scan.new(source)
+  line_margin = input.eat_while(margin_bytes)
+  var parser = Parser { input, line_margin, body: [:text(line_margin)] }
   while not parser.input.is_at_end() {
     match read_token(edit parser.input) {
       :text(text) => parser.add(:text(text))
-      :slot(slot) => parser.add_slot(slot)
-      :open(slot) => parser.open_default(slot)
+      :line_break => parser.start_line()
+      :slot(slot) => parser.add_slot(Slot { ..slot, margin: parser.line_margin })
+      :open(slot) => parser.open_default(Slot { ..slot, margin: parser.line_margin })
       :close => parser.close_default()
     }
   }
@@ -44,7 +51,20 @@ fn Parser.add(edit self, take piece: Piece) {
   if edit @open.last() is some(open) { open.pieces.push(piece) } else { @body.push(piece) }
 }
 
-fn Parser.add_slot(edit self, slot: Slot) {
+fn Parser.start_line(edit self) {
+  @line_margin = @input.eat_while(margin_bytes)
+  @add(:line_break(@line_margin))
+
+  // Editors strip the margin from an empty line, so that says nothing about the default's.
+  is_empty = @input.rest.bytes.starts_with("\n") or @input.rest.bytes.starts_with("\r\n")
+  if not is_empty { @narrow_margin(@line_margin) }
+}
+
+fn Parser.narrow_margin(edit self, margin: Str) {
+  if edit @open.last() is some(open) { open.slot.margin = open.slot.margin.common_prefix(margin) }
+}
+
+fn Parser.add_slot(edit self, take slot: Slot) {
   @offer_home(slot, lacks_default: true)
   @add(:slot(slot))
 }
@@ -61,7 +81,7 @@ fn Parser.offer_home(edit self, slot: Slot, lacks_default: Bool) {
   @blanks[slot.number] = Blank { home: slot.offset, parent: @open.last()?.slot.number }
 }
 
-fn Parser.open_default(edit self, slot: Slot) {
+fn Parser.open_default(edit self, take slot: Slot) {
   if @home_ranks.get(slot.number) is some(rank) and not rank.lacks_default {
     // Editors' snippets often repeat a default word for word. Of two that differ, one would be
     // lost.
@@ -80,6 +100,15 @@ fn Parser.open_default(edit self, slot: Slot) {
 fn Parser.close_default(edit self) {
   OpenDefault { slot, start, pieces } = @open.pop() else return @add(:text(`}`))
   @written_defaults[slot.number] = @input.text_since(start)
-  @blanks[slot.number].default = pieces
+  @blanks[slot.number].default = pieces.map(piece => without_margin(piece, slot.margin))
+  @narrow_margin(slot.margin)
   @add(:slot(slot))
+}
+
+fn without_margin(take piece: Piece, outer: Str) -> Piece {
+  match take piece {
+    :text(text) => :text(text)
+    :line_break(margin) => :line_break(margin.trim_prefix(outer))
+    :slot(slot) => :slot(Slot { ..slot, margin: slot.margin.trim_prefix(outer) })
+  }
 }

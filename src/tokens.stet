@@ -5,17 +5,18 @@ import ./syntax { Slot }
 import ./transforms { Style, Transform }
 
 // `open` is a "${1:", which begins a default, and `close` is any "}" that might end one.
-pub type Token = text(Str) | slot(Slot) | open(Slot) | close
+pub type Token = text(Str) | line_break | slot(Slot) | open(Slot) | close
 
 const digits = ascii_set("0123456789")
 const name_bytes = ascii_set_where(c => c is 'a'..='z' | 'A'..='Z' | '0'..='9' | '_')
-const special = ascii_set(`$\}`)
+const special = ascii_set("$\\}\n")
 
 // Consumes one token, which is at least one byte unless the input has ended.
 pub fn read_token(edit input: Scanner) -> Token {
   offset = input.offset()
   if input.eat(`\`) { return :text(read_escape(edit input)) }
   if input.eat(`}`) { return :close }
+  if input.eat("\n") { return :line_break }
   if not input.eat("$") { return :text(input.eat_until_one_of(special)) }
   if input.eat(`{`) { return read_braced(edit input, offset) }
   if input.peek_byte() is not some('0'..='9') { return :text("$") }

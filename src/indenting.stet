@@ -1,0 +1,9 @@
+// Indents text that's inserted partway through a line.
+
+// Adds the indentation after each line break, even before an empty line, where a blank may be.
+pub fn indented(text: Str, indentation: Str) -> Text { text.replace("\n", "\n{indentation}") }
+
+// Returns the size that `indented` would give, without building it.
+pub fn indented_size(text: Str, indentation: Str) -> Size {
+  text.size + text.count("\n") * indentation.size
+}
