@@ -193,3 +193,5 @@ test "an empty line doesn't take away a default's margin" {
   eol = each("\n", "\r\n")
   expect filled("\t$\{1:a{eol}{eol}\tb}").values[1] == "a{eol}{eol}b"
 }
+
+expect filled("\t\t$\{1:a\n\t\n\t\tb}").text == "\t\ta\n\t\n\t\tb"

@@ -56,8 +56,8 @@ fn Parser.start_line(edit self) {
   @add(:line_break(@line_margin))
 
   // Editors strip the margin from an empty line, so that says nothing about the default's.
-  is_empty = @input.rest.bytes.starts_with("\n") or @input.rest.bytes.starts_with("\r\n")
-  if not is_empty { @narrow_margin(@line_margin) }
+  is_at_end = @input.rest.bytes.starts_with("\n") or @input.rest.bytes.starts_with("\r\n")
+  if not (is_at_end and @line_margin.is_empty()) { @narrow_margin(@line_margin) }
 }
 
 fn Parser.narrow_margin(edit self, margin: Str) {
