@@ -195,3 +195,26 @@ test "an empty line doesn't take away a default's margin" {
 }
 
 expect filled("\t\t$\{1:a\n\t\n\t\tb}").text == "\t\ta\n\t\n\t\tb"
+
+test "max_size stops each way in which a short snippet can become huge" {
+  doubling = List.filled_by(80, n => "$\{{n + 1}:${n}${n}}").join("")
+  source = each(
+    `${0:x}` + doubling,
+    `${1:x}${1` + `|replace('x', 'xx')`.repeat(80) + `}`,
+    `${1:x}${1` + `|replace('x', 'xx')`.repeat(15) + `|upper`.repeat(100) + `|replace('X', '')}`,
+    `${1:` + "\n".repeat(2000) + "}\n" + " ".repeat(2000) + "$1",
+    " ".repeat(2000) + "$1".repeat(2000),
+  )
+
+  expect expand(source, max_size: 1_000_000) fails TooLarge { max_size: 1_000_000 }
+}
+
+test "max_size counts the caller's indentation" {
+  source = each("\n".repeat(2000), "$1".repeat(2000))
+  expect expand(source, " ".repeat(2000), max_size: 1_000_000) fails TooLarge { .. }
+}
+
+test "text that just fits max_size is accepted" {
+  expect expand("hello", max_size: 5).text == "hello"
+  expect expand("hello", max_size: 4) fails TooLarge { .. }
+}

@@ -17,6 +17,8 @@ pub data InvalidSnippet { problem: Problem, offset: Size, line: Int, column: Int
 // A value was given for a number that the snippet doesn't have, and so would have been lost.
 pub data UnknownBlank { number: Int }
 
+pub data TooLarge { max_size: Size }
+
 pub fn invalid(source: Str, offset: Size, take problem: Problem) -> InvalidSnippet {
   position = scan.position(source, offset)
   InvalidSnippet { problem, offset, line: position.line, column: position.column }
@@ -47,4 +49,10 @@ InvalidSnippet is Shown {
 
 UnknownBlank is Shown {
   fn text(self) -> Text { "the snippet has no blank {@number}" }
+}
+
+TooLarge is Shown {
+  fn text(self) -> Text {
+    "expanding the snippet takes more than max_size, {@max_size} bytes"
+  }
 }

@@ -1,4 +1,5 @@
 // Finds where each blank and each copy is in the expanded text.
+import ./budget { Budget }
 import ./filling { Filled }
 import ./indenting { indented_size }
 import ./syntax { Blank, Piece, Snippet }
@@ -24,9 +25,10 @@ pub fn lay_out(
   filled: Filled,
   showing_default: [Int],
   indentation: Str,
+  edit budget: Budget,
 ) -> Layout {
   var layout = Layout {}
-  layout.add(snippet.blanks, snippet.body, filled.body, 0, indentation)
+  layout.add(snippet.blanks, snippet.body, filled.body, 0, indentation, edit budget)
   for number in showing_default {
     home = layout.homes[number]
     layout.add(
@@ -35,6 +37,7 @@ pub fn lay_out(
       filled.defaults[number],
       home.start,
       home.indentation,
+      edit budget,
     )
   }
 
@@ -50,11 +53,13 @@ fn Layout.add(
   parts: [Text],
   start: Size,
   indentation: Str,
+  edit budget: Budget,
 ) {
   var at = start
   for index, piece in pieces {
     end = at + indented_size(parts[index], indentation)
     if piece is :slot(slot) {
+      budget.spend(indentation.size + slot.margin.size)
       place = Place {
         number: slot.number,
         start: at,

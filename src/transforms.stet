@@ -1,5 +1,6 @@
 // The ways in which a copy can differ from its blank.
 import unicode
+import ./budget { Budget }
 
 pub type Style =
   | upper
@@ -16,16 +17,26 @@ pub type Style =
 pub type Transform = style(Style) | replace(Text, Text)
 
 // Applies the transforms from first to last.
-pub fn transformed(value: Str, transforms: [Transform]) -> Text {
+pub fn transformed(value: Str, transforms: [Transform], edit budget: Budget) -> Text {
   var text: Text = value
   for transform in transforms {
-    text = match transform {
-      :style(style) => styled(text, style)
-      :replace(part, replacement) => text.replace(part, replacement)
+    // Only a replacement can make text more than a few times longer.
+    budget.spend(text.size)
+    if transform is :replace(part, replacement) {
+      budget.spend(replacement.size, times: text.count(part))
     }
+
+    text = applied(text, transform)
   }
 
   text
+}
+
+fn applied(text: Str, transform: Transform) -> Text {
+  match transform {
+    :style(style) => styled(text, style)
+    :replace(part, replacement) => text.replace(part, replacement)
+  }
 }
 
 fn styled(text: Str, style: Style) -> Text {

@@ -32,8 +32,9 @@ test "digits and accents stay in their words" {
 test "an empty value stays empty" { expect styled("", each(Style.all)) == "" }
 
 test "transforms apply from first to last" {
-  expect transformed("a b a", [:replace("a", "aa"), :style(:upper)]) == "AA B AA"
-  expect transformed("a b a", [:style(:upper), :replace("a", "aa")]) == "A B A"
+  var budget = Budget.new(100)
+  expect transformed("a b a", [:replace("a", "aa"), :style(:upper)], edit budget) == "AA B AA"
+  expect transformed("a b a", [:style(:upper), :replace("a", "aa")], edit budget) == "A B A"
 }
 
 test "changing a name's style loses no letter or digit" (text: Text) {
