@@ -3,6 +3,9 @@ import ./budget { Budget }
 
 // Adds the indentation after each line break, even before an empty line, where a blank may be.
 pub fn indented(text: Str, indentation: Str, edit budget: Budget) -> Text {
+  claim if succeeds { result == with_indentation(text, indentation) }
+
+  proof replacing_indents(text, indentation)
   budget.spend(text.size)
   budget.spend(indentation.size, times: text.count("\n") + 1)
   text.replace("\n", "\n{indentation}")
@@ -10,5 +13,55 @@ pub fn indented(text: Str, indentation: Str, edit budget: Budget) -> Text {
 
 // Returns the size that `indented` would give, without building it.
 pub fn indented_size(text: Str, indentation: Str) -> Size {
+  claim result == with_indentation(text, indentation).size
+
+  proof replacing_indents(text, indentation)
   text.size + text.count("\n") * indentation.size
+}
+
+pub spec fn with_indentation(text: [u8], indentation: [u8]) -> [u8] {
+  text.flat_map(byte => if byte == '\n' { [byte] + indentation } else { [byte] })
+}
+
+pub proof fn indenting_joins(a: [u8], b: [u8], indentation: [u8]) {
+  claim with_indentation(a + b, indentation)
+    == with_indentation(a, indentation) + with_indentation(b, indentation)
+}
+
+proof fn one_line_is_unchanged(text: [u8], indentation: [u8]) {
+  require not text.has('\n')
+  claim with_indentation(text, indentation) == text
+}
+
+pub proof fn indenting_twice(text: [u8], inner: [u8], outer: [u8]) {
+  require not inner.has('\n')
+  claim with_indentation(with_indentation(text, inner), outer)
+    == with_indentation(text, outer + inner)
+
+  if text.last() is some(last) {
+    before = text[..text.size - 1]
+    indenting_twice(before, inner, outer)
+    indenting_joins(with_indentation(before, inner), with_indentation([last], inner), outer)
+    indenting_joins([last], inner, outer)
+    one_line_is_unchanged(inner, outer)
+  }
+}
+
+proof fn replacing_indents(text: [u8], indentation: [u8]) {
+  decreases text.size
+  claim text.replace("\n", "\n" + indentation) == with_indentation(text, indentation)
+  claim with_indentation(text, indentation).size
+    == text.size + text.count_occurrences("\n") * indentation.size
+
+  if text.find_bytes("\n") is some(at) {
+    replacing_indents(text[at + 1..], indentation)
+    prove every i in 0..at { text[i] != '\n' } by { prove not appears_at(text, "\n", i) }
+    one_line_is_unchanged(text[..at], indentation)
+    prove text == text[..at] + "\n" + text[at + 1..]
+    indenting_joins(text[..at], "\n", indentation)
+    indenting_joins(text[..at] + "\n", text[at + 1..], indentation)
+  } else {
+    prove every i in 0..text.size { text[i] != '\n' } by { prove not appears_at(text, "\n", i) }
+    one_line_is_unchanged(text, indentation)
+  }
 }

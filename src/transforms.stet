@@ -18,8 +18,12 @@ pub type Transform = style(Style) | replace(Text, Text)
 
 // Applies the transforms from first to last.
 pub fn transformed(value: Str, transforms: [Transform], edit budget: Budget) -> Text {
+  claim if succeeds { result == under(value, transforms) }
+
   var text: Text = value
-  for transform in transforms {
+  for index, transform in transforms {
+    invariant text == under(value, transforms[..index])
+
     // Only a replacement can make text more than a few times longer.
     budget.spend(text.size)
     if transform is :replace(part, replacement) {
@@ -30,6 +34,14 @@ pub fn transformed(value: Str, transforms: [Transform], edit budget: Budget) -> 
   }
 
   text
+}
+
+pub spec fn under(value: Text, transforms: [Transform]) -> Text {
+  last = transforms.last() else return value
+  before = under(value, transforms[..transforms.size - 1])
+
+  // No real text is this long, but a proof's can be.
+  if before.size > Size.max_items() { before } else { applied(before, last) }
 }
 
 fn applied(text: Str, transform: Transform) -> Text {

@@ -3,10 +3,26 @@ import ./syntax { Blank }
 
 // Returns the blanks that haven't gone with an overwritten default, each after its parent.
 pub fn visited_blanks(blanks: Map<Int, Blank>, entered: Map<Int, Text>) -> List<Int> {
+  claim every number in result { blanks.has(number) }
+  claim every number, blank in blanks { result.has(number) == is_reached(blank, result, entered) }
+  claim result.all_distinct(number => number)
+
   var is_visited = Map<Int, Bool>(), visited = List<Int>()
 
   // A default mentions the blanks nested in it, so going backwards reaches a parent first.
-  for number in blanks.keys().reversed() {
+  numbers = blanks.keys()
+  for index, number in reverse numbers {
+    invariant every done, _ in is_visited { blanks.has(done) }
+    invariant every i in 0..numbers.size { is_visited.has(numbers[i]) == (i >= index) }
+    invariant every done in visited { is_visited.has(done) }
+    invariant every done, answer in is_visited { answer == visited.has(done) }
+    invariant every done, answer in is_visited {
+      answer == is_reached(blanks[done], visited, entered)
+        and if blanks[done].parent is some(parent) { is_visited.has(parent) }
+    }
+
+    invariant visited.all_distinct(done => done)
+
     is_visited[number] = match blanks[number].parent {
       some(parent) => is_visited[parent] and not entered.has(parent)
       none => true
@@ -18,7 +34,19 @@ pub fn visited_blanks(blanks: Map<Int, Blank>, entered: Map<Int, Text>) -> List<
   visited
 }
 
+// Whether a blank is in no default, or in one that's visited and hasn't been overwritten.
+pub spec fn is_reached(blank: Blank, visited: [Int], entered: Map<Int, Text>) -> Bool {
+  if blank.parent is some(parent) { visited.has(parent) and not entered.has(parent) } else { true }
+}
+
 // Blanks are visited by rising number, but blank 0 is where the cursor ends up.
 pub fn visiting_order(numbers: [Int]) -> List<Int> {
+  claim is_permutation(result, numbers)
+  claim every j in 0..result.size {
+    every i in 0..j {
+      result[j] == 0 or (result[i] != 0 and result[i] <= result[j])
+    }
+  }
+
   numbers.sorted_by(number => (number == 0, number))
 }
