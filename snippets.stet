@@ -9,11 +9,10 @@ import system
 import ./src/budget { Budget }
 import ./src/errors
 import ./src/filling { fill }
-import ./src/indenting { indented }
 import ./src/layout { lay_out }
 import ./src/parser
 import ./src/transforms
-import ./src/visiting { visited_blanks, visiting_order }
+import ./src/visiting { is_in_visiting_order, is_reached, visited_blanks, visiting_order }
 
 pub type InvalidSnippet = errors.InvalidSnippet
 pub type Problem = errors.Problem
@@ -45,21 +44,49 @@ pub fn expand(
   entered: Map<Int, Text> = Map(),
   max_size: Size = system.default_decode_limit,
 ) -> Expansion fails InvalidSnippet | UnknownBlank | TooLarge {
+  // Every blank and copy is where it's said to be, and shows its blank's current value.
+  claim if succeeds {
+    every place in result.blanks { place.matches(result.text, result.values) }
+  }
+
+  claim if succeeds {
+    every place in result.copies { place.matches(result.text, result.values) }
+  }
+
+  // Nothing that was entered is lost or changed.
+  claim if succeeds {
+    every number, value in entered { result.values.get(number) == value }
+  }
+
+  // The blanks that are visited are exactly those that no overwritten default has taken away.
+  claim if succeeds and parser.parse(source) returns parsed {
+    every number, blank in parsed.blanks {
+      result.order().has(number) == is_reached(blank, result.order(), entered)
+    }
+  }
+
+  claim if succeeds { is_in_visiting_order(result.order()) }
+
   snippet = parser.parse(source)
   for number, _ in entered {
     if not snippet.blanks.has(number) { fail UnknownBlank { number } }
   }
 
+  prove every number, _ in entered { snippet.blanks.has(number) }
   var budget = Budget.new(max_size)
   filled = fill(snippet, entered, edit budget)
-  text = indented(filled.body.join(""), indentation, edit budget)
+  prove every number, value in entered { filled.values.get(number) == value }
   visited = visited_blanks(snippet.blanks, entered)
   showing_default = visited.filter(number => not entered.has(number))
   places = lay_out(snippet, filled, showing_default, indentation, edit budget)
+  order = visiting_order(visited)
+  blanks = order.map(number => places.homes[number])
+  prove blanks.map(blank => blank.number) == order
+  prove every number: Int { order.has(number) == visited.has(number) }
   Expansion {
-    text,
-    blanks: visiting_order(visited).map(number => places.homes[number]),
+    text: places.text,
+    blanks,
     copies: places.copies.sorted_by(((offset, _)) => offset).map(((_, place)) => place),
-    values: filled.values,
+    values: places.values,
   }
 }

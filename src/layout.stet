@@ -1,9 +1,9 @@
-// Finds where each blank and each copy is in the expanded text.
+// Puts the expanded text together, and finds where each blank and each copy is in it.
 import ./budget { Budget }
-import ./filling { Filled }
-import ./indenting { indented_size }
+import ./filling { Filled, all_show }
+import ./indenting { indented, indented_size, indenting_joins, indenting_twice, with_indentation }
 import ./syntax { Blank, Piece, Snippet }
-import ./transforms { Transform }
+import ./transforms { Transform, under }
 
 // Where a blank or a copy is. `text[start..end]`, in bytes, is the blank's value under the
 // transforms, with the indentation after each line break.
@@ -17,7 +17,12 @@ pub data Place {
 
 // Each copy comes with its offset in the source. That tells the order of two in the text even if
 // they're empty.
-pub data Layout { homes: Map<Int, Place> = Map(), copies: List<(Size, Place)> = [] }
+pub data Layout {
+  text: Text,
+  values: Map<Int, Text>,
+  homes: Map<Int, Place> = Map(),
+  copies: List<(Size, Place)> = [],
+}
 
 // `showing_default` has the blanks whose defaults are in the text, each after its parent.
 pub fn lay_out(
@@ -27,13 +32,29 @@ pub fn lay_out(
   indentation: Str,
   edit budget: Budget,
 ) -> Layout {
-  var layout = Layout {}
+  proved require filled.is_current(snippet)
+  claim if succeeds {
+    result.is_right() and identical(result.values, filled.values)
+  }
+
+  claim if succeeds {
+    result.text == with_indentation(filled.body.join(""), indentation)
+  }
+
+  text = indented(filled.body.join(""), indentation, edit budget)
+  var layout = Layout { text, values: filled.values }
   layout.add(snippet.blanks, snippet.body, filled.body, 0, indentation, edit budget)
   for number in showing_default {
+    invariant layout.is_right() and identical(layout.values, filled.values)
+    invariant layout.text == with_indentation(filled.body.join(""), indentation)
+
+    default = snippet.blanks[number].default
+    if default.is_empty() { continue }
     home = layout.homes[number]
+    if not home.transforms.is_empty() { panic("a slot that has a default has no transforms") }
     layout.add(
       snippet.blanks,
-      snippet.blanks[number].default,
+      default,
       filled.defaults[number],
       home.start,
       home.indentation,
@@ -55,11 +76,21 @@ fn Layout.add(
   indentation: Str,
   edit budget: Budget,
 ) {
+  proved require @is_right() and all_show(pieces, parts, @values)
+  proved require appears_at(@text, with_indentation(parts.join(""), indentation), start)
+  claim @is_right() and @text == old @text and identical(@values, old @values)
+
   var at = start
   for index, piece in pieces {
+    invariant @is_right() and @text == old @text and identical(@values, old @values)
+    invariant at == start + with_indentation(parts[..index].join(""), indentation).size
+
+    proof part_appears(@text, parts, index, indentation, start)
     end = at + indented_size(parts[index], indentation)
     if piece is :slot(slot) {
       budget.spend(indentation.size + slot.margin.size)
+      if slot.margin.has('\n') { panic("a margin has only spaces and tabs") }
+      proof indenting_twice(under(@values[slot.number], slot.transforms), slot.margin, indentation)
       place = Place {
         number: slot.number,
         start: at,
@@ -68,6 +99,7 @@ fn Layout.add(
         indentation: indentation + slot.margin,
       }
 
+      prove place.matches(@text, @values)
       if blanks[slot.number].home == slot.offset {
         @homes[slot.number] = place
       } else {
@@ -77,4 +109,40 @@ fn Layout.add(
 
     at = end
   }
+}
+
+// Whether the text at this place is its blank's value, transformed and indented.
+pub spec fn Place.matches(self, text: [u8], values: Map<Int, Text>) -> Bool {
+  @start <= @end <= text.size
+    and values.get(@number) is some(value)
+    and text[@start..@end] == with_indentation(under(value, @transforms), @indentation)
+}
+
+pub spec fn Layout.is_right(self) -> Bool {
+  (every number, home in @homes { home.number == number and home.matches(@text, @values) })
+    and every entry in @copies { entry.1.matches(@text, @values) }
+}
+
+proof fn joining_splits(parts: [Text], index: Int) {
+  require 0 <= index <= parts.size
+  decreases parts.size
+  claim parts.join("") == parts[..index].join("") + parts[index..].join("")
+
+  if index < parts.size { joining_splits(parts[..parts.size - 1], index) }
+}
+
+// If some parts are in a text, then each is right after those before it.
+proof fn part_appears(text: [u8], parts: [Text], index: Int, indentation: [u8], start: Int) {
+  require 0 <= index < parts.size
+  require appears_at(text, with_indentation(parts.join(""), indentation), start)
+
+  spec before = with_indentation(parts[..index].join(""), indentation)
+  spec part = with_indentation(parts[index], indentation)
+  claim appears_at(text, part, start + before.size)
+  claim with_indentation(parts[..index + 1].join(""), indentation).size == before.size + part.size
+
+  joining_splits(parts, index + 1)
+  prove parts[..index + 1].join("") == parts[..index].join("") + parts[index]
+  indenting_joins(parts[..index].join(""), parts[index], indentation)
+  indenting_joins(parts[..index + 1].join(""), parts[index + 1..].join(""), indentation)
 }

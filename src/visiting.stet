@@ -42,11 +42,16 @@ pub spec fn is_reached(blank: Blank, visited: [Int], entered: Map<Int, Text>) ->
 // Blanks are visited by rising number, but blank 0 is where the cursor ends up.
 pub fn visiting_order(numbers: [Int]) -> List<Int> {
   claim is_permutation(result, numbers)
-  claim every j in 0..result.size {
-    every i in 0..j {
-      result[j] == 0 or (result[i] != 0 and result[i] <= result[j])
-    }
-  }
+  claim if numbers.all_distinct(number => number) { is_in_visiting_order(result) }
 
   numbers.sorted_by(number => (number == 0, number))
+}
+
+// Whether the numbers rise, apart from a 0 at the end. None of them can then appear twice.
+pub spec fn is_in_visiting_order(numbers: [Int]) -> Bool {
+  every j in 0..numbers.size {
+    every i in 0..j {
+      numbers[i] != 0 and (numbers[j] == 0 or numbers[i] < numbers[j])
+    }
+  }
 }
