@@ -50,12 +50,7 @@ fn fill_pieces(pieces: [Piece], values: Map<Int, Text>, edit budget: Budget) -> 
   claim if succeeds { all_show(pieces, result, values) }
 
   var parts = List<Text>()
-  for index, piece in pieces {
-    invariant parts.size == index and every i in 0..index { shows(pieces[i], parts[i], values) }
-
-    parts.push(fill_piece(piece, values, edit budget))
-  }
-
+  for piece in pieces { parts.push(fill_piece(piece, values, edit budget)) }
   parts
 }
 

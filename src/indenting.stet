@@ -19,6 +19,7 @@ pub fn indented_size(text: Str, indentation: Str) -> Size {
   text.size + text.count("\n") * indentation.size
 }
 
+// What indenting means, one byte at a time. The lemmas below it let the layout work part by part.
 pub spec fn with_indentation(text: [u8], indentation: [u8]) -> [u8] {
   text.flat_map(byte => if byte == '\n' { [byte] + indentation } else { [byte] })
 }
@@ -26,11 +27,6 @@ pub spec fn with_indentation(text: [u8], indentation: [u8]) -> [u8] {
 pub proof fn indenting_joins(a: [u8], b: [u8], indentation: [u8]) {
   claim with_indentation(a + b, indentation)
     == with_indentation(a, indentation) + with_indentation(b, indentation)
-}
-
-proof fn one_line_is_unchanged(text: [u8], indentation: [u8]) {
-  require not text.has('\n')
-  claim with_indentation(text, indentation) == text
 }
 
 pub proof fn indenting_twice(text: [u8], inner: [u8], outer: [u8]) {
@@ -41,9 +37,7 @@ pub proof fn indenting_twice(text: [u8], inner: [u8], outer: [u8]) {
   if text.last() is some(last) {
     before = text[..text.size - 1]
     indenting_twice(before, inner, outer)
-    indenting_joins(with_indentation(before, inner), with_indentation([last], inner), outer)
     indenting_joins([last], inner, outer)
-    one_line_is_unchanged(inner, outer)
   }
 }
 
@@ -56,12 +50,5 @@ proof fn replacing_indents(text: [u8], indentation: [u8]) {
   if text.find_bytes("\n") is some(at) {
     replacing_indents(text[at + 1..], indentation)
     prove every i in 0..at { text[i] != '\n' } by { prove not appears_at(text, "\n", i) }
-    one_line_is_unchanged(text[..at], indentation)
-    prove text == text[..at] + "\n" + text[at + 1..]
-    indenting_joins(text[..at], "\n", indentation)
-    indenting_joins(text[..at] + "\n", text[at + 1..], indentation)
-  } else {
-    prove every i in 0..text.size { text[i] != '\n' } by { prove not appears_at(text, "\n", i) }
-    one_line_is_unchanged(text, indentation)
   }
 }

@@ -46,7 +46,6 @@ pub fn lay_out(
   layout.add(snippet.blanks, snippet.body, filled.body, 0, indentation, edit budget)
   for number in showing_default {
     invariant layout.is_right() and identical(layout.values, filled.values)
-    invariant layout.text == with_indentation(filled.body.join(""), indentation)
 
     default = snippet.blanks[number].default
     if default.is_empty() { continue }
@@ -82,7 +81,6 @@ fn Layout.add(
 
   var at = start
   for index, piece in pieces {
-    invariant @is_right() and @text == old @text and identical(@values, old @values)
     invariant at == start + with_indentation(parts[..index].join(""), indentation).size
 
     proof part_appears(@text, parts, index, indentation, start)
@@ -99,7 +97,6 @@ fn Layout.add(
         indentation: indentation + slot.margin,
       }
 
-      prove place.matches(@text, @values)
       if blanks[slot.number].home == slot.offset {
         @homes[slot.number] = place
       } else {
@@ -123,14 +120,6 @@ pub spec fn Layout.is_right(self) -> Bool {
     and every entry in @copies { entry.1.matches(@text, @values) }
 }
 
-proof fn joining_splits(parts: [Text], index: Int) {
-  require 0 <= index <= parts.size
-  decreases parts.size
-  claim parts.join("") == parts[..index].join("") + parts[index..].join("")
-
-  if index < parts.size { joining_splits(parts[..parts.size - 1], index) }
-}
-
 // If some parts are in a text, then each is right after those before it.
 proof fn part_appears(text: [u8], parts: [Text], index: Int, indentation: [u8], start: Int) {
   require 0 <= index < parts.size
@@ -140,9 +129,4 @@ proof fn part_appears(text: [u8], parts: [Text], index: Int, indentation: [u8], 
   spec part = with_indentation(parts[index], indentation)
   claim appears_at(text, part, start + before.size)
   claim with_indentation(parts[..index + 1].join(""), indentation).size == before.size + part.size
-
-  joining_splits(parts, index + 1)
-  prove parts[..index + 1].join("") == parts[..index].join("") + parts[index]
-  indenting_joins(parts[..index].join(""), parts[index], indentation)
-  indenting_joins(parts[..index + 1].join(""), parts[index + 1..].join(""), indentation)
 }

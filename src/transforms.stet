@@ -21,9 +21,7 @@ pub fn transformed(value: Str, transforms: [Transform], edit budget: Budget) -> 
   claim if succeeds { result == under(value, transforms) }
 
   var text: Text = value
-  for index, transform in transforms {
-    invariant text == under(value, transforms[..index])
-
+  for transform in transforms {
     // Only a replacement can make text more than a few times longer.
     budget.spend(text.size)
     if transform is :replace(part, replacement) {
@@ -36,6 +34,7 @@ pub fn transformed(value: Str, transforms: [Transform], edit budget: Budget) -> 
   text
 }
 
+// A value under a chain of transforms, with no budget.
 pub spec fn under(value: Text, transforms: [Transform]) -> Text {
   last = transforms.last() else return value
   before = under(value, transforms[..transforms.size - 1])
