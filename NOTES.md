@@ -11,3 +11,15 @@
 4. Once I overwrite a default, I'm never sent to a blank that was nested in it. I'm sent to every other blank once.
 5. A snippet whose defaults depend on each other in a circle is refused, whatever has been entered.
 6. Every line of a multi-line value gets the indentation at the insertion point, and that of the snippet's line where its blank or copy is written.
+
+## Other rules
+- Of a blank's appearances, the one with the default is visited. If none has one, an untransformed one is preferred, then the least deeply nested, then the first. The others are copies. So in `${1:$2} $2` blank 2 isn't nested in blank 1, but in `${1:$2} ${3:$2}` it is.
+- A blank that only appears transformed is still visited, and its place shows the transformed value.
+- A default may be repeated word for word, and the repeat is a copy.
+- Entering a value overwrites the default, even if it's the same text. It's never read as a snippet.
+- The blanks inside a copy have no positions of their own.
+- A snippet without `$0` has no blank 0.
+- A `$` with no digit or `{` after it, a `}` with nothing to close, and a backslash that escapes nothing are plain text.
+- Only LF ends a line, so CR LF works and a lone CR doesn't. Line endings are never converted. Empty lines are indented too.
+- A multi-line default comes out as written. The leading space that all its non-empty lines share, counting the line that it begins on, is the blank's indentation and not part of its value. Its empty lines get that indentation too.
+- `capitalize` and `title` leave a word that begins with a digit alone. `snake`, `kebab`, `camel` and `pascal` drop all but letters, digits and their accents.

@@ -44,3 +44,10 @@ test "changing a name's style loses no letter or digit" (text: Text) {
   expect styled(text, style).replace("_", "").replace("-", "").lower_ascii().bytes
     == kept.lower_ascii()
 }
+
+test "the README's table of transformations" {
+  expect styled("ann mcKay", :capitalize) == "Ann mcKay"
+  expect styled("ann-marie mcKay", :title) == "Ann-Marie McKay"
+  expect styled("userID list", :snake) == "user_id_list"
+  expect styled("user_id list", :camel) == "userIdList"
+}
