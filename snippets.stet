@@ -8,7 +8,7 @@ pub module
 import system
 import ./src/budget { Budget }
 import ./src/errors
-import ./src/filling { fill }
+import ./src/filling { all_show, fill, is_filled_in }
 import ./src/layout { lay_out }
 import ./src/parser
 import ./src/transforms
@@ -58,11 +58,21 @@ pub fn expand(
     every number, value in entered { result.values.get(number) == value }
   }
 
-  // The blanks that are visited are exactly those that no overwritten default has taken away.
+  // Any other blank's value is its default, filled in with the current values.
   claim if succeeds and parser.parse(source) returns parsed {
     every number, blank in parsed.blanks {
-      result.order().has(number) == is_reached(blank, result.order(), entered)
+      entered.has(number)
+        or (result.values.get(number) is some(value)
+          and is_filled_in(blank.default, value, result.values))
     }
+  }
+
+  // The blanks that are visited are exactly those that no overwritten default has taken away.
+  claim if succeeds and parser.parse(source) returns parsed {
+    (every number in result.order() { parsed.blanks.has(number) })
+      and every number, blank in parsed.blanks {
+        result.order().has(number) == is_reached(blank, result.order(), entered)
+      }
   }
 
   claim if succeeds { is_in_visiting_order(result.order()) }
@@ -76,6 +86,11 @@ pub fn expand(
   var budget = Budget.new(max_size)
   filled = fill(snippet, entered, edit budget)
   prove every number, value in entered { filled.values.get(number) == value }
+  prove every number, parts in filled.defaults {
+    all_show(snippet.blanks[number].default, parts, filled.values)
+      and is_filled_in(snippet.blanks[number].default, filled.values[number], filled.values)
+  }
+
   visited = visited_blanks(snippet.blanks, entered)
   showing_default = visited.filter(number => not entered.has(number))
   places = lay_out(snippet, filled, showing_default, indentation, edit budget)

@@ -85,6 +85,11 @@ pub spec fn are_current(
   }
 }
 
+// Whether a text is what the pieces show, one after another.
+pub spec fn is_filled_in(pieces: [Piece], text: [u8], values: Map<Int, Text>) -> Bool {
+  any parts: List<Text> { all_show(pieces, parts, values) and text == parts.join("") }
+}
+
 pub spec fn all_show(pieces: [Piece], parts: [Text], values: Map<Int, Text>) -> Bool {
   parts.size == pieces.size and every i in 0..pieces.size { shows(pieces[i], parts[i], values) }
 }
