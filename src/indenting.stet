@@ -19,26 +19,18 @@ pub fn indented_size(text: Str, indentation: Str) -> Size {
   text.size + text.count("\n") * indentation.size
 }
 
-// What indenting means, one byte at a time. The lemmas below it let the layout work part by part.
+// What indenting means, one byte at a time.
 pub spec fn with_indentation(text: [u8], indentation: [u8]) -> [u8] {
   text.flat_map(byte => if byte == '\n' { [byte] + indentation } else { [byte] })
 }
 
-pub proof fn indenting_joins(a: [u8], b: [u8], indentation: [u8]) {
-  claim with_indentation(a + b, indentation)
-    == with_indentation(a, indentation) + with_indentation(b, indentation)
-}
-
+// This is why a nested place has one indentation, made of all those around it.
 pub proof fn indenting_twice(text: [u8], inner: [u8], outer: [u8]) {
   require not inner.has('\n')
   claim with_indentation(with_indentation(text, inner), outer)
     == with_indentation(text, outer + inner)
 
-  if text.last() is some(last) {
-    before = text[..text.size - 1]
-    indenting_twice(before, inner, outer)
-    indenting_joins([last], inner, outer)
-  }
+  if text.size > 0 { indenting_twice(text[..text.size - 1], inner, outer) }
 }
 
 proof fn replacing_indents(text: [u8], indentation: [u8]) {

@@ -1,7 +1,7 @@
 // Puts the expanded text together, and finds where each blank and each copy is in it.
 import ./budget { Budget }
 import ./filling { Filled, all_show }
-import ./indenting { indented, indented_size, indenting_joins, indenting_twice, with_indentation }
+import ./indenting { indented, indented_size, indenting_twice, with_indentation }
 import ./syntax { Blank, Piece, Snippet }
 import ./transforms { Transform, under }
 
