@@ -96,8 +96,11 @@ fn camel_case(words: [Text]) -> Text {
 fn name_words(text: Str) -> List<Text> {
   var words = List<Text>()
   for run in unicode.split_where(text, c => not is_letter_or_digit(c) and not is_mark(c)) {
+    // Marks at the start belong to a character that was dropped, such as an emoji.
+    (_, kept) = unicode.split_prefix_where(run, is_mark)
+
     // Going by graphemes keeps an accent with its letter.
-    letters = unicode.graphemes(run).list()
+    letters = unicode.graphemes(kept).list()
     var word = ""
     for index, letter in letters {
       if starts_word(letters, index) { words.push(unicode.lower(replace(edit word, ""))) }

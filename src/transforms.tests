@@ -29,6 +29,11 @@ test "digits and accents stay in their words" {
   expect styled("नमस्ते दुनिया", :snake) == "नमस्ते_दुनिया"
 }
 
+test "a mark is dropped along with the character that it's on" {
+  expect styled("I \u{2764}\u{fe0f} you", :snake) == "i_you"
+  expect styled("\u{301}a -\u{301}b", :pascal) == "AB"
+}
+
 test "an empty value stays empty" { expect styled("", each(Style.all)) == "" }
 
 test "transforms apply from first to last" {

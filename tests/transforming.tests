@@ -1,0 +1,144 @@
+// Compares each transformation with a slow model, which is written from README.md and NOTES.md and
+// shares only Unicode's tables with the package.
+import snippets { Style, Transform, expand }
+import unicode
+
+pub fn changed(value: Str, transform: Transform) -> Text {
+  match transform {
+    :style(style) => restyled(value, style)
+    :replace(part, replacement) => replaced(value, part, replacement)
+  }
+}
+
+// How a transformation is written in a snippet.
+pub fn written(transform: Transform) -> Text {
+  match transform {
+    :style(style) => "|{style.name}"
+    :replace(part, replacement) => "|replace({quoted(part)}, {quoted(replacement)})"
+  }
+}
+
+fn quoted(text: Str) -> Text {
+  "'" + text.replace(`\`, `\\`).replace("'", `\'`).replace("\n", `\n`) + "'"
+}
+
+fn restyled(value: Str, style: Style) -> Text {
+  chars = value.char_list()
+  match style {
+    :upper => unicode.upper(value)
+    :lower => unicode.lower(value)
+    :capitalize => with_capitals(chars, _ => false)
+    :title => with_capitals(chars, c => c.is_space() or c == '-')
+    :trim => text_of(without_leading_space(without_leading_space(chars).reversed()).reversed())
+    :first_word => {
+      rest = without_leading_space(chars)
+      text_of(rest[..rest.find_where(c => c.is_space()) else rest.size])
+    }
+    :snake => words(chars).join("_")
+    :kebab => words(chars).join("-")
+    :camel => {
+      all = words(chars)
+      (all.first() else "") + pascal(all.last_items(max(all.size - 1, 0)))
+    }
+    :pascal => pascal(words(chars))
+  }
+}
+
+fn replaced(value: Str, part: Str, replacement: Str) -> Text {
+  if not part.is_empty() and value.strip_prefix(part) is some(rest) {
+    return replacement + replaced(rest, part, replacement)
+  }
+
+  var rest = value
+  first = rest.next_char() else return ""
+  "{first}{replaced(rest, part, replacement)}"
+}
+
+fn without_leading_space(chars: [Char]) -> List<Char> {
+  chars[chars.find_where(c => not c.is_space()) else chars.size..]
+}
+
+// Makes a capital of each letter that has no letter or digit before it in its word.
+fn with_capitals(chars: [Char], ends_word: fn(Char) -> Bool) -> Text {
+  text_of(List.filled_by(chars.size, at => {
+    word_start = (chars[..at].find_last_where(ends_word) else -1) + 1
+    is_first = unicode.is_letter(chars[at]) and not chars[word_start..at].any(is_alphanumeric)
+    if is_first { unicode.title_char(chars[at]) } else { chars[at] }
+  }))
+}
+
+fn pascal(lowercase: [Text]) -> Text {
+  lowercase.map(word => with_capitals(word.char_list(), _ => false)).join("")
+}
+
+// A name's words, in lowercase. An accent is kept or dropped with the character that it's on.
+fn words(chars: [Char]) -> List<Text> {
+  var spaced = ""
+  for at, c in chars {
+    base = chars[..at + 1].last_where(other => not is_accent(other)) else ' '
+    before = chars[..at].last_where(other => not is_accent(other)) else ' '
+    after = chars[at + 1..].first_where(other => not is_accent(other)) else ' '
+    if unicode.is_upper(c) and (not unicode.is_upper(before) or unicode.is_lower(after)) {
+      spaced.add(" ")
+    }
+
+    spaced.push_char(if is_alphanumeric(base) { c } else { ' ' })
+  }
+
+  spaced.words().map(word => unicode.lower(word))
+}
+
+fn is_alphanumeric(c: Char) -> Bool { unicode.is_letter(c) or unicode.is_digit(c) }
+
+fn is_accent(c: Char) -> Bool { unicode.category(c).label.starts_with("M") }
+
+fn text_of(chars: [Char]) -> Text { chars.map(c => "{c}").join("") }
+
+fn shown(value: Str, transforms: [Transform]) -> Text {
+  chain = transforms.map(written).join("")
+  expand("$\{1{chain}}", "", Map.of_pairs([(1, "{value}")])).text
+}
+
+// One or two of each kind of character that some transformation treats in its own way.
+const alphabet = "aBÉßǆΣ中3٣ \n\u{a0}-_'\u{301}\u{93e}\u{20e3}"
+
+fn spelled(picks: [u8]) -> Text {
+  chars = alphabet.char_list()
+  text_of(picks.map(pick => chars[Int(pick) % chars.size]))
+}
+
+fn all_texts(chars: Str, length: Int) -> List<Text> {
+  if length == 0 { return [""] }
+  all_texts(chars, length - 1).flat_map(text => chars.char_list().map(c => "{text}{c}"))
+}
+
+test "every style agrees with the model on every short value" {
+  style = each(Style.all)
+  for value in all_texts(alphabet, 1) + all_texts(alphabet, 2) + all_texts("aB3 -\u{301}", 4) {
+    expect (value, shown(value, [:style(style)])) == (value, restyled(value, style))
+  }
+}
+
+test "every style agrees with the model on longer values" (picks: List<u8>) {
+  value = spelled(picks)
+  for style in Style.all {
+    expect shown(value, [:style(style)]) == restyled(value, style)
+  }
+}
+
+test "a replacement is literal, goes from left to right and isn't replaced again" {
+  part = each("a", "aa", "aA", ".", " ")
+  transform: Transform = :replace(part, each("", "a", " aa ", `$1\'`))
+  for value in all_texts("aA. ", 3) {
+    expect (value, shown(value, [transform])) == (value, changed(value, transform))
+  }
+}
+
+test "a chain applies each transformation to what the last one gave" (
+  picks: List<u8>,
+  styles: List<Style>,
+) {
+  var expected = spelled(picks)
+  for style in styles { expected = restyled(expected, style) }
+  expect shown(spelled(picks), styles.map(style => :style(style))) == expected
+}
