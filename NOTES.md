@@ -3,6 +3,7 @@
 ## Open questions about the spec
 - **Which notation?** SPEC.md names none. Blanks and defaults are written as in TextMate and the Language Server Protocol (`$1`, `${1:default}`). Transformations are a chain of names (`${1|trim|upper}`), and "reworded" is taken to mean replacing literal text. Those editors' regular expressions, choices and `${VARIABLES}` are refused.
 - **What does a copy show once its blank has gone with an overwritten default?** It goes on showing that blank's value, whether entered or default, though the blank is no longer visited.
+- **Which indentation does a blank get if its default has a line that's less indented than its first?** A value that's entered gets that of the blank's line, as rule 6 says. The default itself is the one exception to that rule, since it couldn't otherwise come out as written.
 
 ## Rules that must always hold
 1. Every copy shows its blank's current value, under that copy's transformations.
@@ -21,5 +22,5 @@
 - A snippet without `$0` has no blank 0.
 - A `$` with no digit or `{` after it, a `}` with nothing to close, and a backslash that escapes nothing are plain text.
 - Only LF ends a line, so CR LF works and a lone CR doesn't. Line endings are never converted. Empty lines are indented too.
-- A multi-line default comes out as written. The leading space that all its non-empty lines share, counting the line that it begins on, is the blank's indentation and not part of its value. Its empty lines get that indentation too.
+- A multi-line default comes out as written. The leading space that all its non-empty lines share, counting the line that it begins on, isn't part of its value, and is the blank's indentation until the default is overwritten. Its empty lines get that indentation too.
 - `capitalize` and `title` leave a word that begins with a digit alone. `snake`, `kebab`, `camel` and `pascal` drop all but letters, digits and their accents.

@@ -8,7 +8,7 @@ pub module
 import system
 import ./src/budget { Budget }
 import ./src/errors
-import ./src/filling { all_show, fill, is_filled_in }
+import ./src/filling { Form, fill }
 import ./src/layout { lay_out }
 import ./src/parser
 import ./src/transforms
@@ -63,7 +63,9 @@ pub fn expand(
     every number, blank in parsed.blanks {
       entered.has(number)
         or (result.values.get(number) is some(value)
-          and is_filled_in(blank.default, value, result.values))
+          and Form { snippet: parsed, entered }.is_filled_in(
+            blank.default, blank.margin, value, result.values,
+          ))
     }
   }
 
@@ -84,16 +86,18 @@ pub fn expand(
 
   prove every number, _ in entered { snippet.blanks.has(number) }
   var budget = Budget.new(max_size)
-  filled = fill(snippet, entered, edit budget)
+  form = Form { snippet, entered }
+  filled = fill(form, edit budget)
   prove every number, value in entered { filled.values.get(number) == value }
   prove every number, parts in filled.defaults {
-    all_show(snippet.blanks[number].default, parts, filled.values)
-      and is_filled_in(snippet.blanks[number].default, filled.values[number], filled.values)
+    blank = snippet.blanks[number]
+    form.all_show(blank.default, blank.margin, parts, filled.values)
+      and form.is_filled_in(blank.default, blank.margin, filled.values[number], filled.values)
   }
 
   visited = visited_blanks(snippet.blanks, entered)
   showing_default = visited.filter(number => not entered.has(number))
-  places = lay_out(snippet, filled, showing_default, indentation, edit budget)
+  places = lay_out(form, filled, showing_default, indentation, edit budget)
   order = visiting_order(visited)
   blanks = order.map(number => places.homes[number])
   prove blanks.map(blank => blank.number) == order

@@ -189,6 +189,12 @@ test "a default may have lines that are less indented than its first" {
     == "if:\n\ta\nelse:\n\tb\n\tc"
 }
 
+test "a value gets its line's margin, whatever the default that it overwrites" {
+  expansion = filled("\t$\{1:a\nb}", [(1, "x\ny")], ">")
+  expect expansion.text == "\tx\n>\ty" and expansion.blanks[0].indentation == ">\t"
+  expect filled("\t$\{1:$\{2:a\n}}", [(2, "x\ny")]).text == "\tx\n\ty"
+}
+
 test "an empty line doesn't take away a default's margin" {
   eol = each("\n", "\r\n")
   expect filled("\t$\{1:a{eol}{eol}\tb}").values[1] == "a{eol}{eol}b"

@@ -24,6 +24,11 @@ pub spec fn with_indentation(text: [u8], indentation: [u8]) -> [u8] {
   text.flat_map(byte => if byte == '\n' { [byte] + indentation } else { [byte] })
 }
 
+// What's left of a line's margin inside a default that has a margin of its own.
+pub spec fn without_margin(margin: [u8], outer: [u8]) -> [u8] {
+  if outer.is_prefix_of(margin) { margin[outer.size..] } else { margin }
+}
+
 // This is why a nested place has one indentation, made of all those around it.
 pub proof fn indenting_twice(text: [u8], inner: [u8], outer: [u8]) {
   require not inner.has('\n')

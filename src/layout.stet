@@ -1,8 +1,8 @@
 // Puts the expanded text together, and finds where each blank and each copy is in it.
 import ./budget { Budget }
-import ./filling { Filled, all_show }
+import ./filling { Filled, Form }
 import ./indenting { indented, indented_size, indenting_twice, with_indentation }
-import ./syntax { Blank, Piece, Snippet }
+import ./syntax { Piece }
 import ./transforms { Transform, under }
 
 // Where a blank or a copy is. `text[start..end]`, in bytes, is the blank's value under the
@@ -26,13 +26,13 @@ pub data Layout {
 
 // `showing_default` has the blanks whose defaults are in the text, each after its parent.
 pub fn lay_out(
-  snippet: Snippet,
+  form: Form,
   filled: Filled,
   showing_default: [Int],
   indentation: Str,
   edit budget: Budget,
 ) -> Layout {
-  proved require filled.is_current(snippet)
+  proved require filled.is_current(form)
   claim if succeeds {
     result.is_right() and identical(result.values, filled.values)
   }
@@ -43,17 +43,18 @@ pub fn lay_out(
 
   text = indented(filled.body.join(""), indentation, edit budget)
   var layout = Layout { text, values: filled.values }
-  layout.add(snippet.blanks, snippet.body, filled.body, 0, indentation, edit budget)
+  layout.add(form, form.snippet.body, "", filled.body, 0, indentation, edit budget)
   for number in showing_default {
     invariant layout.is_right() and identical(layout.values, filled.values)
 
-    default = snippet.blanks[number].default
-    if default.is_empty() { continue }
+    blank = form.snippet.blanks[number]
+    if blank.default.is_empty() { continue }
     home = layout.homes[number]
     if not home.transforms.is_empty() { panic("a slot that has a default has no transforms") }
     layout.add(
-      snippet.blanks,
-      default,
+      form,
+      blank.default,
+      blank.margin,
       filled.defaults[number],
       home.start,
       home.indentation,
@@ -68,14 +69,15 @@ pub fn lay_out(
 // `start`.
 fn Layout.add(
   edit self,
-  blanks: Map<Int, Blank>,
+  form: Form,
   pieces: [Piece],
+  outer: Str,
   parts: [Text],
   start: Size,
   indentation: Str,
   edit budget: Budget,
 ) {
-  proved require @is_right() and all_show(pieces, parts, @values)
+  proved require @is_right() and form.all_show(pieces, outer, parts, @values)
   proved require appears_at(@text, with_indentation(parts.join(""), indentation), start)
   claim @is_right() and @text == old @text and identical(@values, old @values)
 
@@ -86,18 +88,19 @@ fn Layout.add(
     proof part_appears(@text, parts, index, indentation, start)
     end = at + indented_size(parts[index], indentation)
     if piece is :slot(slot) {
-      budget.spend(indentation.size + slot.margin.size)
-      if slot.margin.has('\n') { panic("a margin has only spaces and tabs") }
-      proof indenting_twice(under(@values[slot.number], slot.transforms), slot.margin, indentation)
+      margin = form.snippet.margin_of(slot, form.entered).trim_prefix(outer)
+      budget.spend(indentation.size + margin.size)
+      if margin.has('\n') { panic("a margin has only spaces and tabs") }
+      proof indenting_twice(under(@values[slot.number], slot.transforms), margin, indentation)
       place = Place {
         number: slot.number,
         start: at,
         end,
         transforms: slot.transforms,
-        indentation: indentation + slot.margin,
+        indentation: indentation + margin,
       }
 
-      if blanks[slot.number].home == slot.offset {
+      if form.snippet.blanks[slot.number].home == slot.offset {
         @homes[slot.number] = place
       } else {
         @copies.push((slot.offset, place))

@@ -19,9 +19,9 @@ type Parser {
   written_defaults: Map<Int, Str> = Map(),  // The source of each closed default, with its brace.
 }
 
-// A default whose closing brace is still to come. Its source begins at `start`. Its slot's
-// margin is what all of its lines so far have in common, so that it comes out as it was written.
-type OpenDefault { slot: Slot, start: Size, pieces: List<Piece> = [] }
+// A default whose closing brace is still to come. Its source begins at `start`. Until it's closed,
+// its blank's margin is what its own lines so far have in common.
+type OpenDefault { number: Int, start: Size }
 
 // A blank's home is the first of its slots with the lowest rank. Depth counts, so that in
 // "${1:$2} $2" the default only refers to blank 2, and overwriting it doesn't take that away.
@@ -43,12 +43,15 @@ pub fn parse(source: Str) -> Snippet {
     }
   }
 
-  if parser.open.last() is some(open) { fail invalid(source, open.slot.offset, :unclosed) }
+  if parser.owner() is some(number) { fail invalid(source, parser.blanks[number].home, :unclosed) }
   Snippet { body: parser.body, blanks: in_dependency_order(source, parser.blanks) }
 }
 
+// The blank whose default is being read, if any.
+fn Parser.owner(self) -> Int? { @open.last()?.number }
+
 fn Parser.add(edit self, take piece: Piece) {
-  if edit @open.last() is some(open) { open.pieces.push(piece) } else { @body.push(piece) }
+  if @owner() is some(number) { @blanks[number].default.push(piece) } else { @body.push(piece) }
 }
 
 fn Parser.start_line(edit self) {
@@ -61,7 +64,8 @@ fn Parser.start_line(edit self) {
 }
 
 fn Parser.narrow_margin(edit self, margin: Str) {
-  if edit @open.last() is some(open) { open.slot.margin = open.slot.margin.common_prefix(margin) }
+  number = @owner() else return
+  @blanks[number].margin = @blanks[number].margin.common_prefix(margin)
 }
 
 fn Parser.add_slot(edit self, take slot: Slot) {
@@ -78,7 +82,7 @@ fn Parser.offer_home(edit self, slot: Slot, lacks_default: Bool) {
 
   if @home_ranks.get(slot.number) is some(best) and best <= rank { return }
   @home_ranks[slot.number] = rank
-  @blanks[slot.number] = Blank { home: slot.offset, parent: @open.last()?.slot.number }
+  @blanks[slot.number] = Blank { home: slot.offset, parent: @owner(), margin: @line_margin }
 }
 
 fn Parser.open_default(edit self, take slot: Slot) {
@@ -93,22 +97,14 @@ fn Parser.open_default(edit self, take slot: Slot) {
   }
 
   @offer_home(slot, lacks_default: false)
-  @open.push(OpenDefault { slot, start: @input.offset() })
+  number = slot.number
+  @add(:slot(slot))
+  @open.push(OpenDefault { number, start: @input.offset() })
 }
 
 // A brace that has nothing to close is plain text.
 fn Parser.close_default(edit self) {
-  OpenDefault { slot, start, pieces } = @open.pop() else return @add(:text(`}`))
-  @written_defaults[slot.number] = @input.text_since(start)
-  @blanks[slot.number].default = pieces.map(piece => without_margin(piece, slot.margin))
-  @narrow_margin(slot.margin)
-  @add(:slot(slot))
-}
-
-fn without_margin(take piece: Piece, outer: Str) -> Piece {
-  match take piece {
-    :text(text) => :text(text)
-    :line_break(margin) => :line_break(margin.trim_prefix(outer))
-    :slot(slot) => :slot(Slot { ..slot, margin: slot.margin.trim_prefix(outer) })
-  }
+  OpenDefault { number, start } = @open.pop() else return @add(:text(`}`))
+  @written_defaults[number] = @input.text_since(start)
+  @narrow_margin(@blanks[number].margin)
 }

@@ -1,84 +1,135 @@
 // Compares the package with a slow, recursive model, on random snippets. Each snippet is made as a
 // tree and written out as it's made, so the model shares no parser with the package.
 import random
-import snippets { InvalidSnippet, Place, expand }
-import unicode
+import snippets { InvalidSnippet, Place, Style, Transform, expand }
+import ./transforming { changed, written }
 
-type Node = text(Text) | mark(Mark)
+// A line is known by the offset at which it starts in the source, and a mark by that of its $.
+type Node = text(Text) | line(Int) | mark(Mark)
 
-// The margin leaves out that of the marks around this one. Ids rise in the order of the source.
-data Mark { id: Int, number: Int, depth: Int, margin: Text, change: Change, default: List<Node>? }
-
-table Change | written: Str {
-  same       | ""
-  shout      | "|upper"
-  break_up   | `|replace('a', '\n')|trim`
+data Mark {
+  offset: Int,
+  number: Int,
+  depth: Int,
+  transforms: List<Transform> = [],
+  default: List<Node>? = none,
+  closed_at: Int = 0,
 }
 
 const highest_number = 6
-const values: List<Text> = ["", "a", "ß a", "a\n b\n", "\r\n\n", `$1}`]
+const values: List<Text> = ["", "a", "ß a", "a\n b\n", "\r\n\n", `$1}`, " aB-cD\nE a "]
+const margins: List<Text> = ["", "\t", "  "]
 
 type Sample {
   rng: random.Rng,
   source: Text = "",
-  line_margin: Text = "",
   marks: List<Mark> = [],
   defaulted: Set<Int> = Set(),
 }
 
-fn Sample.add_nodes(edit self, depth: Int, outer_margin: Str) -> List<Node> {
+fn Sample.add_nodes(edit self, depth: Int) -> List<Node> {
   var nodes = List<Node>()
-  for _ in 0..@rng.below(if depth == 0 { 9 } else { 4 }) {
-    match @rng.below(5) {
-      0 => {
-        (text, written) = [("é a", "é a"), ("$1", `\$1`), (`\}`, `\\\}`)][@rng.below(3)]
-        @source.add(written)
+  if depth == 0 { nodes.push(@add_text(@next_margin())) }
+  for _ in 0..@rng.below(if depth == 0 { 9 } else { 5 }) {
+    match @rng.below(11) {
+      0 | 1 => {
+        (text, escaped) = [("é a", "é a"), ("$1", `\$1`), (`\}`, `\\\}`)][@rng.below(3)]
+        @source.add(escaped)
         nodes.push(:text(text))
       }
-      1 => {
-        margin = ["", "\t", "  "][@rng.below(3)]
-        @line_margin = outer_margin + margin
-        @source.add("\n{@line_margin}.")
-        nodes.push(:text("\n{margin}."))
+      2 | 3 | 4 => {
+        if @rng.below(4) == 0 { nodes.push(@add_text("\r")) }
+        @source.add("\n")
+        nodes.push(:line(@source.size))
+        @source.add(@next_margin())
       }
-      else => nodes.push(:mark(@add_mark(depth, outer_margin)))
+      else => nodes.push(:mark(@add_mark(depth)))
     }
   }
 
   nodes
 }
 
-fn Sample.add_mark(edit self, depth: Int, outer_margin: Str) -> Mark {
-  margin: Text = @line_margin[outer_margin.size..]
+fn Sample.add_text(edit self, text: Str) -> Node {
+  @source.add(text)
+  :text(text)
+}
+
+// A new line is indented more than the last one, or less, or the same, or in another way.
+fn Sample.next_margin(edit self) -> Text {
+  last = margin_at(@source, max(@source.size - 1, 0))
+  kept = if @rng.below(2) == 0 { @rng.below(last.size + 1) } else { last.size }
+  last[..kept] + margins[@rng.below(margins.size)]
+}
+
+fn Sample.add_mark(edit self, depth: Int) -> Mark {
   number = @rng.below(highest_number + 1)
-  var mark = Mark { id: @source.size, number, depth, margin, change: :same, default: none }
+  var mark = Mark { offset: @source.size, number, depth }
   @source.add("$\{{number}")
   if @rng.below(2) == 0 and not @defaulted.has(number) {
     @defaulted.add(number)
     @source.add(":")
-    mark.default = @add_nodes(depth + 1, outer_margin + margin)
+    mark.default = @add_nodes(depth + 1)
   } else {
-    mark.change = Change.all[@rng.below(3)]
-    @source.add(mark.change.written)
+    for _ in 0..@rng.below(3) {
+      transform = @next_transform()
+      @source.add(written(transform))
+      mark.transforms.push(transform)
+    }
   }
 
+  mark.closed_at = @source.size
   @source.add(`}`)
   @marks.push(mark)
   mark
 }
 
+fn Sample.next_transform(edit self) -> Transform {
+  match @rng.below(8) {
+    0 | 1 => :replace("a", "\n")
+    2 => :replace("\n", ",")
+    else => :style(Style.all[@rng.below(Style.all.size)])
+  }
+}
+
+// The spaces and tabs that begin the line which has this offset.
+fn margin_at(source: Str, offset: Int) -> Text {
+  line = source[(source.bytes[..offset].find_last('\n') else -1) + 1..]
+  line[..line.bytes.find_where(byte => byte is not ' ' | '\t') else line.size]
+}
+
+fn is_empty_line(source: Str, start: Int) -> Bool {
+  source[start..].starts_with("\n") or source[start..].starts_with("\r\n")
+}
+
+// The leading space that a default's non-empty lines share, counting the line that it begins on.
+fn shared_margin(source: Str, mark: Mark) -> Text {
+  var margin = margin_at(source, mark.offset)
+  for at in mark.offset..mark.closed_at {
+    if source[at] != '\n' or is_empty_line(source, at + 1) { continue }
+    while not source[at + 1..].starts_with(margin) { _ = margin.pop() }
+  }
+
+  margin
+}
+
+// A Model writes out either the whole text, or one blank's value. A value leaves out the margin
+// that its lines share, which is then `left_out`.
 type Model {
+  source: Text,
   marks: List<Mark>,
   entered: Map<Int, Text>,
+  indentation: Text = "",
+  left_out: Text = "",
   text: Text = "",
-  blanks: List<(Int, Int, Int)> = [],
-  copies: List<(Int, Int, Int)> = [],
+  blanks: List<Place> = [],
+  copies: List<Place> = [],
 }
 
 fn Model.home(self, number: Int) -> Mark {
   @marks
       .filter(mark => mark.number == number)
-      .min_by(mark => (mark.default is none, mark.change != :same, mark.depth, mark.id))
+      .min_by(mark => (mark.default is none, mark.transforms.size > 0, mark.depth, mark.offset))
     else panic("the number is in the snippet")
 }
 
@@ -97,61 +148,87 @@ fn Model.has_chain(self, number: Int, length: Int) -> Bool {
 
 fn Model.value(self, number: Int) -> Text {
   if @entered.get(number) is some(value) { return value }
-  var alone = Model { marks: @marks, entered: @entered }
-  alone.write(@home(number).default else [], "")
+  home = @home(number)
+  left_out = shared_margin(@source, home)
+  var alone = Model { source: @source, marks: @marks, entered: @entered, left_out }
+  alone.write(home.default else [], left_out)
   alone.text
 }
 
-fn Model.write(edit self, nodes: [Node], indentation: Str) {
+fn Model.indented(self, margin: Str) -> Text {
+  @indentation + (margin.strip_prefix(@left_out) else panic("every line has what's left out"))
+}
+
+// An empty line gets `shared`, which is the margin of the default that the nodes are in.
+fn Model.write(edit self, nodes: [Node], shared: Str) {
   for node in nodes {
     match node {
-      :text(text) => @write_text(text, indentation)
-      :mark(mark) => @write_mark(mark, indentation + mark.margin)
+      :text(text) => @text.add(text)
+      :line(start) if is_empty_line(@source, start) => @text.add("\n" + @indented(shared))
+      :line(start) => @text.add("\n" + @indented(margin_at(@source, start)))
+      :mark(mark) => @write_mark(mark)
     }
   }
 }
 
-fn Model.write_mark(edit self, mark: Mark, indentation: Str) {
+fn Model.write_mark(edit self, mark: Mark) {
   start = @text.size
   copy_index = @copies.size
+  var indentation = @indented(margin_at(@source, mark.offset))
   if mark.default is some(nodes) and not @entered.has(mark.number) {
-    @write(nodes, indentation)
+    indentation = @indented(shared_margin(@source, mark))
+    @write(nodes, shared_margin(@source, mark))
   } else {
-    @write_text(changed(@value(mark.number), mark.change), indentation)
+    var shown = @value(mark.number)
+    for transform in mark.transforms { shown = changed(shown, transform) }
+    for c in shown.chars {
+      @text.push_char(c)
+      if c == '\n' { @text.add(indentation) }
+    }
   }
 
-  span = (mark.number, start, @text.size)
-  if @home(mark.number).id == mark.id {
-    @blanks.push(span)
+  place = Place {
+    number: mark.number,
+    start,
+    end: @text.size,
+    transforms: mark.transforms,
+    indentation,
+  }
+
+  if @home(mark.number).offset == mark.offset {
+    @blanks.push(place)
   } else {
-    @copies.insert(copy_index, span)
+    @copies.insert(copy_index, place)
   }
 }
 
-fn Model.write_text(edit self, text: Str, indentation: Str) {
-  for c in text.chars {
-    @text.push_char(c)
-    if c == '\n' { @text.add(indentation) }
+// What a snippet turned out to try. The test needs plenty of each.
+type Feature =
+  | circle
+  | some_removed
+  | all_visited
+  | outdented_default_kept
+  | outdented_default_overwritten
+
+fn Model.features(self, count_of_blanks: Int) -> List<Feature> {
+  var features: List<Feature> = [
+    if @blanks.size < count_of_blanks { :some_removed } else { :all_visited },
+  ]
+
+  for place in @blanks {
+    home = @home(place.number)
+    if shared_margin(@source, home) != margin_at(@source, home.offset) {
+      is_kept = not @entered.has(home.number)
+      features.push(if is_kept { :outdented_default_kept } else { :outdented_default_overwritten })
+    }
   }
+
+  features
 }
 
-fn changed(value: Str, change: Change) -> Text {
-  match change {
-    :same => value
-    :shout => unicode.upper(value)
-    :break_up => value.replace("a", "\n").trim()
-  }
-}
-
-fn spans(places: [Place]) -> List<(Int, Int, Int)> {
-  places.map(place => (place.number, place.start, place.end))
-}
-
-type Outcome = circle | some_removed | all_visited
-
-fn compare(seed: Int) -> Outcome {
+fn compare(seed: Int) -> List<Feature> {
   var sample = Sample { rng: random.new(seed) }
-  body = sample.add_nodes(0, "")
+  body = sample.add_nodes(0)
   numbers = Set.of(sample.marks.map(mark => mark.number)).keys().sorted()
   indentation = ["", "  ", "> "][sample.rng.below(3)]
   var entered = Map<Int, Text>()
@@ -159,7 +236,7 @@ fn compare(seed: Int) -> Outcome {
     if sample.rng.below(3) == 0 { entered[number] = values[sample.rng.below(values.size)] }
   }
 
-  var model = Model { marks: sample.marks, entered }
+  var model = Model { source: sample.source, marks: sample.marks, entered, indentation }
   if numbers.any(number => model.has_chain(number, numbers.size)) {
     circle = refused_circle(sample.source, entered)
     expect not circle.is_empty()
@@ -167,17 +244,18 @@ fn compare(seed: Int) -> Outcome {
       expect model.mentions(number).has(circle[(at + 1) % circle.size])
     }
 
-    return :circle
+    return [:circle]
   }
 
-  model.write(body, indentation)
+  model.write(body, "")
   expansion = expand(sample.source, indentation, entered)
-  expect expansion.text == model.text
-  expect spans(expansion.blanks)
-    == model.blanks.filter(span => span.0 > 0).sorted() + model.blanks.filter(span => span.0 == 0)
-  expect spans(expansion.copies) == model.copies
+  expect (sample.source, expansion.text) == (sample.source, model.text)
+  expect expansion.blanks
+    == model.blanks.filter(place => place.number > 0).sorted_by(place => place.number)
+      + model.blanks.filter(place => place.number == 0)
+  expect expansion.copies == model.copies
   expect expansion.values == Map.of(numbers, number => (number, model.value(number)))
-  if model.blanks.size < numbers.size { :some_removed } else { :all_visited }
+  model.features(numbers.size)
 }
 
 fn refused_circle(source: Str, entered: Map<Int, Text>) -> List<Int> {
@@ -189,8 +267,8 @@ fn refused_circle(source: Str, entered: Map<Int, Text>) -> List<Int> {
 }
 
 test "random snippets expand as the model says" {
-  outcomes = List.filled_by(3000, seed => compare(seed))
-  for outcome in Outcome.all {
-    expect outcomes.count(each_one => each_one == outcome) >= 100
-  }
+  tried = List.filled_by(5000, seed => compare(seed))
+  for feature in Feature.all { expect tried.count(features => features.has(feature)) >= 100 }
 }
+
+test "so do snippets from other seeds" (seed: Int) { expect not compare(seed).is_empty() }
