@@ -21,6 +21,7 @@
 - The blanks inside a copy have no positions of their own.
 - A snippet without `$0` has no blank 0.
 - A `$` with no digit or `{` after it, a `}` with nothing to close, and a backslash that escapes nothing are plain text.
+- A line break inside a repeated default or a chain of transformations begins a line of the snippet, like any other.
 - Only LF ends a line, so CR LF works and a lone CR doesn't. Line endings are never converted. Empty lines are indented too.
 - A multi-line default comes out as written. The leading space that all its non-empty lines share, counting the line that it begins on, isn't part of its value, and is the blank's indentation until the default is overwritten. Its empty lines get that indentation too.
 - `capitalize` and `title` leave a word that begins with a digit alone. `snake`, `kebab`, `camel` and `pascal` drop all but letters, digits and their accents.

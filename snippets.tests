@@ -195,6 +195,17 @@ test "a value gets its line's margin, whatever the default that it overwrites" {
   expect filled("\t$\{1:$\{2:a\n}}", [(2, "x\ny")]).text == "\tx\n\ty"
 }
 
+test "a repeated default is indented like any other copy" {
+  expect filled("$\{1:a}\n\t$\{1:a}", [(1, "x\ny")]).text == "x\ny\n\tx\n\ty"
+}
+
+test "a line that begins inside a repeated default or a chain has its own margin" {
+  value: [(Int, Str)] = [(2, "x\ny")]
+  expect filled("$\{1:a\n\tb}\n$\{1:a\n\tb} $2", value).text == "a\n\tb\na\n\tb x\n\ty"
+  expect filled("$\{1:a\nb}\n\t$\{3:$\{1:a\nb} $2}", value).text == "a\nb\n\ta\n\tb x\ny"
+  expect filled("$\{1\n\t|upper} $2", value).text == " x\n\ty"
+}
+
 test "an empty line doesn't take away a default's margin" {
   eol = each("\n", "\r\n")
   expect filled("\t$\{1:a{eol}{eol}\tb}").values[1] == "a{eol}{eol}b"

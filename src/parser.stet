@@ -4,14 +4,13 @@
 import scan { Scanner }
 import ./dependencies { in_dependency_order }
 import ./errors { invalid }
+import ./lines { Line, line_from, margin_bytes }
 import ./syntax { Blank, Piece, Slot, Snippet }
 import ./tokens { read_token }
 
-const margin_bytes = ascii_set(" \t")
-
 type Parser {
   input: Scanner,
-  line_margin: Str,
+  line: Line,  // The line of the latest slot or brace.
   body: List<Piece> = [],
   open: List<OpenDefault> = [],
   blanks: Map<Int, Blank> = Map(),
@@ -31,20 +30,24 @@ HomeRank is Ordered
 
 pub fn parse(source: Str) -> Snippet {
   var input = scan.new(source)
-  line_margin = input.eat_while(margin_bytes)
-  var parser = Parser { input, line_margin, body: [:text(line_margin)] }
-  while not parser.input.is_at_end() {
-    match read_token(edit parser.input) {
-      :text(text) => parser.add(:text(text))
-      :line_break => parser.start_line()
-      :slot(slot) => parser.add_slot(Slot { ..slot, margin: parser.line_margin })
-      :open(slot) => parser.open_default(Slot { ..slot, margin: parser.line_margin })
-      :close => parser.close_default()
-    }
-  }
-
+  body: List<Piece> = [:text(input.eat_while(margin_bytes))]
+  var parser = Parser { input, line: line_from(source, 0), body }
+  while not parser.input.is_at_end() { parser.read_next() }
   if parser.owner() is some(number) { fail invalid(source, parser.blanks[number].home, :unclosed) }
   Snippet { body: parser.body, blanks: in_dependency_order(source, parser.blanks) }
+}
+
+fn Parser.read_next(edit self) {
+  offset = @input.offset()
+  token = read_token(edit @input)
+  if token is :slot(_) | :open(_) | :close { @move_to_line_of(offset) }
+  match take token {
+    :text(text) => @add(:text(text))
+    :line_break => @add(:line_break(@input.eat_while(margin_bytes)))
+    :slot(slot) => @add_slot(Slot { ..slot, margin: @line.margin })
+    :open(slot) => @open_default(Slot { ..slot, margin: @line.margin })
+    :close => @close_default()
+  }
 }
 
 // The blank whose default is being read, if any.
@@ -54,13 +57,16 @@ fn Parser.add(edit self, take piece: Piece) {
   if @owner() is some(number) { @blanks[number].default.push(piece) } else { @body.push(piece) }
 }
 
-fn Parser.start_line(edit self) {
-  @line_margin = @input.eat_while(margin_bytes)
-  @add(:line_break(@line_margin))
+// This goes by the source and not by its tokens, since a line can also begin inside a repeated
+// default or a chain of transforms.
+fn Parser.move_to_line_of(edit self, offset: Size) {
+  while @line.end < offset {
+    @line = line_from(@input.text, @line.end + 1)
 
-  // Editors strip the margin from an empty line, so that says nothing about the default's.
-  is_at_end = @input.rest.bytes.starts_with("\n") or @input.rest.bytes.starts_with("\r\n")
-  if not (is_at_end and @line_margin.is_empty()) { @narrow_margin(@line_margin) }
+    // Editors strip the margin from an empty line, so that says nothing about the default's.
+    if @line.end < offset and @line.is_empty(@input.text) { continue }
+    @narrow_margin(@line.margin)
+  }
 }
 
 fn Parser.narrow_margin(edit self, margin: Str) {
@@ -82,7 +88,7 @@ fn Parser.offer_home(edit self, slot: Slot, lacks_default: Bool) {
 
   if @home_ranks.get(slot.number) is some(best) and best <= rank { return }
   @home_ranks[slot.number] = rank
-  @blanks[slot.number] = Blank { home: slot.offset, parent: @owner(), margin: @line_margin }
+  @blanks[slot.number] = Blank { home: slot.offset, parent: @owner(), margin: @line.margin }
 }
 
 fn Parser.open_default(edit self, take slot: Slot) {

@@ -7,6 +7,7 @@ import ./transforming { changed, written }
 // A line is known by the offset at which it starts in the source, and a mark by that of its $.
 type Node = text(Text) | line(Int) | mark(Mark)
 
+// A default that's repeated is a copy, so its mark has no default of its own.
 data Mark {
   offset: Int,
   number: Int,
@@ -14,6 +15,7 @@ data Mark {
   transforms: List<Transform> = [],
   default: List<Node>? = none,
   closed_at: Int = 0,
+  is_repeat: Bool = false,
 }
 
 const highest_number = 6
@@ -63,6 +65,11 @@ fn Sample.next_margin(edit self) -> Text {
 }
 
 fn Sample.add_mark(edit self, depth: Int) -> Mark {
+  closed = @marks.filter(mark => mark.default is not none)
+  if @rng.below(4) == 0 and @rng.choice(closed) is some(original) {
+    return @add_repeat(original, depth)
+  }
+
   number = @rng.below(highest_number + 1)
   var mark = Mark { offset: @source.size, number, depth }
   @source.add("$\{{number}")
@@ -72,6 +79,7 @@ fn Sample.add_mark(edit self, depth: Int) -> Mark {
     mark.default = @add_nodes(depth + 1)
   } else {
     for _ in 0..@rng.below(3) {
+      if @rng.below(8) == 0 { @source.add("\n" + margins[@rng.below(margins.size)]) }
       transform = @next_transform()
       @source.add(written(transform))
       mark.transforms.push(transform)
@@ -80,6 +88,21 @@ fn Sample.add_mark(edit self, depth: Int) -> Mark {
 
   mark.closed_at = @source.size
   @source.add(`}`)
+  @marks.push(mark)
+  mark
+}
+
+fn Sample.add_repeat(edit self, original: Mark, depth: Int) -> Mark {
+  offset = @source.size
+  @source.add(copy @source[original.offset..original.closed_at + 1])
+  mark = Mark {
+    offset,
+    number: original.number,
+    depth,
+    closed_at: @source.size - 1,
+    is_repeat: true,
+  }
+
   @marks.push(mark)
   mark
 }
@@ -209,6 +232,9 @@ type Feature =
   | all_visited
   | outdented_default_kept
   | outdented_default_overwritten
+  | repeat_with_margin
+  | lines_in_repeat
+  | lines_in_chain
 
 fn Model.features(self, count_of_blanks: Int) -> List<Feature> {
   var features: List<Feature> = [
@@ -220,6 +246,16 @@ fn Model.features(self, count_of_blanks: Int) -> List<Feature> {
     if shared_margin(@source, home) != margin_at(@source, home.offset) {
       is_kept = not @entered.has(home.number)
       features.push(if is_kept { :outdented_default_kept } else { :outdented_default_overwritten })
+    }
+  }
+
+  for mark in @marks.filter(mark => mark.default is none) {
+    if mark.is_repeat and margin_at(@source, mark.offset) != "" {
+      features.push(:repeat_with_margin)
+    }
+
+    if margin_at(@source, mark.closed_at) != margin_at(@source, mark.offset) {
+      features.push(if mark.is_repeat { :lines_in_repeat } else { :lines_in_chain })
     }
   }
 
