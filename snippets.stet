@@ -7,6 +7,7 @@ pub module
 
 import system
 import ./src/budget { Budget }
+import ./src/dependencies { dependency_order, has_circle, is_circle }
 import ./src/errors
 import ./src/filling { Form, fill }
 import ./src/layout { lay_out }
@@ -79,7 +80,22 @@ pub fn expand(
 
   claim if succeeds { is_in_visiting_order(result.order()) }
 
+  // A snippet whose notation can be read is invalid exactly when it has a circle, whatever has been
+  // entered. The circle that's reported is a real one.
+  claim if parser.parse(source) returns parsed {
+    (fails InvalidSnippet) == has_circle(parsed.blanks)
+      and if fails InvalidSnippet { problem, .. } {
+        problem is :circle(circle) and is_circle(parsed.blanks, circle)
+      }
+  }
+
+  // Values are only refused for a number that was entered, and that the snippet doesn't have.
+  claim if parser.parse(source) returns parsed {
+    if fails UnknownBlank { number } { entered.has(number) and not parsed.blanks.has(number) }
+  }
+
   snippet = parser.parse(source)
+  numbers = dependency_order(source, snippet.blanks)
   for number, _ in entered {
     if not snippet.blanks.has(number) { fail UnknownBlank { number } }
   }
@@ -87,7 +103,7 @@ pub fn expand(
   prove every number, _ in entered { snippet.blanks.has(number) }
   var budget = Budget.new(max_size)
   form = Form { snippet, entered }
-  filled = fill(form, edit budget)
+  filled = fill(form, numbers, edit budget)
   prove every number, value in entered { filled.values.get(number) == value }
   prove every number, parts in filled.defaults {
     blank = snippet.blanks[number]
@@ -95,7 +111,7 @@ pub fn expand(
       and form.is_filled_in(blank.default, blank.margin, filled.values[number], filled.values)
   }
 
-  visited = visited_blanks(snippet.blanks, entered)
+  visited = visited_blanks(snippet.blanks, numbers, entered)
   showing_default = visited.filter(number => not entered.has(number))
   places = lay_out(form, filled, showing_default, indentation, edit budget)
   order = visiting_order(visited)

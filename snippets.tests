@@ -109,6 +109,12 @@ test "a circle is refused, even if a value would break it" {
     == "line 1, column 9: defaults depend on each other in a circle: $3 -> $1 -> $2 -> $3"
 }
 
+test "a chain of defaults can be of any length, and so can a circle" {
+  chain = List.filled_by(20_000, n => "$\{{n}:${n + 1}}").join("")
+  expect filled(chain + `${20000:x}`).text == "x".repeat(20_001)
+  expect filled(chain + `${20000:$7}`) fails InvalidSnippet { problem: :circle([7, 8, ..]), .. }
+}
+
 test "two routes to the same blank aren't a circle" {
   expect filled(`${1:$2$3} ${2:$4} ${3:$4} ${4:x}`).text == "xx x x x"
 }

@@ -1,5 +1,6 @@
 // Works out every blank's value, and what each piece of a snippet shows.
 import ./budget { Budget }
+import ./dependencies { is_dependency_order }
 import ./indenting { indented, with_indentation, without_margin }
 import ./syntax { Piece, Snippet }
 import ./transforms { transformed, under }
@@ -11,7 +12,8 @@ pub data Form { snippet: read Snippet, entered: read Map<Int, Text> }
 // default that hasn't been overwritten.
 pub data Filled { values: Map<Int, Text>, defaults: Map<Int, List<Text>>, body: List<Text> }
 
-pub fn fill(form: Form, edit budget: Budget) -> Filled {
+pub fn fill(form: Form, numbers: [Int], edit budget: Budget) -> Filled {
+  proved require is_dependency_order(form.snippet.blanks, numbers)
   claim if succeeds { result.is_current(form) }
   claim if succeeds {
     every number, _ in form.snippet.blanks {
@@ -24,21 +26,17 @@ pub fn fill(form: Form, edit budget: Budget) -> Filled {
   }
 
   var values = Map<Int, Text>(), defaults = Map<Int, List<Text>>()
-  for number, blank in form.snippet.blanks {
-    invariant every done, _ in values { not _rest.has(done) }
+  for index, number in numbers {
+    invariant every other: Int { values.has(other) == numbers[..index].has(other) }
     invariant form.are_current(defaults, values)
-    invariant every done, _ in form.snippet.blanks {
-      _rest.has(done)
-        or if form.entered.has(done) {
-          values.get(done) == form.entered.get(done)
-        } else {
-          defaults.has(done)
-        }
+    invariant every done, value in values {
+      if form.entered.has(done) { form.entered.get(done) == value } else { defaults.has(done) }
     }
 
     if form.entered.get(number) is some(value) {
       values[number] = value
     } else {
+      blank = form.snippet.blanks[number]
       parts = form.fill_pieces(blank.default, blank.margin, values, edit budget)
       values[number] = parts.join("")
       defaults[number] = parts

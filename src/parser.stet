@@ -2,7 +2,6 @@
 //
 // Open defaults are kept in a list and not on the call stack, so they can nest to any depth.
 import scan { Scanner }
-import ./dependencies { in_dependency_order }
 import ./errors { invalid }
 import ./lines { Line, line_from, margin_bytes }
 import ./syntax { Blank, Piece, Slot, Snippet }
@@ -34,7 +33,7 @@ pub fn parse(source: Str) -> Snippet {
   var parser = Parser { input, line: line_from(source, 0), body }
   while not parser.input.is_at_end() { parser.read_next() }
   if parser.owner() is some(number) { fail invalid(source, parser.blanks[number].home, :unclosed) }
-  Snippet { body: parser.body, blanks: in_dependency_order(source, parser.blanks) }
+  Snippet { body: parser.body, blanks: parser.blanks }
 }
 
 fn Parser.read_next(edit self) {

@@ -1,7 +1,6 @@
 // What a snippet is made of, once it has been read. It borrows the snippet's source.
 import ./transforms { Transform }
 
-// Each blank comes after all the blanks that its default mentions.
 pub data Snippet { body: List<Piece>, blanks: Map<Int, Blank> }
 
 // A line break comes with the next line's margin, which is the spaces and tabs that it begins with.

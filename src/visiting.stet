@@ -1,8 +1,14 @@
 // Decides which blanks are visited, and in what order.
+import ./dependencies { is_dependency_order }
 import ./syntax { Blank }
 
 // Returns the blanks that haven't gone with an overwritten default, each after its parent.
-pub fn visited_blanks(blanks: Map<Int, Blank>, entered: Map<Int, Text>) -> List<Int> {
+pub fn visited_blanks(
+  blanks: Map<Int, Blank>,
+  numbers: [Int],
+  entered: Map<Int, Text>,
+) -> List<Int> {
+  proved require is_dependency_order(blanks, numbers)
   claim every number in result { blanks.has(number) }
   claim every number, blank in blanks { result.has(number) == is_reached(blank, result, entered) }
   claim result.all_distinct(number => number)
@@ -10,7 +16,6 @@ pub fn visited_blanks(blanks: Map<Int, Blank>, entered: Map<Int, Text>) -> List<
   var is_visited = Map<Int, Bool>(), visited = List<Int>()
 
   // A default mentions the blanks nested in it, so going backwards reaches a parent first.
-  numbers = blanks.keys()
   for index, number in reverse numbers {
     invariant every done, _ in is_visited { blanks.has(done) }
     invariant every i in 0..numbers.size { is_visited.has(numbers[i]) == (i >= index) }
