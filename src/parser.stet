@@ -3,16 +3,15 @@
 // Open defaults are kept in a list and not on the call stack, so they can nest to any depth.
 import scan { Scanner }
 import ./errors { invalid }
-import ./lines { Line, line_from, margin_bytes }
-import ./syntax { Blank, Piece, Slot, Snippet }
+import ./lines { Line, line_from, margin_at, margin_bytes }
+import ./syntax { Address, Blank, Piece, Slot, Snippet }
 import ./tokens { read_token }
 
 type Parser {
   input: Scanner,
   line: Line,  // The line of the latest slot or brace.
-  body: List<Piece> = [],
+  snippet: Snippet,
   open: List<OpenDefault> = [],
-  blanks: Map<Int, Blank> = Map(),
   home_ranks: Map<Int, HomeRank> = Map(),
   written_defaults: Map<Int, Str> = Map(),  // The source of each closed default, with its brace.
 }
@@ -28,22 +27,38 @@ type HomeRank { lacks_default: Bool, is_transformed: Bool, depth: Size }
 HomeRank is Ordered
 
 pub fn parse(source: Str) -> Snippet {
+  claim if succeeds { result.is_well_formed(source) }
+
   var input = scan.new(source)
-  body: List<Piece> = [:text(input.eat_while(margin_bytes))]
-  var parser = Parser { input, line: line_from(source, 0), body }
-  while not parser.input.is_at_end() { parser.read_next() }
-  if parser.owner() is some(number) { fail invalid(source, parser.blanks[number].home, :unclosed) }
-  Snippet { body: parser.body, blanks: parser.blanks }
+  snippet = Snippet { body: [:text(input.eat_while(margin_bytes))], blanks: Map() }
+  var parser = Parser { input, line: line_from(source, 0), snippet }
+  while not parser.input.is_at_end() {
+    invariant parser.input.text == source and parser.is_right(parser.input.offset())
+
+    parser.read_next()
+  }
+
+  if parser.owner() is some(number) {
+    fail invalid(source, parser.snippet.blanks[number].home, :unclosed)
+  }
+
+  parser.snippet
 }
 
 fn Parser.read_next(edit self) {
+  proved require @is_right(@input.offset())
+  claim if succeeds {
+    @is_right(@input.offset()) and @input.text == old @input.text
+  }
+
   offset = @input.offset()
   token = read_token(edit @input)
   if token is :slot(_) | :open(_) | :close { @move_to_line_of(offset) }
+  prove @is_right(offset)
   match take token {
-    :text(text) => @add(:text(text))
-    :line_break => @add(:line_break(@input.eat_while(margin_bytes)))
-    :slot(slot) => @add_slot(Slot { ..slot, margin: @line.margin })
+    :text(text) => @add_text(:text(text))
+    :line_break => @add_text(:line_break(@input.eat_while(margin_bytes)))
+    :slot(slot) => @add_slot(Slot { ..slot, margin: @line.margin }, lacks_default: true)
     :open(slot) => @open_default(Slot { ..slot, margin: @line.margin })
     :close => @close_default()
   }
@@ -52,64 +67,143 @@ fn Parser.read_next(edit self) {
 // The blank whose default is being read, if any.
 fn Parser.owner(self) -> Int? { @open.last()?.number }
 
-fn Parser.add(edit self, take piece: Piece) {
-  if @owner() is some(number) { @blanks[number].default.push(piece) } else { @body.push(piece) }
+fn Parser.add_text(edit self, take piece: Piece) {
+  proved require @is_right(@input.offset()) and piece is not :slot(_)
+  claim @is_right(@input.offset()) and identical(@input, old @input)
+
+  @snippet.add(@owner(), piece)
 }
 
 // This goes by the source and not by its tokens, since a line can also begin inside a repeated
 // default or a chain of transforms.
 fn Parser.move_to_line_of(edit self, offset: Size) {
+  proved require @is_right(offset) and offset <= @input.text.size
+  claim @is_right(offset) and @line.margin == margin_at(@input.text, offset)
+  claim identical(@input, old @input)
+
   while @line.end < offset {
+    invariant @is_right_but_for_line(offset) and identical(@input, old @input)
+    invariant @line.is_in(@input.text) and @line.start <= offset
+    invariant @line.end < offset or @snippet.margin_in(@owner()).is_prefix_of(@line.margin)
+
     @line = line_from(@input.text, @line.end + 1)
 
     // Editors strip the margin from an empty line, so that says nothing about the default's.
     if @line.end < offset and @line.is_empty(@input.text) { continue }
-    @narrow_margin(@line.margin)
+    @snippet.narrow_margin(@owner(), @line.margin)
   }
 }
 
-fn Parser.narrow_margin(edit self, margin: Str) {
-  number = @owner() else return
-  @blanks[number].margin = @blanks[number].margin.common_prefix(margin)
-}
+fn Parser.add_slot(edit self, take slot: Slot, lacks_default: Bool) {
+  proved require @is_right(slot.offset) and @is_next(slot)
+  proved require lacks_default or (slot.transforms.is_empty() and not @has_default(slot.number))
+  claim @is_right(@input.offset()) and identical(@input, old @input) and @open == old @open
+  claim if not lacks_default {
+    @has_default(slot.number)
+      and @snippet.blanks[slot.number].parent == @owner()
+      and @snippet.blanks[slot.number].margin == @line.margin
+  }
 
-fn Parser.add_slot(edit self, take slot: Slot) {
-  @offer_home(slot, lacks_default: true)
-  @add(:slot(slot))
-}
-
-fn Parser.offer_home(edit self, slot: Slot, lacks_default: Bool) {
   rank = HomeRank {
     lacks_default,
     is_transformed: not slot.transforms.is_empty(),
     depth: @open.size,
   }
 
-  if @home_ranks.get(slot.number) is some(best) and best <= rank { return }
-  @home_ranks[slot.number] = rank
-  @blanks[slot.number] = Blank { home: slot.offset, parent: @owner(), margin: @line.margin }
+  spec before = @snippet
+  spec at = Address { owner: @owner(), index: @snippet.pieces_of(@owner()).size }
+  spec added = slot
+  is_beaten = @home_ranks.get(slot.number) is some(best) and best <= rank
+  if not is_beaten {
+    prove not @has_default(slot.number)
+    @home_ranks[slot.number] = rank
+    @snippet.blanks[slot.number] = Blank {
+      home: slot.offset,
+      parent: @owner(),
+      margin: @line.margin,
+    }
+
+    prove every other: Address { identical(@snippet.slot_at(other), before.slot_at(other)) }
+  }
+
+  @snippet.add(@owner(), :slot(slot))
+  prove identical(@snippet.slot_at(at), some(added))
+  prove every other: Address {
+    other == at or identical(@snippet.slot_at(other), before.slot_at(other))
+  }
+
+  prove before.slot_at(at) is none
+  prove @snippet.has_distinct_offsets()
+  prove @snippet.blanks_have_homes()
+  prove @snippet.slots_have_blanks()
+  prove @snippet.has_margins_of(@input.text)
+}
+
+fn Parser.has_default(self, number: Int) -> Bool {
+  @home_ranks.get(number) is some(rank) and not rank.lacks_default
 }
 
 fn Parser.open_default(edit self, take slot: Slot) {
-  if @home_ranks.get(slot.number) is some(rank) and not rank.lacks_default {
-    // Editors' snippets often repeat a default word for word. Of two that differ, one would be
-    // lost.
-    if @written_defaults.get(slot.number) is some(written) and @input.eat(written) {
-      return @add_slot(slot)
-    }
-
-    fail invalid(@input.text, slot.offset, :two_defaults(slot.number))
+  proved require @is_right(slot.offset) and @is_next(slot) and slot.transforms.is_empty()
+  claim if succeeds {
+    @is_right(@input.offset()) and @input.text == old @input.text
   }
 
-  @offer_home(slot, lacks_default: false)
   number = slot.number
-  @add(:slot(slot))
-  @open.push(OpenDefault { number, start: @input.offset() })
+  if not @has_default(number) {
+    @add_slot(slot, lacks_default: false)
+    @open.push(OpenDefault { number, start: @input.offset() })
+  } else if @written_defaults.get(number) is some(written) and @input.eat(written) {
+    // Editors' snippets often repeat a default word for word.
+    @add_slot(slot, lacks_default: true)
+  } else {
+    // Of two defaults that differ, one would be lost.
+    fail invalid(@input.text, slot.offset, :two_defaults(number))
+  }
 }
 
 // A brace that has nothing to close is plain text.
 fn Parser.close_default(edit self) {
-  OpenDefault { number, start } = @open.pop() else return @add(:text(`}`))
+  proved require @is_right(@input.offset())
+  claim @is_right(@input.offset()) and identical(@input, old @input)
+
+  OpenDefault { number, start } = @open.pop() else return @add_text(:text(`}`))
   @written_defaults[number] = @input.text_since(start)
-  @narrow_margin(@blanks[number].margin)
+  @snippet.narrow_margin(@owner(), @snippet.blanks[number].margin)
+}
+
+// What holds between tokens, when all the slots so far are before the offset.
+spec fn Parser.is_right(self, offset: Int) -> Bool {
+  @is_right_but_for_line(offset)
+    and @line.is_in(@input.text)
+    and @line.start <= offset
+    and @snippet.margin_in(@owner()).is_prefix_of(@line.margin)
+}
+
+spec fn Parser.is_right_but_for_line(self, offset: Int) -> Bool {
+  @snippet.is_linked()
+    and @snippet.has_margins_of(@input.text)
+    and @snippet.has_nested_margins(@open.map(open => open.number))
+    and (every at: Address {
+      if @snippet.slot_at(at) is some(slot) {
+        slot.offset < offset
+          and if @has_default(slot.number) and @snippet.blanks[slot.number].home == slot.offset {
+            slot.transforms.is_empty()
+          }
+      }
+    })
+    and (every number, _ in @home_ranks { @snippet.blanks.has(number) })
+    and (every number, blank in @snippet.blanks {
+      @has_default(number) or blank.default.is_empty()
+    })
+    and every i, open in @open {
+      @has_default(open.number) and @snippet.blanks[open.number].parent == @open.get(i - 1)?.number
+    }
+}
+
+// Whether a slot is the one that has just been read.
+spec fn Parser.is_next(self, slot: Slot) -> Bool {
+  slot.offset < @input.offset()
+    and slot.margin == @line.margin
+    and slot.margin == margin_at(@input.text, slot.offset)
 }

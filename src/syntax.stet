@@ -1,4 +1,5 @@
 // What a snippet is made of, once it has been read. It borrows the snippet's source.
+import ./lines { margin_at }
 import ./transforms { Transform }
 
 pub data Snippet { body: List<Piece>, blanks: Map<Int, Blank> }
@@ -37,4 +38,107 @@ pub spec fn Snippet.due_margin(self, slot: Slot, entered: Map<Int, Text>) -> [u8
   if entered.has(slot.number) { return slot.margin }
   blank = @blanks.get(slot.number) else return slot.margin
   if blank.home == slot.offset { blank.margin } else { slot.margin }
+}
+
+// From here on, an owner is the blank whose default some pieces are in, or none for the body.
+pub fn Snippet.add(edit self, owner: Int?, take piece: Piece) {
+  claim every at: Address {
+    identical(
+      @slot_at(at),
+      if at.owner == owner
+          and at.index == (old self).pieces_of(owner).size
+          and piece is :slot(slot) {
+        some(slot)
+      } else {
+        (old self).slot_at(at)
+      },
+    )
+  }
+
+  if owner is some(number) { @blanks[number].default.push(piece) } else { @body.push(piece) }
+}
+
+pub fn Snippet.narrow_margin(edit self, owner: Int?, margin: Str) {
+  claim every at: Address { identical(@slot_at(at), (old self).slot_at(at)) }
+
+  number = owner else return
+  @blanks[number].margin = @blanks[number].margin.common_prefix(margin)
+}
+
+pub spec fn Snippet.pieces_of(self, owner: Int?) -> [Piece] {
+  number = owner else return @body
+  blank = @blanks.get(number) else return []
+  blank.default
+}
+
+pub spec fn Snippet.margin_in(self, owner: Int?) -> [u8] {
+  number = owner else return []
+  blank = @blanks.get(number) else return []
+  blank.margin
+}
+
+// Where a piece is in a snippet.
+pub spec data Address { owner: Int?, index: Int }
+
+pub spec fn Snippet.slot_at(self, at: Address) -> Slot? {
+  if @pieces_of(at.owner).get(at.index) is some(:slot(slot)) { slot } else { none }
+}
+
+// Whether every slot has a blank and an offset of its own, and every blank's home is in its parent.
+pub spec fn Snippet.is_linked(self) -> Bool {
+  @slots_have_blanks() and @blanks_have_homes() and @has_distinct_offsets()
+}
+
+pub spec fn Snippet.slots_have_blanks(self) -> Bool {
+  every at: Address {
+    if @slot_at(at) is some(slot) {
+      @blanks.get(slot.number) is some(blank)
+        and if blank.home == slot.offset {
+          blank.parent == at.owner and (slot.transforms.is_empty() or blank.default.is_empty())
+        }
+    }
+  }
+}
+
+pub spec fn Snippet.blanks_have_homes(self) -> Bool {
+  every number, blank in @blanks {
+    any at: Address {
+      @slot_at(at) is some(slot) and slot.number == number and slot.offset == blank.home
+    }
+  }
+}
+
+pub spec fn Snippet.has_distinct_offsets(self) -> Bool {
+  every at: Address {
+    every other: Address {
+      if @slot_at(at) is some(a) and @slot_at(other) is some(b) and a.offset == b.offset {
+        at == other
+      }
+    }
+  }
+}
+
+// Whether every slot has the margin of its line in the source. That begins with the margin of the
+// default that it's in, and with that of its own default.
+pub spec fn Snippet.has_margins_of(self, source: [u8]) -> Bool {
+  every at: Address {
+    if @slot_at(at) is some(slot) {
+      slot.margin == margin_at(source, slot.offset)
+        and @margin_in(at.owner).is_prefix_of(slot.margin)
+        and if @blanks.get(slot.number) is some(blank) and blank.home == slot.offset {
+          blank.margin.bytes.is_prefix_of(slot.margin)
+        }
+    }
+  }
+}
+
+// Whether every default's margin begins with that of the default around it, apart from some.
+pub spec fn Snippet.has_nested_margins(self, apart_from: [Int]) -> Bool {
+  every number, blank in @blanks {
+    apart_from.has(number) or @margin_in(blank.parent).is_prefix_of(blank.margin)
+  }
+}
+
+pub spec fn Snippet.is_well_formed(self, source: [u8]) -> Bool {
+  @is_linked() and @has_margins_of(source) and @has_nested_margins([])
 }

@@ -13,6 +13,13 @@ const special = ascii_set("$\\}\n")
 
 // Consumes one token, which is at least one byte unless the input has ended.
 pub fn read_token(edit input: Scanner) -> Token {
+  claim has_moved_on(input, old input)
+  claim if succeeds and result is :slot(slot) | :open(slot) {
+    slot.offset == old input.offset() and slot.offset < input.offset()
+  }
+
+  claim if succeeds and result is :open(slot) { slot.transforms.is_empty() }
+
   offset = input.offset()
   if input.eat(`\`) { return :text(read_escape(edit input)) }
   if input.eat(`}`) { return :close }
@@ -34,6 +41,10 @@ fn read_escape(edit input: Scanner) -> Str {
 
 // Reads what follows the "${" at the given offset.
 fn read_braced(edit input: Scanner, offset: Size) -> Token {
+  claim has_moved_on(input, old input)
+  claim if succeeds and result is :slot(slot) | :open(slot) { slot.offset == offset }
+  claim if succeeds and result is :open(slot) { slot.transforms.is_empty() }
+
   number = read_number(edit input)
   if input.eat(":") { return :open(Slot { number, offset }) }
 
@@ -45,6 +56,8 @@ fn read_braced(edit input: Scanner, offset: Size) -> Token {
 
 // From here on, `opened_at` is the offset of the blank that's being read.
 fn read_transform(edit input: Scanner, opened_at: Size) -> Transform {
+  claim has_moved_on(input, old input)
+
   _ = input.skip_to_token()
   offset = input.offset()
   name = input.eat_while(name_bytes)
@@ -64,6 +77,8 @@ fn read_transform(edit input: Scanner, opened_at: Size) -> Transform {
 }
 
 fn read_quoted(edit input: Scanner, opened_at: Size) -> Text {
+  claim has_moved_on(input, old input)
+
   quote = ["'", `"`].first_where(mark => input.eat_token(mark)) else fail stuck(input, opened_at)
   var text = ""
   while not input.eat(quote) {
@@ -97,4 +112,8 @@ fn read_number(edit input: Scanner) -> Int {
   written = input.eat_while(digits)
   if written.is_empty() { fail invalid(input.text, offset, :expected_number) }
   written.to_int() else fail invalid(input.text, offset, :number_too_large)
+}
+
+spec fn has_moved_on(input: Scanner, before: Scanner) -> Bool {
+  input.text == before.text and input.offset() >= before.offset()
 }
