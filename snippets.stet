@@ -9,7 +9,9 @@ import system
 import ./src/budget { Budget }
 import ./src/dependencies { dependency_order, has_circle, is_circle }
 import ./src/errors
-import ./src/filling { Form, fill }
+import ./src/filling { fill, parts_join }
+import ./src/form { Form }
+import ./src/indenting { with_indentation }
 import ./src/layout { lay_out }
 import ./src/parser
 import ./src/transforms
@@ -59,15 +61,15 @@ pub fn expand(
     every number, value in entered { result.values.get(number) == value }
   }
 
-  // Any other blank's value is its default, filled in with the current values.
+  // Any other blank's value is its default, filled in with the current values, and the text is the
+  // whole snippet, filled in and indented.
   claim if succeeds and parser.parse(source) returns parsed {
-    every number, blank in parsed.blanks {
-      entered.has(number)
-        or (result.values.get(number) is some(value)
-          and Form { snippet: parsed, entered }.is_filled_in(
-            blank.default, blank.margin, value, result.values,
-          ))
-    }
+    form = Form { source, snippet: parsed, indentation, entered }
+    (every number: Int { result.values.has(number) == parsed.blanks.has(number) })
+      and (every number, value in result.values {
+        entered.has(number) or value == form.filled_in(number, result.values)
+      })
+      and result.text == with_indentation(form.filled_in(none, result.values), indentation)
   }
 
   // The blanks that are visited are exactly those that no overwritten default has taken away.
@@ -102,18 +104,19 @@ pub fn expand(
 
   prove every number, _ in entered { snippet.blanks.has(number) }
   var budget = Budget.new(max_size)
-  form = Form { snippet, entered }
+  form = Form { source, snippet, indentation, entered }
   filled = fill(form, numbers, edit budget)
   prove every number, value in entered { filled.values.get(number) == value }
+  proof parts_join(form, none, filled.body, filled.body.size, filled.values)
   prove every number, parts in filled.defaults {
-    blank = snippet.blanks[number]
-    form.all_show(blank.default, blank.margin, parts, filled.values)
-      and form.is_filled_in(blank.default, blank.margin, filled.values[number], filled.values)
+    filled.values[number] == form.filled_in(number, filled.values)
+  } by {
+    parts_join(form, number, parts, parts.size, filled.values)
   }
 
   visited = visited_blanks(snippet.blanks, numbers, entered)
   showing_default = visited.filter(number => not entered.has(number))
-  places = lay_out(form, filled, showing_default, indentation, edit budget)
+  places = lay_out(form, filled, showing_default, edit budget)
   order = visiting_order(visited)
   blanks = order.map(number => places.homes[number])
   prove blanks.map(blank => blank.number) == order

@@ -1,8 +1,9 @@
 // Puts the expanded text together, and finds where each blank and each copy is in it.
 import ./budget { Budget }
-import ./filling { Filled, Form }
+import ./filling { Filled, all_show }
+import ./form { Form }
 import ./indenting { indented, indented_size, indenting_twice, with_indentation }
-import ./syntax { Piece }
+import ./syntax { Address }
 import ./transforms { Transform, under }
 
 // Where a blank or a copy is. `text[start..end]`, in bytes, is the blank's value under the
@@ -25,62 +26,48 @@ pub data Layout {
 }
 
 // `showing_default` has the blanks whose defaults are in the text, each after its parent.
-pub fn lay_out(
-  form: Form,
-  filled: Filled,
-  showing_default: [Int],
-  indentation: Str,
-  edit budget: Budget,
-) -> Layout {
-  proved require filled.is_current(form)
+pub fn lay_out(form: Form, filled: Filled, showing_default: [Int], edit budget: Budget) -> Layout {
+  proved require form.snippet.is_well_formed(form.source) and filled.is_current(form)
   claim if succeeds {
     result.is_right() and identical(result.values, filled.values)
   }
 
   claim if succeeds {
-    result.text == with_indentation(filled.body.join(""), indentation)
+    result.text == with_indentation(filled.body.join(""), form.indentation)
   }
 
-  text = indented(filled.body.join(""), indentation, edit budget)
+  text = indented(filled.body.join(""), form.indentation, edit budget)
   var layout = Layout { text, values: filled.values }
-  layout.add(form, form.snippet.body, "", filled.body, 0, indentation, edit budget)
+  layout.add(form, none, filled.body, 0, form.indentation, edit budget)
   for number in showing_default {
     invariant layout.is_right() and identical(layout.values, filled.values)
 
-    blank = form.snippet.blanks[number]
-    if blank.default.is_empty() { continue }
+    if form.snippet.blanks[number].default.is_empty() { continue }
     home = layout.homes[number]
     if not home.transforms.is_empty() { panic("a slot that has a default has no transforms") }
-    layout.add(
-      form,
-      blank.default,
-      blank.margin,
-      filled.defaults[number],
-      home.start,
-      home.indentation,
-      edit budget,
-    )
+    layout.add(form, number, filled.defaults[number], home.start, home.indentation, edit budget)
   }
 
   layout
 }
 
-// Adds the slots among some pieces, whose texts are `parts` before they're indented, and begin at
-// `start`.
+// Adds the slots among an owner's pieces, whose texts are `parts` before they're indented, and
+// begin at `start`.
 fn Layout.add(
   edit self,
   form: Form,
-  pieces: [Piece],
-  outer: Str,
+  owner: Int?,
   parts: [Text],
   start: Size,
   indentation: Str,
   edit budget: Budget,
 ) {
-  proved require @is_right() and form.all_show(pieces, outer, parts, @values)
+  proved require form.snippet.is_well_formed(form.source)
+  proved require @is_right() and all_show(form, owner, parts, @values)
   proved require appears_at(@text, with_indentation(parts.join(""), indentation), start)
   claim @is_right() and @text == old @text and identical(@values, old @values)
 
+  (pieces, outer) = form.snippet.contents_of(owner)
   var at = start
   for index, piece in pieces {
     invariant at == start + with_indentation(parts[..index].join(""), indentation).size
@@ -88,9 +75,10 @@ fn Layout.add(
     proof part_appears(@text, parts, index, indentation, start)
     end = at + indented_size(parts[index], indentation)
     if piece is :slot(slot) {
-      margin = form.snippet.margin_of(slot, form.entered).trim_prefix(outer)
+      prove identical(form.snippet.slot_at(Address { owner, index }), some(slot))
+      prove form.margin_of(slot) == form.due_margin(slot)
+      margin = form.margin_of(slot).trim_prefix(outer)
       budget.spend(indentation.size + margin.size)
-      if margin.has('\n') { panic("a margin has only spaces and tabs") }
       proof indenting_twice(under(@values[slot.number], slot.transforms), margin, indentation)
       place = Place {
         number: slot.number,

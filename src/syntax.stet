@@ -20,26 +20,6 @@ pub data Blank {
   default: List<Piece> = [],
 }
 
-// The margin that goes before each line of what a slot shows, but the first. That's its line's,
-// except that a default gets back just what its value left out, and so comes out as it was written.
-pub fn Snippet.margin_of(self, slot: Slot, entered: Map<Int, Text>) -> Str {
-  claim result == @due_margin(slot, entered)
-
-  blank = @blanks[slot.number]
-  if blank.home == slot.offset and not entered.has(slot.number) {
-    blank.margin
-  } else {
-    slot.margin
-  }
-}
-
-// The same for claims, which also have to allow for a slot with no blank.
-pub spec fn Snippet.due_margin(self, slot: Slot, entered: Map<Int, Text>) -> [u8] {
-  if entered.has(slot.number) { return slot.margin }
-  blank = @blanks.get(slot.number) else return slot.margin
-  if blank.home == slot.offset { blank.margin } else { slot.margin }
-}
-
 // From here on, an owner is the blank whose default some pieces are in, or none for the body.
 pub fn Snippet.add(edit self, owner: Int?, take piece: Piece) {
   claim every at: Address {
@@ -56,6 +36,13 @@ pub fn Snippet.add(edit self, owner: Int?, take piece: Piece) {
   }
 
   if owner is some(number) { @blanks[number].default.push(piece) } else { @body.push(piece) }
+}
+
+// An owner's pieces and its margin.
+pub fn Snippet.contents_of(self, owner: Int?) -> ([Piece], Str) {
+  number = owner else return (@body, "")
+  blank = @blanks[number]
+  (blank.default, blank.margin)
 }
 
 pub fn Snippet.narrow_margin(edit self, owner: Int?, margin: Str) {
@@ -82,6 +69,10 @@ pub spec data Address { owner: Int?, index: Int }
 
 pub spec fn Snippet.slot_at(self, at: Address) -> Slot? {
   if @pieces_of(at.owner).get(at.index) is some(:slot(slot)) { slot } else { none }
+}
+
+pub spec fn Snippet.is_home(self, slot: Slot) -> Bool {
+  @blanks.get(slot.number) is some(blank) and blank.home == slot.offset
 }
 
 // Whether every slot has a blank and an offset of its own, and every blank's home is in its parent.

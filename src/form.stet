@@ -1,0 +1,51 @@
+// A snippet with all that its caller supplied, and what its pieces are then meant to show.
+import ./indenting { with_indentation, without_margin }
+import ./lines { margin_at }
+import ./syntax { Piece, Slot, Snippet }
+import ./transforms { under }
+
+pub data Form { source: Str, snippet: read Snippet, indentation: Str, entered: read Map<Int, Text> }
+
+// The margin that goes before each line of what a slot shows, but the first. That's its line's,
+// except that a default gets back just what its value left out, and so comes out as it was written.
+pub fn Form.margin_of(self, slot: Slot) -> Str {
+  blank = @snippet.blanks[slot.number]
+  if blank.home == slot.offset and not @entered.has(slot.number) {
+    blank.margin
+  } else {
+    slot.margin
+  }
+}
+
+// The same for claims, which take it from the source and not from the parser.
+pub spec fn Form.due_margin(self, slot: Slot) -> [u8] {
+  if @snippet.is_home(slot) and not @entered.has(slot.number) {
+    @snippet.margin_in(slot.number)
+  } else {
+    margin_at(@source, slot.offset)
+  }
+}
+
+// An owner's pieces, filled in with these values.
+pub spec fn Form.filled_in(self, owner: Int?, values: Map<Int, Text>) -> [u8] {
+  @filled_up_to(owner, @snippet.pieces_of(owner).size, values)
+}
+
+pub spec fn Form.filled_up_to(self, owner: Int?, count: Int, values: Map<Int, Text>) -> [u8] {
+  decreases max(count, 0)
+
+  piece = @snippet.pieces_of(owner).get(count - 1) else return []
+  @filled_up_to(owner, count - 1, values) + @shown(piece, @snippet.margin_in(owner), values)
+}
+
+// What a piece shows, in a default whose margin is `outer`.
+pub spec fn Form.shown(self, piece: Piece, outer: [u8], values: Map<Int, Text>) -> [u8] {
+  match piece {
+    :text(text) => text
+    :line_break(margin) => "\n" + without_margin(margin, outer)
+    :slot(slot) => {
+      value = values.get(slot.number) else return []
+      with_indentation(under(value, slot.transforms), without_margin(@due_margin(slot), outer))
+    }
+  }
+}
