@@ -12,8 +12,9 @@ import ./src/errors
 import ./src/filling { fill, parts_join }
 import ./src/form { Form }
 import ./src/indenting { with_indentation }
-import ./src/layout { lay_out }
+import ./src/layout { lay_out, layout_is_reported }
 import ./src/parser
+import ./src/places { are_all_copies, are_homes }
 import ./src/transforms
 import ./src/visiting { is_in_visiting_order, is_reached, visited_blanks, visiting_order }
 
@@ -21,7 +22,7 @@ pub type InvalidSnippet = errors.InvalidSnippet
 pub type Problem = errors.Problem
 pub type TooLarge = errors.TooLarge
 pub type UnknownBlank = errors.UnknownBlank
-pub type Place = layout.Place
+pub type Place = places.Place
 pub type Style = transforms.Style
 pub type Transform = transforms.Transform
 
@@ -54,6 +55,16 @@ pub fn expand(
 
   claim if succeeds {
     every place in result.copies { place.matches(result.text, result.values) }
+  }
+
+  // Each of those is for a slot that the snippet has there, and has its transforms and the
+  // indentation that's due on its line. No copy in the text is left out, or reported twice.
+  claim if succeeds and parser.parse(source) returns parsed {
+    form = Form { source, snippet: parsed, indentation, entered }
+    are_homes(result.blanks, form, result.values) and any copies: List<(Size, Place)> {
+      result.copies == copies.map(entry => entry.1)
+        and are_all_copies(copies, form, result.blanks, result.values)
+    }
   }
 
   // Nothing that was entered is lost or changed.
@@ -116,15 +127,18 @@ pub fn expand(
 
   visited = visited_blanks(snippet.blanks, numbers, entered)
   showing_default = visited.filter(number => not entered.has(number))
-  places = lay_out(form, filled, showing_default, edit budget)
+  layout = lay_out(form, filled, showing_default, edit budget)
   order = visiting_order(visited)
-  blanks = order.map(number => places.homes[number])
+  blanks = order.map(number => layout.homes[number])
+  spec laid_out = layout
+  copies = layout.copies.sorted_by(entry => entry.0)
   prove blanks.map(blank => blank.number) == order
   prove every number: Int { order.has(number) == visited.has(number) }
+  proof layout_is_reported(laid_out, form, showing_default, blanks, copies)
   Expansion {
-    text: places.text,
+    text: layout.text,
     blanks,
-    copies: places.copies.sorted_by(((offset, _)) => offset).map(((_, place)) => place),
-    values: places.values,
+    copies: copies.map(entry => entry.1),
+    values: layout.values,
   }
 }

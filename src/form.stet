@@ -1,7 +1,7 @@
 // A snippet with all that its caller supplied, and what its pieces are then meant to show.
 import ./indenting { with_indentation, without_margin }
 import ./lines { margin_at }
-import ./syntax { Piece, Slot, Snippet }
+import ./syntax { Address, Piece, Slot, Snippet }
 import ./transforms { under }
 
 pub data Form { source: Str, snippet: read Snippet, indentation: Str, entered: read Map<Int, Text> }
@@ -47,5 +47,15 @@ pub spec fn Form.shown(self, piece: Piece, outer: [u8], values: Map<Int, Text>) 
       value = values.get(slot.number) else return []
       with_indentation(under(value, slot.transforms), without_margin(@due_margin(slot), outer))
     }
+  }
+}
+
+// A slot's margin begins with that of the default that it's in, and has no line break.
+pub proof fn margin_is_due(form: Form, at: Address) {
+  require form.snippet.is_well_formed(form.source)
+  claim if form.snippet.slot_at(at) is some(slot) {
+    slot.margin == margin_at(form.source, slot.offset)
+      and form.snippet.margin_in(at.owner).is_prefix_of(form.due_margin(slot))
+      and not form.due_margin(slot).has('\n')
   }
 }

@@ -1,20 +1,11 @@
 // Puts the expanded text together, and finds where each blank and each copy is in it.
 import ./budget { Budget }
-import ./filling { Filled, all_show }
-import ./form { Form }
-import ./indenting { indented, indented_size, indenting_twice, with_indentation }
-import ./syntax { Address }
-import ./transforms { Transform, under }
-
-// Where a blank or a copy is. `text[start..end]`, in bytes, is the blank's value under the
-// transforms, with the indentation after each line break.
-pub data Place {
-  number: Int,
-  start: Size,
-  end: Size,
-  transforms: List<Transform>,
-  indentation: Text,
-}
+import ./filling { Filled, all_show, parts_join }
+import ./form { Form, margin_is_due }
+import ./indenting { indented, indented_size, indenting_twice, with_indentation, without_margin }
+import ./places { Place, are_all_copies, are_homes }
+import ./syntax { Address, Slot }
+import ./transforms { under }
 
 // Each copy comes with its offset in the source. That tells the order of two in the text even if
 // they're empty.
@@ -28,6 +19,8 @@ pub data Layout {
 // `showing_default` has the blanks whose defaults are in the text, each after its parent.
 pub fn lay_out(form: Form, filled: Filled, showing_default: [Int], edit budget: Budget) -> Layout {
   proved require form.snippet.is_well_formed(form.source) and filled.is_current(form)
+  proved require showing_default.all_distinct(number => number)
+  proved require every number in showing_default { not form.entered.has(number) }
   claim if succeeds {
     result.is_right() and identical(result.values, filled.values)
   }
@@ -36,15 +29,22 @@ pub fn lay_out(form: Form, filled: Filled, showing_default: [Int], edit budget: 
     result.text == with_indentation(filled.body.join(""), form.indentation)
   }
 
+  claim if succeeds {
+    result.follows(form) and result.has_just(form, showing_default)
+  }
+
   text = indented(filled.body.join(""), form.indentation, edit budget)
   var layout = Layout { text, values: filled.values }
   layout.add(form, none, filled.body, 0, form.indentation, edit budget)
-  for number in showing_default {
+  for index, number in showing_default {
     invariant layout.is_right() and identical(layout.values, filled.values)
+    invariant layout.follows(form)
+    invariant layout.has_just(form, showing_default[..index])
 
     if form.snippet.blanks[number].default.is_empty() { continue }
     home = layout.homes[number]
-    if not home.transforms.is_empty() { panic("a slot that has a default has no transforms") }
+    prove home.transforms.is_empty()
+    prove home.indentation == form.indentation + form.snippet.margin_in(number)
     layout.add(form, number, filled.defaults[number], home.start, home.indentation, edit budget)
   }
 
@@ -65,45 +65,121 @@ fn Layout.add(
   proved require form.snippet.is_well_formed(form.source)
   proved require @is_right() and all_show(form, owner, parts, @values)
   proved require appears_at(@text, with_indentation(parts.join(""), indentation), start)
+  proved require @follows(form) and @start_of(owner) == start
+  proved require indentation == form.indentation + form.snippet.margin_in(owner)
+  proved require every at: Address {
+    if form.snippet.slot_at(at) is some(slot) and at.owner == owner { not @has(form, slot) }
+  }
+
   claim @is_right() and @text == old @text and identical(@values, old @values)
+  claim @follows(form)
+  claim if succeeds {
+    every at: Address {
+      if form.snippet.slot_at(at) is some(slot) {
+        @has(form, slot) == ((old self).has(form, slot) or at.owner == owner)
+      }
+    }
+  }
 
   (pieces, outer) = form.snippet.contents_of(owner)
-  var at = start
+  var position = start
   for index, piece in pieces {
-    invariant at == start + with_indentation(parts[..index].join(""), indentation).size
+    invariant @is_right() and @text == old @text and identical(@values, old @values)
+    invariant position == start + with_indentation(parts[..index].join(""), indentation).size
+    invariant @follows(form) and @start_of(owner) == start
+    invariant every at: Address {
+      if form.snippet.slot_at(at) is some(slot) {
+        @has(form, slot) == ((old self).has(form, slot) or (at.owner == owner and at.index < index))
+      }
+    }
 
     proof part_appears(@text, parts, index, indentation, start)
-    end = at + indented_size(parts[index], indentation)
+    end = position + indented_size(parts[index], indentation)
     if piece is :slot(slot) {
-      prove identical(form.snippet.slot_at(Address { owner, index }), some(slot))
-      prove form.margin_of(slot) == form.due_margin(slot)
+      spec at = Address { owner, index }
+      prove identical(form.snippet.slot_at(at), some(slot))
+      proof margin_is_due(form, at)
       margin = form.margin_of(slot).trim_prefix(outer)
+      prove margin == without_margin(form.due_margin(slot), outer)
       budget.spend(indentation.size + margin.size)
       proof indenting_twice(under(@values[slot.number], slot.transforms), margin, indentation)
+      proof parts_join(form, owner, parts, index, @values)
       place = Place {
         number: slot.number,
-        start: at,
+        start: position,
         end,
         transforms: slot.transforms,
         indentation: indentation + margin,
       }
 
-      if form.snippet.blanks[slot.number].home == slot.offset {
-        @homes[slot.number] = place
-      } else {
-        @copies.push((slot.offset, place))
-      }
+      prove place.matches(@text, @values)
+      prove place.is_for(at, start, form, @values)
+      @record(form, slot, place, proof_only(at))
     }
 
-    at = end
+    position = end
   }
 }
 
-// Whether the text at this place is its blank's value, transformed and indented.
-pub spec fn Place.matches(self, text: [u8], values: Map<Int, Text>) -> Bool {
-  @start <= @end <= text.size
-    and values.get(@number) is some(value)
-    and text[@start..@end] == with_indentation(under(value, @transforms), @indentation)
+fn Layout.record(edit self, form: Form, slot: Slot, take place: Place, at: ProofOnly<Address>) {
+  proved require form.snippet.is_linked() and identical(form.snippet.slot_at(at), some(slot))
+  proved require @is_right() and place.matches(@text, @values)
+  proved require @follows(form) and @places(place, at, form) and not @has(form, slot)
+  claim @is_right() and @text == old @text and identical(@values, old @values)
+  claim @follows(form) and @start_of(at.owner) == (old self).start_of(at.owner)
+  claim every other: Address {
+    if form.snippet.slot_at(other) is some(each) {
+      @has(form, each) == ((old self).has(form, each) or other == at)
+    }
+  }
+
+  if form.snippet.blanks[slot.number].home == slot.offset {
+    @homes[slot.number] = place
+  } else {
+    @copies.push((slot.offset, place))
+  }
+}
+
+// Whether each place is that of a slot in the snippet, and no slot has two.
+pub spec fn Layout.follows(self, form: Form) -> Bool {
+  (every _, home in @homes {
+    any at: Address {
+      form.snippet.slot_at(at) is some(slot)
+        and form.snippet.is_home(slot)
+        and @places(home, at, form)
+    }
+  })
+    and (every entry in @copies {
+      any at: Address {
+        form.snippet.copy_at(at) == entry.0 and @places(entry.1, at, form)
+      }
+    })
+    and @copies.all_distinct(entry => entry.0)
+}
+
+pub spec fn Layout.places(self, place: Place, at: Address, form: Form) -> Bool {
+  @start_of(at.owner) is some(start) and place.is_for(at, start, form, @values)
+}
+
+pub spec fn Layout.start_of(self, owner: Int?) -> Size? {
+  if owner is some(number) { @homes.get(number)?.start } else { 0 }
+}
+
+// Whether the slots that have places are exactly those in the body and in these blanks' defaults.
+pub spec fn Layout.has_just(self, form: Form, numbers: [Int]) -> Bool {
+  every at: Address {
+    if form.snippet.slot_at(at) is some(slot) {
+      @has(form, slot) == if at.owner is some(number) { numbers.has(number) } else { true }
+    }
+  }
+}
+
+pub spec fn Layout.has(self, form: Form, slot: Slot) -> Bool {
+  if form.snippet.is_home(slot) {
+    @homes.has(slot.number)
+  } else {
+    @copies.any(entry => entry.0 == slot.offset)
+  }
 }
 
 pub spec fn Layout.is_right(self) -> Bool {
@@ -120,4 +196,34 @@ proof fn part_appears(text: [u8], parts: [Text], index: Int, indentation: [u8], 
   spec part = with_indentation(parts[index], indentation)
   claim appears_at(text, part, start + before.size)
   claim with_indentation(parts[..index + 1].join(""), indentation).size == before.size + part.size
+}
+
+// What a layout's places come to, once those of the visited blanks and the copies are put in order.
+pub proof fn layout_is_reported(
+  layout: Layout,
+  form: Form,
+  showing_default: [Int],
+  blanks: [Place],
+  copies: [(Size, Place)],
+) {
+  require layout.is_right() and layout.follows(form) and layout.has_just(form, showing_default)
+  require every blank in blanks { identical(layout.homes.get(blank.number), some(blank)) }
+  require every number: Int {
+    showing_default.has(number)
+      == (not form.entered.has(number) and blanks.any(blank => blank.number == number))
+  }
+
+  require copies == layout.copies.sorted_by(entry => entry.0)
+  claim are_homes(blanks, form, layout.values)
+  claim are_all_copies(copies, form, blanks, layout.values)
+
+  prove every at: Address {
+    every place: Place {
+      if form.snippet.slot_at(at) is some(slot)
+          and layout.has(form, slot)
+          and layout.places(place, at, form) {
+        place.is_shown_at(at, form, blanks, layout.values)
+      }
+    }
+  }
 }

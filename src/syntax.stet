@@ -75,6 +75,11 @@ pub spec fn Snippet.is_home(self, slot: Slot) -> Bool {
   @blanks.get(slot.number) is some(blank) and blank.home == slot.offset
 }
 
+// The offset of the slot at an address, if there's one and it's a copy.
+pub spec fn Snippet.copy_at(self, at: Address) -> Size? {
+  if @slot_at(at) is some(slot) and not @is_home(slot) { slot.offset } else { none }
+}
+
 // Whether every slot has a blank and an offset of its own, and every blank's home is in its parent.
 pub spec fn Snippet.is_linked(self) -> Bool {
   @slots_have_blanks() and @blanks_have_homes() and @has_distinct_offsets()
