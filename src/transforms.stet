@@ -43,7 +43,22 @@ pub spec fn under(value: Text, transforms: [Transform]) -> Text {
   if before.size > Size.max_items() { before } else { applied(before, last) }
 }
 
+// `under` calls this too, so it needs a claim of its own, or a slip here would change both.
 fn applied(text: Str, transform: Transform) -> Text {
+  claim match transform {
+    :replace(part, replacement) => result == text.bytes.replace(part, replacement)
+    :style(:upper) => result == unicode.upper(text)
+    :style(:lower) => result == unicode.lower(text)
+    :style(:trim) => result == unicode.trim(text)
+    :style(:first_word) => result == (unicode.words(text).first() else "")
+    :style(:capitalize) => result == with_capital(text.char_list())
+    :style(:title) => result == as_title(text.char_list())
+    :style(:snake) => result == name_words(text).join("_")
+    :style(:kebab) => result == name_words(text).join("-")
+    :style(:camel) => result == run_together(name_words(text), capitals_from: 1)
+    :style(:pascal) => result == run_together(name_words(text), capitals_from: 0)
+  }
+
   match transform {
     :style(style) => styled(text, style)
     :replace(part, replacement) => text.replace(part, replacement)
@@ -68,14 +83,34 @@ fn styled(text: Str, style: Style) -> Text {
 // Capitalizes the first letter, unless a digit comes before it, as in "3rd". The rest is left as
 // it was typed, so that "mcDonald" becomes "McDonald".
 fn capitalized(text: Str) -> Text {
-  var (lead, rest) = unicode.split_prefix_where(text, c => not is_letter_or_digit(c))
-  first = rest.next_char() else return text
-  "{lead}{unicode.title_char(first)}{rest}"
+  claim result == with_capital(text.char_list())
+
+  var lead = "", rest = text
+  loop {
+    invariant lead + with_capital(rest.char_list()) == with_capital(text.char_list())
+
+    spec before = rest
+    c = rest.next_char() else return lead
+    prove before.char_list() == [c] + rest.char_list()
+    if is_letter_or_digit(c) {
+      proof encoding_undoes_decoding(rest)
+      return "{lead}{unicode.title_char(c)}{rest}"
+    }
+
+    lead.push_char(c)
+  }
 }
 
 fn each_word_capitalized(text: Str) -> Text {
+  claim result == as_title(text.char_list())
+
   var result = "", is_due = true
+  spec var done: [Char] = []
   for c in text.chars {
+    invariant done + _rest.char_list() == text.char_list()
+    invariant result == as_title(done) and is_due == is_before_word(done)
+
+    spec done += [c]
     result.push_char(if is_due and is_letter_or_digit(c) { unicode.title_char(c) } else { c })
     if is_letter_or_digit(c) { is_due = false } else if c.is_space() or c == '-' { is_due = true }
   }
@@ -84,8 +119,12 @@ fn each_word_capitalized(text: Str) -> Text {
 }
 
 fn camel_case(words: [Text]) -> Text {
+  claim result == run_together(words, capitals_from: 1)
+
   var result = ""
   for index, word in words {
+    invariant result == run_together(words[..index], capitals_from: 1)
+
     result.add(if index == 0 { word } else { capitalized(word) })
   }
 
@@ -126,4 +165,56 @@ fn is_letter_or_digit(c: Char) -> Bool { unicode.is_letter(c) or unicode.is_digi
 
 fn is_mark(c: Char) -> Bool {
   unicode.category(c) is :nonspacing_mark | :spacing_mark | :enclosing_mark
+}
+
+// The characters, with a capital for the first letter or digit.
+spec fn with_capital(chars: [Char]) -> [u8] {
+  first = chars.first() else return []
+  if is_alphanumeric(first) {
+    "{unicode.title_char(first)}" + encoded(chars[1..])
+  } else {
+    "{first}" + with_capital(chars[1..])
+  }
+}
+
+// The characters, with a capital for the first letter or digit of each word.
+spec fn as_title(chars: [Char]) -> [u8] {
+  last = chars.last() else return []
+  before = chars[..chars.size - 1]
+  is_first = is_alphanumeric(last) and is_before_word(before)
+  as_title(before) + "{if is_first { unicode.title_char(last) } else { last }}"
+}
+
+// Whether there's no letter or digit since the last space or hyphen.
+spec fn is_before_word(chars: [Char]) -> Bool {
+  last = chars.last() else return true
+  not is_alphanumeric(last)
+    and (last.is_space() or last == '-' or is_before_word(chars[..chars.size - 1]))
+}
+
+spec fn run_together(words: [Text], capitals_from: Int) -> [u8] {
+  last = words.last() else return []
+  before = run_together(words[..words.size - 1], capitals_from)
+  if words.size > capitals_from {
+    before + with_capital(last.chars.remaining())
+  } else {
+    before + last
+  }
+}
+
+spec fn is_alphanumeric(c: Char) -> Bool { unicode.is_letter(c) or unicode.is_digit(c) }
+
+spec fn encoded(chars: [Char]) -> [u8] {
+  first = chars.first() else return []
+  "{first}" + encoded(chars[1..])
+}
+
+proof fn encoding_undoes_decoding(text: Str) {
+  decreases text.size
+  claim encoded(text.char_list()) == text
+
+  if text.size > 0 {
+    utf8_rest(text)
+    encoding_undoes_decoding(text[utf8_width(text[0])..])
+  }
 }
