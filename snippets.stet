@@ -7,12 +7,14 @@ pub module
 
 import system
 import ./src/budget { Budget }
-import ./src/dependencies { dependency_order, has_circle, is_circle }
+import ./src/dependencies {
+  dependency_order, has_circle, is_circle, linked_blanks_mention_each_other,
+}
 import ./src/errors
 import ./src/filling { fill, parts_join }
 import ./src/form { Form }
 import ./src/indenting { with_indentation }
-import ./src/layout { lay_out, layout_is_reported }
+import ./src/layout { home_shows_default, lay_out, layout_is_reported }
 import ./src/parser
 import ./src/places { are_all_copies, are_homes }
 import ./src/transforms
@@ -107,7 +109,12 @@ pub fn expand(
     if fails UnknownBlank { number } { entered.has(number) and not parsed.blanks.has(number) }
   }
 
+  // So any other snippet is expanded, unless it's too large.
+  claim terminates
+  claim never panics
+
   snippet = parser.parse(source)
+  proof linked_blanks_mention_each_other(snippet)
   numbers = dependency_order(source, snippet.blanks)
   for number, _ in entered {
     if not snippet.blanks.has(number) { fail UnknownBlank { number } }
@@ -125,10 +132,14 @@ pub fn expand(
     parts_join(form, number, parts, parts.size, filled.values)
   }
 
-  visited = visited_blanks(snippet.blanks, numbers, entered)
+  visited = visited_blanks(snippet, numbers, entered)
   showing_default = visited.filter(number => not entered.has(number))
   layout = lay_out(form, filled, showing_default, edit budget)
   order = visiting_order(visited)
+  prove every number in order { layout.homes.has(number) } by {
+    home_shows_default(layout, form, showing_default, number)
+  }
+
   blanks = order.map(number => layout.homes[number])
   spec laid_out = layout
   copies = layout.copies.sorted_by(entry => entry.0)

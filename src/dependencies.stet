@@ -2,7 +2,7 @@
 //
 // The search is written out here because `graph.dependency_order` has no claims to prove from.
 import ./errors { InvalidSnippet, invalid }
-import ./syntax { Blank }
+import ./syntax { Address, Blank, Snippet }
 
 // A blank that's waiting for those that its default mentions, from this piece on.
 type Waiting { number: Int, next_piece: Size = 0 }
@@ -18,6 +18,7 @@ type Search {
 // Returns the blanks' numbers, each after all those that its default mentions. If there's no such
 // order, it fails with one of the circles, whose first blank is the one that's written first.
 pub fn dependency_order(source: Str, blanks: Map<Int, Blank>) -> List<Int> {
+  proved require mention_only_each_other(blanks)
   claim if succeeds { is_dependency_order(blanks, result) }
   claim fails == has_circle(blanks)
   claim if fails InvalidSnippet { problem, .. } {
@@ -32,6 +33,7 @@ pub fn dependency_order(source: Str, blanks: Map<Int, Blank>) -> List<Int> {
     if search.is_sorted.has(number) { continue }
     search.start(number)
     while not search.path.is_empty() {
+      decreases (search.count_unstarted(blanks), search.path.size, search.count_pieces_left(blanks))
       invariant search.is_right(blanks) and search.is_sorted.has(number)
       invariant every done, _ in blanks { _rest.has(done) or search.is_sorted.has(done) }
 
@@ -45,10 +47,14 @@ pub fn dependency_order(source: Str, blanks: Map<Int, Blank>) -> List<Int> {
 
 // Follows one piece of the last default on the path, and returns a circle if that closes one.
 fn Search.step(edit self, blanks: Map<Int, Blank>) -> List<Int>? {
-  proved require @is_right(blanks) and not @path.is_empty()
+  proved require mention_only_each_other(blanks) and @is_right(blanks) and not @path.is_empty()
   claim @is_right(blanks)
   claim every number, _ in old @is_sorted { @is_sorted.has(number) }
   claim if result is some(circle) { is_circle(blanks, circle) }
+  claim if result is none {
+    (@count_unstarted(blanks), @path.size, @count_pieces_left(blanks))
+      < ((old self).count_unstarted(blanks), old @path.size, (old self).count_pieces_left(blanks))
+  }
 
   last = @path.size - 1
   Waiting { number, next_piece } = @path[last]
@@ -102,6 +108,14 @@ pub spec fn mentions(blanks: Map<Int, Blank>, number: Int, other: Int) -> Bool {
     and any piece in blank.default { piece is :slot(slot) and slot.number == other }
 }
 
+pub spec fn mention_only_each_other(blanks: Map<Int, Blank>) -> Bool {
+  every _, blank in blanks {
+    every piece in blank.default {
+      if piece is :slot(slot) { blanks.has(slot.number) }
+    }
+  }
+}
+
 // Whether the order has each blank once, and after all those that its default mentions.
 pub spec fn is_dependency_order(blanks: Map<Int, Blank>, order: [Int]) -> Bool {
   begins_dependency_order(blanks, order) and every number, _ in blanks { order.has(number) }
@@ -128,9 +142,19 @@ spec fn Search.is_right(self, blanks: Map<Int, Blank>) -> Bool {
     }
 }
 
+spec fn Search.count_unstarted(self, blanks: Map<Int, Blank>) -> Int {
+  blanks.keys().count(number => not @is_sorted.has(number))
+}
+
+spec fn Search.count_pieces_left(self, blanks: Map<Int, Blank>) -> Int {
+  last = @path.last() else return 0
+  blank = blanks.get(last.number) else return 0
+  blank.default.size - last.next_piece
+}
+
 // Whether all that its default mentions before the next piece is in the order.
 spec fn Waiting.has_passed_only(self, order: [Int], blanks: Map<Int, Blank>) -> Bool {
-  blank = blanks.get(@number) else return @next_piece == 0
+  blank = blanks.get(@number) else return false
   @next_piece <= blank.default.size and every i in 0..@next_piece {
     if blank.default[i] is :slot(slot) { order.has(slot.number) }
   }
@@ -157,5 +181,32 @@ proof fn none_is_in_circle(blanks: Map<Int, Blank>, order: [Int], circle: [Int],
     if circle.find(order[count - 1]) is some(at) {
       prove mentions(blanks, circle[at], circle[if at + 1 < circle.size { at + 1 } else { 0 }])
     }
+  }
+}
+
+// Every slot has a blank, and so a default can only mention blanks that exist.
+pub proof fn linked_blanks_mention_each_other(snippet: Snippet) {
+  require snippet.is_linked()
+  claim mention_only_each_other(snippet.blanks)
+
+  prove every number, blank in snippet.blanks {
+    every index, piece in blank.default {
+      if piece is :slot(slot) {
+        identical(snippet.slot_at(Address { owner: number, index }), some(slot))
+          and snippet.blanks.has(slot.number)
+      }
+    }
+  }
+}
+
+// A blank's parent mentions it, and so comes after it.
+pub proof fn parents_come_later(snippet: Snippet, order: [Int]) {
+  require snippet.is_linked() and is_dependency_order(snippet.blanks, order)
+  claim every i, number in order {
+    if snippet.blanks[number].parent is some(parent) { order[i + 1..].has(parent) }
+  }
+
+  prove every number, blank in snippet.blanks {
+    if blank.parent is some(parent) { mentions(snippet.blanks, parent, number) }
   }
 }

@@ -52,6 +52,11 @@ pub fn fill(form: Form, numbers: [Int], edit budget: Budget) -> Filled {
 
 fn fill_pieces(form: Form, owner: Int?, values: Map<Int, Text>, edit budget: Budget) -> List<Text> {
   proved require form.snippet.is_well_formed(form.source)
+  proved require if owner is some(number) { form.snippet.blanks.has(number) }
+  proved require every index: Int {
+    if form.snippet.slot_at(Address { owner, index }) is some(slot) { values.has(slot.number) }
+  }
+
   claim if succeeds { all_show(form, owner, result, values) }
 
   (pieces, outer) = form.snippet.contents_of(owner)
@@ -78,7 +83,12 @@ fn fill_piece(
   values: Map<Int, Text>,
   edit budget: Budget,
 ) -> Text {
-  proved require if piece is :slot(slot) { slot.margin == margin_at(form.source, slot.offset) }
+  proved require if piece is :slot(slot) {
+    values.has(slot.number)
+      and form.snippet.blanks.has(slot.number)
+      and slot.margin == margin_at(form.source, slot.offset)
+  }
+
   claim if succeeds { shows(form, piece, outer, result, values) }
 
   match piece {

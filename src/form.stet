@@ -9,6 +9,8 @@ pub data Form { source: Str, snippet: read Snippet, indentation: Str, entered: r
 // The margin that goes before each line of what a slot shows, but the first. That's its line's,
 // except that a default gets back just what its value left out, and so comes out as it was written.
 pub fn Form.margin_of(self, slot: Slot) -> Str {
+  proved require @snippet.blanks.has(slot.number)
+
   blank = @snippet.blanks[slot.number]
   if blank.home == slot.offset and not @entered.has(slot.number) {
     blank.margin

@@ -13,6 +13,7 @@ pub fn indented(text: Str, indentation: Str, edit budget: Budget) -> Text {
 
 // Returns the size that `indented` would give, without building it.
 pub fn indented_size(text: Str, indentation: Str) -> Size {
+  proved require with_indentation(text, indentation).size <= Size.max_items()
   claim result == with_indentation(text, indentation).size
 
   proof replacing_indents(text, indentation)

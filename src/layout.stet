@@ -20,7 +20,11 @@ pub data Layout {
 pub fn lay_out(form: Form, filled: Filled, showing_default: [Int], edit budget: Budget) -> Layout {
   proved require form.snippet.is_well_formed(form.source) and filled.is_current(form)
   proved require showing_default.all_distinct(number => number)
-  proved require every number in showing_default { not form.entered.has(number) }
+  proved require every number in showing_default {
+    filled.defaults.has(number) and not form.entered.has(number)
+  }
+
+  proved require form.snippet.has_parents_first(showing_default)
   claim if succeeds {
     result.is_right() and identical(result.values, filled.values)
   }
@@ -42,9 +46,8 @@ pub fn lay_out(form: Form, filled: Filled, showing_default: [Int], edit budget: 
     invariant layout.has_just(form, showing_default[..index])
 
     if form.snippet.blanks[number].default.is_empty() { continue }
+    proof home_shows_default(layout, form, showing_default[..index], number)
     home = layout.homes[number]
-    prove home.transforms.is_empty()
-    prove home.indentation == form.indentation + form.snippet.margin_in(number)
     layout.add(form, number, filled.defaults[number], home.start, home.indentation, edit budget)
   }
 
@@ -66,6 +69,7 @@ fn Layout.add(
   proved require @is_right() and all_show(form, owner, parts, @values)
   proved require appears_at(@text, with_indentation(parts.join(""), indentation), start)
   proved require @follows(form) and @start_of(owner) == start
+  proved require if owner is some(number) { form.snippet.blanks.has(number) }
   proved require indentation == form.indentation + form.snippet.margin_in(owner)
   proved require every at: Address {
     if form.snippet.slot_at(at) is some(slot) and at.owner == owner { not @has(form, slot) }
@@ -196,6 +200,18 @@ proof fn part_appears(text: [u8], parts: [Text], index: Int, indentation: [u8], 
   spec part = with_indentation(parts[index], indentation)
   claim appears_at(text, part, start + before.size)
   claim with_indentation(parts[..index + 1].join(""), indentation).size == before.size + part.size
+}
+
+// Once its parent has been laid out, a blank has a place, which shows its default as it is.
+pub proof fn home_shows_default(layout: Layout, form: Form, done: [Int], number: Int) {
+  require form.snippet.is_linked() and layout.is_right() and layout.follows(form)
+  require layout.has_just(form, done)
+  require form.snippet.blanks.get(number) is some(blank)
+    and if blank.parent is some(parent) { done.has(parent) }
+  claim layout.homes.get(number) is some(home)
+    and (form.entered.has(number)
+      or home.indentation == form.indentation + form.snippet.margin_in(number))
+    and (home.transforms.is_empty() or form.snippet.blanks[number].default.is_empty())
 }
 
 // What a layout's places come to, once those of the visited blanks and the copies are put in order.

@@ -14,7 +14,11 @@ pub fn line_from(source: Str, start: Size) -> Line {
   Line { start, end: start + rest.bytes.find_or_end('\n'), margin }
 }
 
-pub fn Line.is_empty(self, source: Str) -> Bool { source.bytes[@start..@end] is [] | ['\r'] }
+pub fn Line.is_empty(self, source: Str) -> Bool {
+  proved require @is_in(source)
+
+  source.bytes[@start..@end] is [] | ['\r']
+}
 
 // The spaces and tabs that begin the line which has this offset.
 pub spec fn margin_at(source: [u8], offset: Int) -> [u8] {

@@ -33,6 +33,7 @@ pub fn parse(source: Str) -> Snippet {
   snippet = Snippet { body: [:text(input.eat_while(margin_bytes))], blanks: Map() }
   var parser = Parser { input, line: line_from(source, 0), snippet }
   while not parser.input.is_at_end() {
+    decreases parser.input.remaining()
     invariant parser.input.text == source and parser.is_right(parser.input.offset())
 
     parser.read_next()
@@ -46,7 +47,8 @@ pub fn parse(source: Str) -> Snippet {
 }
 
 fn Parser.read_next(edit self) {
-  proved require @is_right(@input.offset())
+  proved require @is_right(@input.offset()) and not @input.is_at_end()
+  claim if succeeds { @input.offset() > old @input.offset() }
   claim if succeeds {
     @is_right(@input.offset()) and @input.text == old @input.text
   }
@@ -145,6 +147,7 @@ fn Parser.has_default(self, number: Int) -> Bool {
 
 fn Parser.open_default(edit self, take slot: Slot) {
   proved require @is_right(slot.offset) and @is_next(slot) and slot.transforms.is_empty()
+  claim @input.offset() >= old @input.offset()
   claim if succeeds {
     @is_right(@input.offset()) and @input.text == old @input.text
   }

@@ -22,6 +22,7 @@ pub data Blank {
 
 // From here on, an owner is the blank whose default some pieces are in, or none for the body.
 pub fn Snippet.add(edit self, owner: Int?, take piece: Piece) {
+  proved require if owner is some(number) { @blanks.has(number) }
   claim every at: Address {
     identical(
       @slot_at(at),
@@ -40,12 +41,15 @@ pub fn Snippet.add(edit self, owner: Int?, take piece: Piece) {
 
 // An owner's pieces and its margin.
 pub fn Snippet.contents_of(self, owner: Int?) -> ([Piece], Str) {
+  proved require if owner is some(number) { @blanks.has(number) }
+
   number = owner else return (@body, "")
   blank = @blanks[number]
   (blank.default, blank.margin)
 }
 
 pub fn Snippet.narrow_margin(edit self, owner: Int?, margin: Str) {
+  proved require if owner is some(number) { @blanks.has(number) }
   claim every at: Address { identical(@slot_at(at), (old self).slot_at(at)) }
 
   number = owner else return
@@ -137,4 +141,12 @@ pub spec fn Snippet.has_nested_margins(self, apart_from: [Int]) -> Bool {
 
 pub spec fn Snippet.is_well_formed(self, source: [u8]) -> Bool {
   @is_linked() and @has_margins_of(source) and @has_nested_margins([])
+}
+
+// Whether the numbers are those of blanks, and each comes after its parent.
+pub spec fn Snippet.has_parents_first(self, numbers: [Int]) -> Bool {
+  every i, number in numbers {
+    @blanks.get(number) is some(blank)
+      and if blank.parent is some(parent) { numbers[..i].has(parent) }
+  }
 }

@@ -14,6 +14,7 @@ const special = ascii_set("$\\}\n")
 // Consumes one token, which is at least one byte unless the input has ended.
 pub fn read_token(edit input: Scanner) -> Token {
   claim has_moved_on(input, old input)
+  claim (old input).is_at_end() or input.offset() > old input.offset()
   claim if succeeds and result is :slot(slot) | :open(slot) {
     slot.offset == old input.offset() and slot.offset < input.offset()
   }

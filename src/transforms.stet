@@ -154,6 +154,8 @@ fn name_words(text: Str) -> List<Text> {
 
 // A capital starts a new word after anything but a capital, or if a lowercase letter follows it.
 fn starts_word(letters: [Str], index: Size) -> Bool {
+  require index < letters.size
+
   if index == 0 or not is_capital(letters[index]) { return false }
   not is_capital(letters[index - 1])
     or (letters.get(index + 1) is some(next) and next.chars.any(c => unicode.is_lower(c)))
