@@ -95,6 +95,8 @@ pub fn expand(
 
   claim if succeeds { is_in_visiting_order(result.order()) }
 
+  claim if succeeds { result.text.size <= max_size }
+
   // A snippet whose notation can be read is invalid exactly when it has a circle, whatever has been
   // entered. The circle that's reported is a real one.
   claim if parser.parse(source) returns parsed {

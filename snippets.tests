@@ -47,6 +47,22 @@ test "a refusal gives the line and column" {
   expect message == "line 2, column 3: this blank is never closed"
 }
 
+test "each refusal says what's wrong" {
+  (source, expected) = each(
+    (`${x}`, `line 1, column 3: expected a blank's number (write \$ for a plain dollar sign)`),
+    ("$99999999999999999999", "line 1, column 2: this blank's number is too large"),
+    (`${1/}`, "line 1, column 4: didn't expect '/' in a blank"),
+    (`${1|uper}`, "line 1, column 5: no transformation is called 'uper'"),
+    (`${1|replace('', '')}`, "line 1, column 5: the text to replace is empty"),
+    (`${1:a}${1:b}`, "line 1, column 7: blank 1 already has a different default"),
+    (`$2`, "the snippet has no blank 1"),
+    (`$1`, "expanding the snippet takes more than max_size, 2 bytes"),
+  )
+
+  message = expand(source, "", Map.of_pairs([(1, "abc")]), max_size: 2).text catch e { "{e}" }
+  expect message == expected
+}
+
 const letter = `${1:Dear ${2:Dr. ${3:Who}}}, $4 ($1)`
 
 test "nested defaults are filled in, and a copy has no blanks of its own" {

@@ -14,6 +14,7 @@ pub data Filled { values: Map<Int, Text>, defaults: Map<Int, List<Text>>, body: 
 pub fn fill(form: Form, numbers: [Int], edit budget: Budget) -> Filled {
   proved require form.snippet.is_well_formed(form.source)
   proved require is_dependency_order(form.snippet.blanks, numbers)
+  claim budget.left <= old budget.left
   claim if succeeds { result.is_current(form) }
   claim if succeeds {
     every number, _ in result.values { form.snippet.blanks.has(number) }

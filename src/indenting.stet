@@ -4,6 +4,8 @@ import ./budget { Budget }
 // Adds the indentation after each line break, even before an empty line, where a blank may be.
 pub fn indented(text: Str, indentation: Str, edit budget: Budget) -> Text {
   claim if succeeds { result == with_indentation(text, indentation) }
+  claim budget.left <= old budget.left
+    and if succeeds { result.size <= old budget.left - budget.left }
 
   proof replacing_indents(text, indentation)
   budget.spend(text.size)

@@ -37,6 +37,8 @@ pub fn lay_out(form: Form, filled: Filled, showing_default: [Int], edit budget: 
     result.follows(form) and result.has_just(form, showing_default)
   }
 
+  claim if succeeds { result.text.size <= old budget.left }
+
   text = indented(filled.body.join(""), form.indentation, edit budget)
   var layout = Layout { text, values: filled.values }
   layout.add(form, none, filled.body, 0, form.indentation, edit budget)

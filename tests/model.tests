@@ -1,7 +1,7 @@
 // Compares the package with a slow, recursive model, on random snippets. Each snippet is made as a
 // tree and written out as it's made, so the model shares no parser with the package.
 import random
-import snippets { InvalidSnippet, Place, Style, Transform, expand }
+import snippets { Expansion, InvalidSnippet, Place, Style, TooLarge, Transform, expand }
 import ./transforming { changed, written }
 
 // A line is known by the offset at which it starts in the source, and a mark by that of its $.
@@ -225,6 +225,25 @@ fn Model.write_mark(edit self, mark: Mark) {
   }
 }
 
+// The text, with each mark's value as it is after each of its transformations and its indentation,
+// and that indentation by itself.
+fn Model.ample_size(self) -> Size {
+  var size = @text.size + @indentation.size
+  for mark in @marks {
+    var shown = @value(mark.number)
+    for transform in mark.transforms {
+      next = changed(shown, transform)
+      size += shown.size + next.size
+      shown = next
+    }
+
+    margin = margin_at(@source, mark.offset)
+    size += shown.size + (shown.count("\n") + 2) * margin.size + @indentation.size
+  }
+
+  size
+}
+
 // What a snippet turned out to try. The test needs plenty of each.
 type Feature =
   | circle
@@ -291,7 +310,23 @@ fn compare(seed: Int) -> List<Feature> {
       + model.blanks.filter(place => place.number == 0)
   expect expansion.copies == model.copies
   expect expansion.values == Map.of(numbers, number => (number, model.value(number)))
+
+  // A limit never changes an answer, and one that's ample is never reported as too small.
+  limited = expand(sample.source, indentation, entered, model.ample_size())
+  expect limited == expansion
+  tight = sample.rng.below(2 * expansion.text.size + 1)
+  if within(tight, sample.source, indentation, entered) is some(fitting) {
+    expect fitting == expansion and fitting.text.size <= tight
+  }
+
   model.features(numbers.size)
+}
+
+fn within(max_size: Size, source: Str, indentation: Str, entered: Map<Int, Text>) -> Expansion? {
+  expand(source, indentation, entered, max_size) catch TooLarge(refusal) {
+    expect refusal.max_size == max_size
+    return none
+  }
 }
 
 fn refused_circle(source: Str, entered: Map<Int, Text>) -> List<Int> {
