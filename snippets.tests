@@ -253,6 +253,17 @@ test "max_size counts the caller's indentation" {
   expect expand(source, " ".repeat(2000), max_size: 1_000_000) fails TooLarge { .. }
 }
 
+test "a long margin isn't compared again for each blank on its line" {
+  margin = " ".repeat(4_000_000)
+  nested = List.filled_by(100_000, n => "$\{{n}:").join("")
+  source = each(
+    "{margin}$\{1:\n{margin}" + "$2".repeat(100_000) + `}`,
+    "{margin}{nested}\n{margin}" + `}`.repeat(100_000),
+  )
+
+  expect expand(source, max_size: 1_000_000) fails TooLarge { .. }
+}
+
 test "text that just fits max_size is accepted" {
   expect expand("hello", max_size: 5).text == "hello"
   expect expand("hello", max_size: 4) fails TooLarge { .. }

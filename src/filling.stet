@@ -1,9 +1,8 @@
 // Works out every blank's value, and what each piece of a snippet shows.
 import ./budget { Budget }
 import ./dependencies { is_dependency_order }
-import ./form { Form }
+import ./form { Form, margin_is_due }
 import ./indenting { indented }
-import ./lines { margin_at }
 import ./syntax { Address, Piece }
 import ./transforms { transformed }
 
@@ -58,6 +57,7 @@ fn fill_pieces(form: Form, owner: Int?, values: Map<Int, Text>, edit budget: Bud
     if form.snippet.slot_at(Address { owner, index }) is some(slot) { values.has(slot.number) }
   }
 
+  claim budget.left <= old budget.left
   claim if succeeds { all_show(form, owner, result, values) }
 
   (pieces, outer) = form.snippet.contents_of(owner)
@@ -70,6 +70,7 @@ fn fill_pieces(form: Form, owner: Int?, values: Map<Int, Text>, edit budget: Bud
       identical(form.snippet.slot_at(Address { owner, index }), some(slot))
     }
 
+    proof margin_is_due(form, Address { owner, index })
     parts.push(fill_piece(form, piece, outer, values, edit budget))
   }
 
@@ -84,12 +85,9 @@ fn fill_piece(
   values: Map<Int, Text>,
   edit budget: Budget,
 ) -> Text {
-  proved require if piece is :slot(slot) {
-    values.has(slot.number)
-      and form.snippet.blanks.has(slot.number)
-      and slot.margin == margin_at(form.source, slot.offset)
-  }
+  proved require if piece is :slot(slot) { values.has(slot.number) and form.can_place(slot, outer) }
 
+  claim budget.left <= old budget.left
   claim if succeeds { shows(form, piece, outer, result, values) }
 
   match piece {
@@ -97,7 +95,7 @@ fn fill_piece(
     :line_break(margin) => "\n{margin.trim_prefix(outer)}"
     :slot(slot) => {
       shown = transformed(values[slot.number], slot.transforms, edit budget)
-      indented(shown, form.margin_of(slot).trim_prefix(outer), edit budget)
+      indented(shown, form.margin_of(slot, outer), edit budget)
     }
   }
 }

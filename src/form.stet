@@ -8,18 +8,29 @@ pub data Form { source: Str, snippet: read Snippet, indentation: Str, entered: r
 
 // The margin that goes before each line of what a slot shows, but the first. That's its line's,
 // except that a default gets back just what its value left out, and so comes out as it was written.
-pub fn Form.margin_of(self, slot: Slot) -> Str {
-  proved require @snippet.blanks.has(slot.number)
+//
+// It leaves out `outer`, the margin of the default that the slot is in. That's cut off by its size,
+// since comparing a long one for each slot would take time that `max_size` doesn't limit.
+pub fn Form.margin_of(self, slot: Slot, outer: Str) -> Str {
+  proved require @can_place(slot, outer)
+  claim result == without_margin(@due_margin(slot), outer)
 
   blank = @snippet.blanks[slot.number]
-  if blank.home == slot.offset and not @entered.has(slot.number) {
-    blank.margin
-  } else {
-    slot.margin
-  }
+  shows_default = blank.home == slot.offset and not @entered.has(slot.number)
+  margin = if shows_default { blank.margin } else { slot.margin }
+  margin[outer.size..]
 }
 
-// The same for claims, which take it from the source and not from the parser.
+// Whether a slot has a blank and its line's margin, which begins with `outer` and has no line
+// break.
+pub spec fn Form.can_place(self, slot: Slot, outer: [u8]) -> Bool {
+  @snippet.blanks.has(slot.number)
+    and slot.margin == margin_at(@source, slot.offset)
+    and outer.is_prefix_of(@due_margin(slot))
+    and every byte in @due_margin(slot) { byte is ' ' | '\t' }
+}
+
+// A slot's whole margin, for claims, which take it from the source and not from the parser.
 pub spec fn Form.due_margin(self, slot: Slot) -> [u8] {
   if @snippet.is_home(slot) and not @entered.has(slot.number) {
     @snippet.margin_in(slot.number)
@@ -52,12 +63,9 @@ pub spec fn Form.shown(self, piece: Piece, outer: [u8], values: Map<Int, Text>) 
   }
 }
 
-// A slot's margin begins with that of the default that it's in, and has no line break.
 pub proof fn margin_is_due(form: Form, at: Address) {
   require form.snippet.is_well_formed(form.source)
   claim if form.snippet.slot_at(at) is some(slot) {
-    slot.margin == margin_at(form.source, slot.offset)
-      and form.snippet.margin_in(at.owner).is_prefix_of(form.due_margin(slot))
-      and not form.due_margin(slot).has('\n')
+    form.can_place(slot, form.snippet.margin_in(at.owner))
   }
 }

@@ -2,7 +2,7 @@
 import ./budget { Budget }
 import ./filling { Filled, all_show, parts_join }
 import ./form { Form, margin_is_due }
-import ./indenting { indented, indented_size, indenting_twice, with_indentation, without_margin }
+import ./indenting { indented, indented_size, indenting_twice, with_indentation }
 import ./places { Place, are_all_copies, are_homes }
 import ./syntax { Address, Slot }
 import ./transforms { under }
@@ -105,8 +105,7 @@ fn Layout.add(
       spec at = Address { owner, index }
       prove identical(form.snippet.slot_at(at), some(slot))
       proof margin_is_due(form, at)
-      margin = form.margin_of(slot).trim_prefix(outer)
-      prove margin == without_margin(form.due_margin(slot), outer)
+      margin = form.margin_of(slot, outer)
       budget.spend(indentation.size + margin.size)
       proof indenting_twice(under(@values[slot.number], slot.transforms), margin, indentation)
       proof parts_join(form, owner, parts, index, @values)

@@ -92,7 +92,8 @@ fn Parser.move_to_line_of(edit self, offset: Size) {
 
     // Editors strip the margin from an empty line, so that says nothing about the default's.
     if @line.end < offset and @line.is_empty(@input.text) { continue }
-    @snippet.narrow_margin(@owner(), @line.margin)
+    number = @owner() else continue
+    @snippet.set_margin(number, @snippet.blanks[number].margin.common_prefix(@line.margin))
   }
 }
 
@@ -172,7 +173,18 @@ fn Parser.close_default(edit self) {
 
   OpenDefault { number, start } = @open.pop() else return @add_text(:text(`}`))
   @written_defaults[number] = @input.text_since(start)
-  @snippet.narrow_margin(@owner(), @snippet.blanks[number].margin)
+
+  // Both margins are part of that of the line where this default began, so they share the shorter.
+  parent = @owner() else return
+  margin = @snippet.blanks[number].margin
+  spec line_margin = margin_at(@input.text, @snippet.blanks[number].home)
+  prove margin.bytes.is_prefix_of(line_margin)
+    and @snippet.margin_in(parent).is_prefix_of(line_margin)
+  if margin.size < @snippet.blanks[parent].margin.size { @snippet.set_margin(parent, margin) }
+  prove @snippet.margin_in(parent).is_prefix_of(margin)
+  prove @snippet.is_linked()
+  prove @snippet.has_margins_of(@input.text)
+  prove @snippet.has_nested_margins(@open.map(open => open.number))
 }
 
 // What holds between tokens, when all the slots so far are before the offset.

@@ -48,12 +48,13 @@ pub fn Snippet.contents_of(self, owner: Int?) -> ([Piece], Str) {
   (blank.default, blank.margin)
 }
 
-pub fn Snippet.narrow_margin(edit self, owner: Int?, margin: Str) {
-  proved require if owner is some(number) { @blanks.has(number) }
+pub fn Snippet.set_margin(edit self, number: Int, margin: Str) {
+  from margin
+
+  proved require @blanks.has(number)
   claim every at: Address { identical(@slot_at(at), (old self).slot_at(at)) }
 
-  number = owner else return
-  @blanks[number].margin = @blanks[number].margin.common_prefix(margin)
+  @blanks[number].margin = margin
 }
 
 pub spec fn Snippet.pieces_of(self, owner: Int?) -> [Piece] {

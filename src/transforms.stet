@@ -18,6 +18,7 @@ pub type Transform = style(Style) | replace(Text, Text)
 
 // Applies the transforms from first to last.
 pub fn transformed(value: Str, transforms: [Transform], edit budget: Budget) -> Text {
+  claim budget.left <= old budget.left
   claim if succeeds { result == under(value, transforms) }
 
   var text: Text = value
