@@ -35,8 +35,20 @@ test "marks that can't be a blank are plain text" {
   expect filled(`$HOME { } C:\Users $ \`).text == `$HOME { } C:\Users $ \`
 }
 
+test "a backslash escapes only three marks, and a $ begins only two kinds of blank" {
+  for byte in 1..128 {
+    c = Char(u8(byte))
+    shown = if c == '\n' { "\n>" } else { "{c}" }
+    if c is not '$' | '}' | '\\' { expect filled("\\{c}", [], ">").text == "\\{shown}" }
+    if c is not '0'..='9' | '{' { expect filled("${c}", [], ">").text == "${shown}" }
+  }
+}
+
 test "a malformed blank is refused, with its position" {
   expect filled(`${HOME}`) fails InvalidSnippet { problem: :expected_number, offset: 2, .. }
+  expect filled(`${ 1}`) fails InvalidSnippet { problem: :expected_number, offset: 2, .. }
+  expect filled(`${1 :a}`) fails InvalidSnippet { problem: :unexpected(':'), offset: 4, .. }
+  expect filled(`${1:${2:a`) fails InvalidSnippet { problem: :unclosed, offset: 4, .. }
   expect filled(`a ${1`) fails InvalidSnippet { problem: :unclosed, offset: 2, .. }
   expect filled(`${1/a/b/}`) fails InvalidSnippet { problem: :unexpected('/'), offset: 3, .. }
   expect filled("$99999999999999999999") fails InvalidSnippet { problem: :number_too_large, .. }
@@ -194,6 +206,11 @@ test "the first line's margin counts, and empty lines and CR LF are indented too
   expect filled(" - $1.", [(1, "a\r\n\nb\n")], ">").text == " - a\r\n> \n> b\n> ."
 }
 
+test "only spaces and tabs make a margin" {
+  other = each("\r", "\u{c}", "\u{a0}", ">")
+  expect filled(" {other} $1", [(1, "a\nb")]).text == " {other} a\n b"
+}
+
 test "a transformation sees the value without its indentation" {
   expect filled("$1\n\t$\{1|replace('\\n', ',')}", [(1, "a\nb")], " ").text == "a\n b\n \ta,b"
   expect filled("\t$\{1|replace(',', '\\n')}", [(1, "a,b")], " ").text == "\ta\n \tb"
@@ -235,6 +252,8 @@ test "an empty line doesn't take away a default's margin" {
 
 expect filled("\t\t$\{1:a\n\t\n\t\tb}").text == "\t\ta\n\t\n\t\tb"
 
+expect filled("\t$\{1:a \\\n\tb}").values[1] == "a \\\nb"
+
 test "max_size stops each way in which a short snippet can become huge" {
   doubling = List.filled_by(80, n => "$\{{n + 1}:${n}${n}}").join("")
   source = each(
@@ -254,14 +273,20 @@ test "max_size counts the caller's indentation" {
 }
 
 test "a long margin isn't compared again for each blank on its line" {
-  margin = " ".repeat(4_000_000)
-  nested = List.filled_by(100_000, n => "$\{{n}:").join("")
+  set_time_limit(30s)  // Each case takes under a second, and would take minutes.
+  margin = " ".repeat(20_000_000)
+  nested = List.filled_by(200_000, n => "$\{{n}:").join("")
   source = each(
-    "{margin}$\{1:\n{margin}" + "$2".repeat(100_000) + `}`,
-    "{margin}{nested}\n{margin}" + `}`.repeat(100_000),
+    "{margin}$\{1:\n{margin}" + "$2".repeat(200_000) + `}`,
+    "{margin}{nested}\n{margin}" + `}`.repeat(200_000),
   )
 
   expect expand(source, max_size: 1_000_000) fails TooLarge { .. }
+}
+
+test "max_size counts a replacement only where it's made" {
+  long = "x".repeat(1000)
+  expect expand("$\{1:{long}.}$\{1|replace('.', '{long}')}", max_size: 10_000).text.size == 3001
 }
 
 test "text that just fits max_size is accepted" {
