@@ -28,14 +28,12 @@ pub fn dependency_order(source: Str, blanks: Map<Int, Blank>) -> List<Int> {
   var search = Search {}
   for number, _ in blanks {
     invariant search.is_right(blanks) and search.path.is_empty()
-    invariant every done, _ in blanks { _rest.has(done) or search.order.has(done) }
 
     if search.is_sorted.has(number) { continue }
     search.start(number)
     while not search.path.is_empty() {
       decreases (search.count_unstarted(blanks), search.path.size, search.count_pieces_left(blanks))
       invariant search.is_right(blanks) and search.is_sorted.has(number)
-      invariant every done, _ in blanks { _rest.has(done) or search.is_sorted.has(done) }
 
       if search.step(blanks) is some(circle) { fail refusal(source, blanks, circle) }
     }
@@ -176,12 +174,7 @@ proof fn none_is_in_circle(blanks: Map<Int, Blank>, order: [Int], circle: [Int],
   decreases count
   claim every number in circle { not order[..count].has(number) }
 
-  if count > 0 {
-    none_is_in_circle(blanks, order, circle, count - 1)
-    if circle.find(order[count - 1]) is some(at) {
-      prove mentions(blanks, circle[at], circle[if at + 1 < circle.size { at + 1 } else { 0 }])
-    }
-  }
+  if count > 0 { none_is_in_circle(blanks, order, circle, count - 1) }
 }
 
 // Every slot has a blank, and so a default can only mention blanks that exist.
@@ -204,9 +197,5 @@ pub proof fn parents_come_later(snippet: Snippet, order: [Int]) {
   require snippet.is_linked() and is_dependency_order(snippet.blanks, order)
   claim every i, number in order {
     if snippet.blanks[number].parent is some(parent) { order[i + 1..].has(parent) }
-  }
-
-  prove every number, blank in snippet.blanks {
-    if blank.parent is some(parent) { mentions(snippet.blanks, parent, number) }
   }
 }

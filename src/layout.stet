@@ -233,14 +233,4 @@ pub proof fn layout_is_reported(
   require copies == layout.copies.sorted_by(entry => entry.0)
   claim are_homes(blanks, form, layout.values)
   claim are_all_copies(copies, form, blanks, layout.values)
-
-  prove every at: Address {
-    every place: Place {
-      if form.snippet.slot_at(at) is some(slot)
-          and layout.has(form, slot)
-          and layout.places(place, at, form) {
-        place.is_shown_at(at, form, blanks, layout.values)
-      }
-    }
-  }
 }

@@ -56,7 +56,6 @@ fn Parser.read_next(edit self) {
   offset = @input.offset()
   token = read_token(edit @input)
   if token is :slot(_) | :open(_) | :close { @move_to_line_of(offset) }
-  prove @is_right(offset)
   match take token {
     :text(text) => @add_text(:text(text))
     :line_break => @add_text(:line_break(@input.eat_while(margin_bytes)))

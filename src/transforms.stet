@@ -124,8 +124,6 @@ fn camel_case(words: [Text]) -> Text {
 
   var result = ""
   for index, word in words {
-    invariant result == run_together(words[..index], capitals_from: 1)
-
     result.add(if index == 0 { word } else { capitalized(word) })
   }
 
@@ -216,8 +214,5 @@ proof fn encoding_undoes_decoding(text: Str) {
   decreases text.size
   claim encoded(text.char_list()) == text
 
-  if text.size > 0 {
-    utf8_rest(text)
-    encoding_undoes_decoding(text[utf8_width(text[0])..])
-  }
+  if text.size > 0 { encoding_undoes_decoding(text[utf8_width(text[0])..]) }
 }
