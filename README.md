@@ -48,7 +48,7 @@ Nothing is kept between calls, so call `expand` again whenever a value changes. 
 
 `replace` changes every occurrence of its literal text, even inside a word. Its texts go in either kind of quotes, and can hold `\n`, `\t`, `\'`, `\"` and `\\`.
 
-After each line break in a value comes the indentation that you passed, and then the spaces and tabs that begin the snippet's line where the blank or copy is written.
+After each line break in a value comes the indentation that you passed, and then the spaces and tabs that begin the snippet's line where the blank or copy is written. A default that's still showing comes out as it was written, even if some of its lines are less indented than its first.
 
 ## What `expand` returns
 
@@ -69,20 +69,37 @@ A `Place` has the blank's `number`, its `start` and `end` in bytes, its `transfo
 
 ## What's proved
 
-These hold whenever `expand` returns an expansion, for the snippet as it was read:
-- Every reported position is inside the text. What's there is exactly that blank's current value, under that place's transformations and with that place's indentation.
+The proofs start from the snippet as it was read: its plain text, its blanks and copies, where each is in the source, and their transformations and defaults. That the reader gets those right is only tested.
+
+Whenever `expand` returns an expansion:
+- `text` is the whole snippet, filled in and indented, and is no larger than `max_size`.
 - A value that was entered is the blank's value. Any other blank's value is its default, filled in with the other blanks' current values.
+- Every reported position is inside the text. What's there is exactly that blank's current value, under that place's transformations and with that place's indentation.
+- Every place is for a blank or a copy that the snippet has there. It begins right after what's written before it, and has the transformations that are written on it.
+- A place's indentation is the one that you passed, and then the spaces and tabs that begin its line in the source. A blank that hasn't been overwritten may get only the first part of those, and how much is only tested.
+- Every copy in the text is reported once, in the order in which they're written. What's inside a copy, or inside an overwritten default, isn't reported.
 - A blank is visited exactly when it's in no default, or is in the default of a visited blank that hasn't been overwritten.
 - Blanks are visited once each, by rising number, with 0 last.
 
-The proofs rely on two facts about the reader that are checked on every call: a blank with a default has no transformations, and a line's leading space has no line break.
+Of refusals:
+- A snippet whose notation can be read fails with `InvalidSnippet` exactly when its defaults depend on each other in a circle, whatever has been entered. The circle that's reported is a real one.
+- `UnknownBlank` names a number that was entered and that the snippet doesn't have.
+- `expand` always ends and never panics, given enough memory. So any other snippet that can be read is expanded, unless it's refused with `TooLarge`. When that happens is only tested.
+
+Of transformations, with Stet's `unicode` package saying what a letter, a space and a capital are:
+- `upper`, `lower`, `trim`, `first_word` and `replace` give just what the library's function for that job gives.
+- `capitalize` and `title` change the first letter or digit, of the value or of each word, to its capital, and nothing else.
+- `snake`, `kebab`, `camel` and `pascal` join a name's words in their own ways. Splitting it into lowercase words is only tested.
+
+No rule is left to a check at run time.
 
 ## What's only tested
 
-- Reading a snippet, including which blank is nested in which, and how far each line is indented.
-- That circles are refused, and that good snippets aren't.
-- What each transformation does.
-- That every copy is reported, in order, with the transformations and the indentation that it should have.
-- The `max_size` limit.
+- Reading the notation: that a well-written snippet is accepted and a malformed one isn't, escapes, repeated defaults, and the positions and wording of refusals.
+- Which of a blank's appearances is the one to visit.
+- How much leading space a default's lines share, and that a default comes out as it was written.
+- That the order in which copies are written is also their order in the text.
+- Splitting a name into words.
+- That `max_size` also limits the copies made on the way to the text, and that a snippet which fits isn't refused.
 
-Besides examples, the tests compare 3,000 random snippets with a separate model, and try damaged ones.
+Besides examples, the tests compare 5,000 random snippets with a separate model, and try damaged ones. The random ones have repeated defaults, lines that are less indented than their default's first, and all eleven transformations, which have a model of their own.
