@@ -20,7 +20,7 @@
 - Entering a value overwrites the default, even if it's the same text. It's never read as a snippet.
 - The blanks inside a copy have no positions of their own.
 - A snippet without `$0` has no blank 0.
-- If several defaults are never closed, the innermost is reported.
+- If several defaults are never closed, the innermost is reported. Of several circles, any one may be.
 - A `$` with no digit or `{` after it, a `}` with nothing to close, and a backslash that escapes nothing are plain text.
 - A line break inside a repeated default or a chain of transformations begins a line of the snippet, like any other.
 - Only LF ends a line, so CR LF works and a lone CR doesn't. Line endings are never converted. Empty lines are indented too.
