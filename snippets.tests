@@ -293,3 +293,9 @@ test "text that just fits max_size is accepted" {
   expect expand("hello", max_size: 5).text == "hello"
   expect expand("hello", max_size: 4) fails TooLarge { .. }
 }
+
+test "text that just fits max_size is accepted at an indented insertion point" {
+  expect expand("hello", "    ", max_size: 5).text == "hello"
+  expect expand("a\nb", "> ", max_size: 5).text == "a\n> b"
+  expect expand("a\nb", "> ", max_size: 4) fails TooLarge { .. }
+}
