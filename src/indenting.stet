@@ -4,8 +4,11 @@ import ./budget { Budget }
 // Adds the indentation after each line break, even before an empty line, where a blank may be.
 pub fn indented(text: Str, indentation: Str, edit budget: Budget) -> Text {
   claim if succeeds { result == with_indentation(text, indentation) }
+
+  // It costs just its own size, and so is only refused if it doesn't fit.
+  claim fails == (with_indentation(text, indentation).size > old budget.left)
   claim budget.left <= old budget.left
-    and if succeeds { result.size <= old budget.left - budget.left }
+    and if succeeds { result.size == old budget.left - budget.left }
 
   proof replacing_indents(text, indentation)
   budget.spend(text.size)

@@ -226,9 +226,9 @@ fn Model.write_mark(edit self, mark: Mark) {
 }
 
 // The text, with each mark's value as it is after each of its transformations and its indentation,
-// and that indentation by itself.
+// and the indentation that its place reports.
 fn Model.ample_size(self) -> Size {
-  var size = @text.size + @indentation.size
+  var size = @text.size
   for mark in @marks {
     var shown = @value(mark.number)
     for transform in mark.transforms {
@@ -238,7 +238,7 @@ fn Model.ample_size(self) -> Size {
     }
 
     margin = margin_at(@source, mark.offset)
-    size += shown.size + (shown.count("\n") + 2) * margin.size + @indentation.size
+    size += shown.size + (shown.count("\n") + 1) * margin.size + @indentation.size
   }
 
   size
