@@ -272,11 +272,12 @@ test "max_size counts the caller's indentation" {
   expect expand(source, " ".repeat(2000), max_size: 1_000_000) fails TooLarge { .. }
 }
 
-test "a long margin isn't compared again for each blank on its line" {
+test "a long margin isn't compared or copied again for each blank on its line" {
   set_time_limit(30s)  // Each case takes under a second, and would take minutes.
   margin = " ".repeat(20_000_000)
   nested = List.filled_by(200_000, n => "$\{{n}:").join("")
   source = each(
+    margin + "$2".repeat(200_000),
     "{margin}$\{1:\n{margin}" + "$2".repeat(200_000) + `}`,
     "{margin}{nested}\n{margin}" + `}`.repeat(200_000),
   )

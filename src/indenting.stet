@@ -12,7 +12,11 @@ pub fn indented(text: Str, indentation: Str, edit budget: Budget) -> Text {
 
   proof replacing_indents(text, indentation)
   budget.spend(text.size)
-  budget.spend(indentation.size, times: text.count("\n") + 1)
+  line_breaks = text.count("\n")
+
+  // A single line doesn't pay for the indentation, which may be long, and so mustn't copy it.
+  if line_breaks == 0 { return text }
+  budget.spend(indentation.size, times: line_breaks)
   text.replace("\n", "\n{indentation}")
 }
 
