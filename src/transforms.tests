@@ -10,6 +10,12 @@ test "capitalizing changes only the first letter" {
   expect styled("?!", :capitalize) == "?!"
 }
 
+test "a letter with no capital of its own is spelled out" {
+  expect styled("\u{fb01}nance", :capitalize) == "Finance"
+  expect styled("\u{587} \u{1f0}", :title) == "Եւ J\u{30c}"
+  expect styled("new \u{fb01}le", :camel) == "newFile"
+}
+
 test "a title has a capital after each space and hyphen" {
   expect styled("jean-luc's  (3rd) mcDonald\n\"élan\"", :title)
     == "Jean-Luc's  (3rd) McDonald\n\"Élan\""
