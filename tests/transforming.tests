@@ -60,11 +60,18 @@ fn without_leading_space(chars: [Char]) -> List<Char> {
 
 // Makes a capital of each letter that has no letter or digit before it in its word.
 fn with_capitals(chars: [Char], ends_word: fn(Char) -> Bool) -> Text {
-  text_of(List.filled_by(chars.size, at => {
-    word_start = (chars[..at].find_last_where(ends_word) else -1) + 1
-    is_first = unicode.is_letter(chars[at]) and not chars[word_start..at].any(is_alphanumeric)
-    if is_first { unicode.title_char(chars[at]) } else { chars[at] }
-  }))
+  List
+    .filled_by(chars.size, at => {
+      word_start = (chars[..at].find_last_where(ends_word) else -1) + 1
+      is_first = unicode.is_letter(chars[at]) and not chars[word_start..at].any(is_alphanumeric)
+      if is_first { capital(chars[at]) } else { "{chars[at]}" }
+    })
+    .join("")
+}
+
+// Of the letters that the model is given, only ß has a capital of more than one character.
+fn capital(c: Char) -> Text {
+  if c == 'ß' { "Ss" } else { "{unicode.title_char(c)}" }
 }
 
 fn pascal(lowercase: [Text]) -> Text {
@@ -123,6 +130,28 @@ test "every style agrees with the model on longer values" (picks: List<u8>) {
   value = spelled(picks)
   for style in Style.all {
     expect shown(value, [:style(style)]) == restyled(value, style)
+  }
+}
+
+// Every lowercase letter that `upper` changes. Georgian never begins a word with a capital.
+fn letters_with_capitals() -> List<Char> {
+  List
+    .filled_by(0x20000, code => u32(code))
+    .filter_map(code => Char.of(code))
+    .filter(c => unicode.category(c) == :lowercase_letter and unicode.script(c) != :georgian)
+    .filter(c => unicode.upper("{c}") != "{c}")
+}
+
+test "whatever its first letter, a capitalized word begins with its only capital" {
+  letters = letters_with_capitals()
+  expect letters.size > 1000
+  for c in letters {
+    for style in [Style.capitalize, Style.title, Style.pascal] {
+      word = shown("{c}x", [:style(style)])
+      cased = word.char_list().filter(part => unicode.category(part).label is "Lu" | "Lt" | "Ll")
+      expect (word, cased.find_last_where(part => not unicode.is_lower(part))) == (word, some(0))
+      expect unicode.upper(word) == unicode.upper("{c}x")
+    }
   }
 }
 
