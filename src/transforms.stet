@@ -95,7 +95,7 @@ fn capitalized(text: Str) -> Text {
     prove before.char_list() == [c] + rest.char_list()
     if is_letter_or_digit(c) {
       proof encoding_undoes_decoding(rest)
-      return "{lead}{unicode.title_char(c)}{rest}"
+      return "{lead}{capital(c)}{rest}"
     }
 
     lead.push_char(c)
@@ -112,11 +112,32 @@ fn each_word_capitalized(text: Str) -> Text {
     invariant result == as_title(done) and is_due == is_before_word(done)
 
     spec done += [c]
-    result.push_char(if is_due and is_letter_or_digit(c) { unicode.title_char(c) } else { c })
+    if is_due and is_letter_or_digit(c) { result.add(capital(c)) } else { result.push_char(c) }
     if is_letter_or_digit(c) { is_due = false } else if c.is_space() or c == '-' { is_due = true }
   }
 
   result
+}
+
+// What a character becomes at the start of a word. A few letters have no capital of their own, and
+// are spelled out, so that the ligature ﬁ becomes "Fi".
+fn capital(c: Char) -> Text {
+  // The claims of `capitalize` and `title` call this too.
+  claim if unicode.title_char(c) != c or unicode.upper("{c}").char_count() == 1 {
+    result == "{unicode.title_char(c)}"
+  }
+
+  title = unicode.title_char(c)
+  if title != c or not unicode.is_lower(c) { return "{title}" }
+  upper = unicode.upper("{c}")
+  if upper.char_count() == 1 { return "{c}" }
+
+  var spelled = ""
+  for part in upper.chars {
+    spelled.push_char(if is_capital(spelled) { unicode.lower_char(part) } else { part })
+  }
+
+  spelled
 }
 
 fn camel_case(words: [Text]) -> Text {
@@ -172,7 +193,7 @@ fn is_mark(c: Char) -> Bool {
 spec fn with_capital(chars: [Char]) -> [u8] {
   first = chars.first() else return []
   if is_alphanumeric(first) {
-    "{unicode.title_char(first)}" + encoded(chars[1..])
+    capital(first) + encoded(chars[1..])
   } else {
     "{first}" + with_capital(chars[1..])
   }
@@ -183,7 +204,7 @@ spec fn as_title(chars: [Char]) -> [u8] {
   last = chars.last() else return []
   before = chars[..chars.size - 1]
   is_first = is_alphanumeric(last) and is_before_word(before)
-  as_title(before) + "{if is_first { unicode.title_char(last) } else { last }}"
+  as_title(before) + if is_first { capital(last) } else { "{last}" }
 }
 
 // Whether there's no letter or digit since the last space or hyphen.
