@@ -29,6 +29,11 @@ test "a name is split into the same words however it's spelled" {
   expect styled(name, :pascal) == "ParseHttpReply"
 }
 
+test "a titlecase letter begins a word, like any other capital" {
+  expect styled("novi\u{1c5}ep", :snake) == "novi_\u{1c6}ep"
+  expect styled("\u{1c5}EP", :kebab) == "\u{1c6}ep"
+}
+
 test "digits and accents stay in their words" {
   expect styled("utf8Text v2", :snake) == "utf8_text_v2"
   expect styled("E\u{301}TE\u{301}Cafe\u{301}Noir", :kebab) == "e\u{301}te\u{301}-cafe\u{301}-noir"
