@@ -85,9 +85,7 @@ fn words(chars: [Char]) -> List<Text> {
     base = chars[..at + 1].last_where(other => not is_accent(other)) else ' '
     before = chars[..at].last_where(other => not is_accent(other)) else ' '
     after = chars[at + 1..].first_where(other => not is_accent(other)) else ' '
-    if unicode.is_upper(c) and (not unicode.is_upper(before) or unicode.is_lower(after)) {
-      spaced.add(" ")
-    }
+    if is_capital(c) and (not is_capital(before) or unicode.is_lower(after)) { spaced.add(" ") }
 
     spaced.push_char(if is_alphanumeric(base) { c } else { ' ' })
   }
@@ -96,6 +94,8 @@ fn words(chars: [Char]) -> List<Text> {
 }
 
 fn is_alphanumeric(c: Char) -> Bool { unicode.is_letter(c) or unicode.is_digit(c) }
+
+fn is_capital(c: Char) -> Bool { unicode.category(c).label is "Lu" | "Lt" }
 
 fn is_accent(c: Char) -> Bool { unicode.category(c).label.starts_with("M") }
 
@@ -107,7 +107,7 @@ fn shown(value: Str, transforms: [Transform]) -> Text {
 }
 
 // One or two of each kind of character that some transformation treats in its own way.
-const alphabet = "aBÉßǆΣ中3٣ \n\u{a0}-_'\u{301}\u{93e}\u{20e3}"
+const alphabet = "aBÉßǆǅΣ中3٣ \n\u{a0}-_'\u{301}\u{93e}\u{20e3}"
 
 fn spelled(picks: [u8]) -> Text {
   chars = alphabet.char_list()
@@ -152,6 +152,21 @@ test "whatever its first letter, a capitalized word begins with its only capital
       expect (word, cased.find_last_where(part => not unicode.is_lower(part))) == (word, some(0))
       expect unicode.upper(word) == unicode.upper("{c}x")
     }
+  }
+}
+
+test "whatever their first letters, words that camel joins can be split again" {
+  for c in letters_with_capitals() {
+    name = shown("one {c}x", [:style(:camel)])
+    expect (name, shown(name, [:style(:snake)]).count("_")) == (name, 1)
+  }
+}
+
+test "a name has the same words whether or not its accents are separate characters" {
+  for c in letters_with_capitals() {
+    name = unicode.nfc("AB{unicode.title_char(c)}D e{unicode.title_char(c)}f")
+    (joined, apart) = (shown(name, [:style(:snake)]), shown(unicode.nfd(name), [:style(:snake)]))
+    expect (name, apart.count("_")) == (name, joined.count("_"))
   }
 }
 
