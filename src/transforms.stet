@@ -177,11 +177,17 @@ fn starts_word(letters: [Str], index: Size) -> Bool {
   require index < letters.size
 
   if index == 0 or not is_capital(letters[index]) { return false }
-  not is_capital(letters[index - 1])
-    or (letters.get(index + 1) is some(next) and next.chars.any(c => unicode.is_lower(c)))
+  not is_capital(letters[index - 1]) or (letters.get(index + 1) is some(next) and is_small(next))
 }
 
-fn is_capital(letter: Str) -> Bool { letter.chars.any(c => unicode.is_upper(c)) }
+fn is_capital(letter: Str) -> Bool {
+  letter.chars.any(c => unicode.is_upper(c) or unicode.category(c) == :titlecase_letter)
+}
+
+// The Greek iota subscript is a lowercase mark, even under a capital.
+fn is_small(letter: Str) -> Bool {
+  letter.chars.any(c => unicode.is_lower(c) and not is_mark(c))
+}
 
 fn is_letter_or_digit(c: Char) -> Bool { unicode.is_letter(c) or unicode.is_digit(c) }
 
