@@ -97,6 +97,9 @@ pub fn expand(
 
   claim if succeeds { result.text.size <= max_size }
 
+  // A snippet whose notation can't be read is refused, so the claims above cover every expansion.
+  claim if not (parser.parse(source) returns _) { fails InvalidSnippet }
+
   // A snippet whose notation can be read is invalid exactly when it has a circle, whatever has been
   // entered. The circle that's reported is a real one.
   claim if parser.parse(source) returns parsed {
