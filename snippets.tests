@@ -44,6 +44,13 @@ test "a backslash escapes only three marks, and a $ begins only two kinds of bla
   }
 }
 
+test "a blank's number ends at the first character that isn't a digit" {
+  for byte in 1..128 {
+    c = Char(u8(byte))
+    if c is not '0'..='9' | '$' { expect filled("$1{c}2", [(1, "x")]).text == "x{c}2" }
+  }
+}
+
 test "a malformed blank is refused, with its position" {
   expect filled(`${HOME}`) fails InvalidSnippet { problem: :expected_number, offset: 2, .. }
   expect filled(`${ 1}`) fails InvalidSnippet { problem: :expected_number, offset: 2, .. }
@@ -115,6 +122,7 @@ test "a default follows the blank that it refers to, until it's overwritten" {
 test "a blank with no default is visited where it's least deeply nested" {
   expect spans(filled(`${1:$2} $2`, [(1, "x")]).blanks) == [(1, 0, 1), (2, 2, 2)]
   expect filled(`${1:$2}`, [(1, "x")]).order() == [1]
+  expect filled(`${1:${2:${3:$4} $4}}`, [(3, "x")]).order() == [1, 2, 3, 4]
 }
 
 test "a default can be repeated, but not contradicted" {
@@ -178,6 +186,21 @@ test "a blank that's only ever transformed is visited there" {
 
 test "quoted text can hold any character" {
   expect filled(`${1|replace('\n', "\t}|$2'\"\\\d")}`, [(1, "a\nb")]).text == "a\t}|$2'\"\\\\db"
+}
+
+test "quoted text takes the same escapes as the rest of a snippet" {
+  expect filled(`${1|replace('\$', '\}')}`, [(1, `a$`)]).text == `a}`
+}
+
+test "a chain is refused if any of its characters is missing, or a name has a capital" {
+  source = `${1|replace('a','')|upper}`
+  expect filled(source, [(1, "ab")]).text == "B"
+  for at in 2..source.size {
+    expect filled(source[..at] + source[at + 1..]) fails InvalidSnippet { .. }
+  }
+
+  name = each("Upper", "Replace", "replaces")
+  expect filled("$\{1|{name}('a','')}") fails InvalidSnippet { problem: :unknown_transform(_), .. }
 }
 
 test "a malformed transformation is refused" {
@@ -248,6 +271,10 @@ test "a line that begins inside a repeated default or a chain has its own margin
 test "an empty line doesn't take away a default's margin" {
   eol = each("\n", "\r\n")
   expect filled("\t$\{1:a{eol}{eol}\tb}").values[1] == "a{eol}{eol}b"
+}
+
+test "a line that begins with a lone CR isn't empty" {
+  expect filled("\t$\{1:a\n\rb\n\tc}").text == "\ta\n\rb\n\tc"
 }
 
 expect filled("\t\t$\{1:a\n\t\n\t\tb}").text == "\t\ta\n\t\n\t\tb"
