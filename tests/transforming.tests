@@ -62,9 +62,9 @@ fn without_leading_space(chars: [Char]) -> List<Char> {
 fn with_capitals(chars: [Char], ends_word: fn(Char) -> Bool) -> Text {
   List
     .filled_by(chars.size, at => {
-      word_start = (chars[..at].find_last_where(ends_word) else -1) + 1
-      is_first = unicode.is_letter(chars[at]) and not chars[word_start..at].any(is_alphanumeric)
-      if is_first { capital(chars[at]) } else { "{chars[at]}" }
+      if not unicode.is_letter(chars[at]) { return "{chars[at]}" }
+      before = chars[..at].last_where(c => is_alphanumeric(c) or ends_word(c)) else ' '
+      if is_alphanumeric(before) { "{chars[at]}" } else { capital(chars[at]) }
     })
     .join("")
 }
