@@ -3,6 +3,9 @@
 ## Open questions about the spec
 - **Which notation?** SPEC.md names none. Blanks and defaults are written as in TextMate and the Language Server Protocol (`$1`, `${1:default}`). Transformations are a chain of names (`${1|trim|upper}`), and "reworded" is taken to mean replacing literal text. Those editors' regular expressions, choices and `${VARIABLES}` are refused.
 - **What does a copy show once its blank has gone with an overwritten default?** It goes on showing that blank's value, whether entered or default, though the blank is no longer visited.
+- **Should a blank be visited if it's nested in an overwritten default, but is also written somewhere that's still showing?** It isn't. Overwriting blank 1 takes blank 2 out of the order in `${1:$2} ${3:$2}`, `${1:$2} ${2|upper}` and `${1:${2:x}} ${2:x}`, so I can see it and am never sent to it. The alternative is to visit the first appearance that's left.
+- **Should an apostrophe end a word in a name?** It does, like a soft hyphen or an invisible joiner, so `snake` turns `user's name` into `user_s_name`. The alternative is `users_name`. A plural acronym is split too, as in `user_i_ds` from `userIDs`.
+- **Should `replace` know about CR LF?** It doesn't, so replacing `\n` leaves the CR behind, and `\r` is a backslash and an r. Making that an escape would change what `'C:\repo'` means.
 - **Which indentation does a blank get if its default has a line that's less indented than its first?** A value that's entered gets that of the blank's line, as rule 6 says. The default itself is the one exception to that rule, since it couldn't otherwise come out as written.
 
 ## Rules that must always hold
@@ -25,4 +28,5 @@
 - A line break inside a repeated default or a chain of transformations begins a line of the snippet, like any other.
 - Only LF ends a line, so CR LF works and a lone CR doesn't. Line endings are never converted. Empty lines are indented too.
 - A multi-line default comes out as written. The leading space that all its non-empty lines share, counting the line that it begins on, isn't part of its value, and is the blank's indentation until the default is overwritten. Its empty lines get that indentation too.
+- A letter with no capital of its own is spelled out, so `ﬁle` is capitalized as `File`.
 - `capitalize` and `title` leave a word that begins with a digit alone. `snake`, `kebab`, `camel` and `pascal` drop all but letters, digits and their accents.

@@ -46,7 +46,7 @@ Nothing is kept between calls, so call `expand` again whenever a value changes. 
 | `camel`, `pascal` | `user_id list` | `userIdList`, `UserIdList` |
 | `replace('my', 'your')` | `my order` | `your order` |
 
-`replace` changes every occurrence of its literal text, even inside a word. Its texts go in either kind of quotes, and can hold `\n`, `\t`, `\'`, `\"` and `\\`.
+`replace` changes every occurrence of its literal text, even inside a word. Its texts go in either kind of quotes, and can hold `\n`, `\t`, `\'` and `\"`, as well as the three escapes above.
 
 After each line break in a value comes the indentation that you passed, and then the spaces and tabs that begin the snippet's line where the blank or copy is written. A default that's still showing comes out as it was written, even if some of its lines are less indented than its first.
 
@@ -65,7 +65,7 @@ A `Place` has the blank's `number`, its `start` and `end` in bytes, its `transfo
 |-|-|
 | `InvalidSnippet` | The snippet is malformed, gives a blank two different defaults, or has defaults that depend on each other in a circle. It says what's wrong, and at which line and column |
 | `UnknownBlank` | A value is for a number that the snippet doesn't have |
-| `TooLarge` | The text, and the copies made on the way to it, come to more than `max_size` bytes. There's no limit unless you pass one. Do so for snippets that you don't trust, since a short one can expand to gigabytes |
+| `TooLarge` | The text, and the copies made on the way to it, come to more than `max_size` bytes. Each appearance of a blank makes a copy of its value and its indentation, so `${1:hello}` needs 10. There's no limit unless you pass one. Do so for snippets that you don't trust, since a short one can expand to gigabytes |
 
 ## What's proved
 
@@ -82,13 +82,14 @@ Whenever `expand` returns an expansion:
 - Blanks are visited once each, by rising number, with 0 last.
 
 Of refusals:
+- A snippet that the reader refuses fails with `InvalidSnippet`.
 - A snippet whose notation can be read fails with `InvalidSnippet` exactly when its defaults depend on each other in a circle, whatever has been entered. The circle that's reported is a real one.
 - `UnknownBlank` names a number that was entered and that the snippet doesn't have.
-- `expand` always ends and never panics, given enough memory. So any other snippet that can be read is expanded, unless it's refused with `TooLarge`. When that happens is only tested.
+- `expand` always ends and never panics, given enough memory. So any other snippet that can be read is expanded, unless it's refused with `TooLarge`. Indenting a text counts as exactly the size of its result, and a replacement as at least that, but the total is only tested.
 
 Of transformations, with Stet's `unicode` package saying what a letter, a space and a capital are:
 - `upper`, `lower`, `trim`, `first_word` and `replace` give just what the library's function for that job gives.
-- `capitalize` and `title` change the first letter or digit, of the value or of each word, to its capital, and nothing else.
+- `capitalize` and `title` change the first letter or digit, of the value or of each word, to its capital, and nothing else. The capital of a letter that has to be spelled out, such as `ß` or the ligature `ﬁ`, is only tested.
 - `snake`, `kebab`, `camel` and `pascal` join a name's words in their own ways. Splitting it into lowercase words is only tested.
 
 No rule is left to a check at run time.
@@ -99,7 +100,7 @@ No rule is left to a check at run time.
 - Which of a blank's appearances is the one to visit.
 - How much leading space a default's lines share, and that a default comes out as it was written.
 - That the order in which copies are written is also their order in the text.
-- Splitting a name into words.
+- Splitting a name into words, and the capitals that are spelled out.
 - That `max_size` also limits the copies made on the way to the text, and that a snippet which fits isn't refused.
 
-Besides examples, the tests compare 5,000 random snippets with a separate model, and try damaged ones. The random ones have repeated defaults, lines that are less indented than their default's first, and all eleven transformations, which have a model of their own.
+Besides examples, the tests compare 5,000 random snippets with a separate model, and try damaged ones. The random ones have repeated defaults, lines that are less indented than their default's first, and all eleven transformations, which have a model of their own. Capitalizing and splitting are also tried with every letter that has a capital.
