@@ -85,7 +85,7 @@ Of refusals:
 - A snippet that the reader refuses fails with `InvalidSnippet`.
 - A snippet whose notation can be read fails with `InvalidSnippet` exactly when its defaults depend on each other in a circle, whatever has been entered. The circle that's reported is a real one.
 - `UnknownBlank` names a number that was entered and that the snippet doesn't have.
-- `expand` always ends and never panics, given enough memory. So any other snippet that can be read is expanded, unless it's refused with `TooLarge`. Indenting a text counts as exactly the size of its result, and a replacement as at least that, but the total is only tested.
+- `expand` always ends and never panics, given enough memory. So any other snippet that can be read is expanded, unless it's refused with `TooLarge`. Indenting a text counts as exactly the size of its result, and a chain that ends in a replacement as at least that, but the total is only tested.
 
 Of transformations, with Stet's `unicode` package saying what a letter, a space and a capital are:
 - `upper`, `lower`, `trim`, `first_word` and `replace` give just what the library's function for that job gives.
