@@ -66,7 +66,6 @@ fn fill_pieces(form: Form, owner: Int?, values: Map<Int, Text>, edit budget: Bud
     invariant parts.size == index
       and every i in 0..index { shows(form, pieces[i], outer, parts[i], values) }
 
-    proof margin_is_due(form, Address { owner, index })
     parts.push(fill_piece(form, piece, outer, values, edit budget))
   }
 

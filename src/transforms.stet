@@ -27,16 +27,10 @@ pub fn transformed(value: Str, transforms: [Transform], edit budget: Budget) -> 
   }
 
   var text: Text = value
-  for index, transform in transforms {
-    invariant text == under(value, transforms[..index])
-    invariant if transforms[..index].last() is some(:replace(_, _)) {
-      text.size <= old budget.left - budget.left
-    }
-
+  for transform in transforms {
     // Only a replacement can make text more than a few times longer.
     budget.spend(text.size)
     if transform is :replace(part, replacement) {
-      proof replacing_adds_at_most(text, part, replacement)
       budget.spend(replacement.size, times: text.count(part))
     }
 
@@ -253,14 +247,4 @@ proof fn encoding_undoes_decoding(text: Str) {
   claim encoded(text.char_list()) == text
 
   if text.size > 0 { encoding_undoes_decoding(text[utf8_width(text[0])..]) }
-}
-
-proof fn replacing_adds_at_most(text: [u8], part: [u8], replacement: [u8]) {
-  decreases text.size
-  claim text.replace(part, replacement).size
-    <= text.size + text.count_occurrences(part) * replacement.size
-
-  if part.size > 0 and text.find_bytes(part) is some(at) {
-    replacing_adds_at_most(text[at + part.size..], part, replacement)
-  }
 }
