@@ -125,6 +125,57 @@ test "a blank with no default is visited where it's least deeply nested" {
   expect filled(`${1:${2:${3:$4} $4}}`, [(3, "x")]).order() == [1, 2, 3, 4]
 }
 
+test "a blank that has gone with a default is visited where it still shows" {
+  source = `${1:$2} ${3:$2}`
+  moved = filled(source, [(1, "a"), (2, "b")])
+  expect moved.text == "a b" and moved.copies.is_empty()
+  expect spans(moved.blanks) == [(1, 0, 1), (2, 2, 3), (3, 2, 3)]
+
+  gone = filled(source, [(1, "a"), (2, "b"), (3, "c")])
+  expect gone.text == "a c" and gone.order() == [1, 3]
+
+  kept = filled(source, [(2, "b")])
+  expect kept.text == "b b" and spans(kept.copies) == [(2, 2, 3)]
+  expect spans(kept.blanks) == [(1, 0, 1), (2, 0, 1), (3, 2, 3)]
+}
+
+test "an untransformed copy takes a blank's place, then the least nested, then the first" {
+  entered: [(Int, Str)] = [(1, "a"), (2, "b")]
+  only = filled(`${1:$2} ${2|upper}`, entered)
+  expect only.text == "a B" and only.copies.is_empty()
+  expect spans(only.blanks) == [(1, 0, 1), (2, 2, 3)]
+
+  plain = filled(`${1:$2} ${2|upper} ${3:$2}`, entered)
+  expect plain.text == "a B b" and spans(plain.copies) == [(2, 2, 3)]
+  expect spans(plain.blanks) == [(1, 0, 1), (2, 4, 5), (3, 4, 5)]
+
+  shallow = filled(`${1:$2} ${3:${4:$2}} ${6:$2} ${5:$2}`, entered)
+  expect spans(shallow.blanks)[1] == (2, 4, 5) and spans(shallow.copies) == [(2, 2, 3), (2, 6, 7)]
+}
+
+test "only a repeat of its default takes the place of a blank that has one" {
+  repeated = filled(`for (${1:int ${2:i} = 0}; ${2:i} < n; ${2:i}++)`, [(1, "")])
+  expect repeated.text == "for (; i < n; i++)"
+  expect spans(repeated.blanks) == [(1, 5, 5), (2, 7, 8)]
+  expect spans(repeated.copies) == [(2, 14, 15)]
+
+  copied = filled(`${1:Hi ${2:name}} and $2`, [(1, "Hello")])
+  expect copied.text == "Hello and name"
+  expect spans(copied.blanks) == [(1, 0, 5)] and spans(copied.copies) == [(2, 10, 14)]
+
+  expect filled(`${1:${2:}} $2`, [(1, "a")]).order() == [1]
+  expect spans(filled(`${1:${2:}} $2 ${2:}`, [(1, "a")]).blanks) == [(1, 0, 1), (2, 3, 3)]
+}
+
+test "what's inside a repeat has no places, even if the repeat is visited" {
+  expansion = filled(`${1:${2:a ${3:b}}} ${2:a ${3:b}}`, [(1, "z")])
+  expect expansion.text == "z a b" and expansion.copies.is_empty()
+  expect spans(expansion.blanks) == [(1, 0, 1), (2, 2, 5)]
+
+  outside = filled(`${1:${2:a ${3:b}}} ${2:a ${3:b}} ${3:b}`, [(1, "z")])
+  expect spans(outside.blanks) == [(1, 0, 1), (2, 2, 5), (3, 6, 7)]
+}
+
 test "a default can be repeated, but not contradicted" {
   expansion = filled(`${1:i${2:j}} ${1:i${2:j}}`)
   expect expansion.text == "ij ij" and spans(expansion.copies) == [(1, 3, 5)]
