@@ -145,8 +145,7 @@ type Model {
   indentation: Text = "",
   left_out: Text = "",
   text: Text = "",
-  blanks: List<Place> = [],
-  copies: List<Place> = [],
+  shown: List<(Mark, Place)> = [],  // In the order of the text.
 }
 
 fn Model.home(self, number: Int) -> Mark {
@@ -154,6 +153,21 @@ fn Model.home(self, number: Int) -> Mark {
       .filter(mark => mark.number == number)
       .min_by(mark => (mark.default is none, mark.transforms.size > 0, mark.depth, mark.offset))
     else panic("the number is in the snippet")
+}
+
+// Whether it's the best of its blank's marks that are in the text and can be visited.
+fn Model.is_visited(self, mark: Mark) -> Bool {
+  has_default = @home(mark.number).default is not none
+  best = @shown
+    .map(((other, _)) => other)
+    .filter(other => other.number == mark.number)
+    .filter(other => not has_default or other.default is not none or other.is_repeat)
+    .min_by(other => (other.is_repeat, other.transforms.size > 0, other.depth, other.offset))
+  best?.offset == mark.offset
+}
+
+fn Model.places(self, are_visited: Bool) -> List<Place> {
+  @shown.filter(((mark, _)) => @is_visited(mark) == are_visited).map(((_, place)) => place)
 }
 
 fn Model.mentions(self, number: Int) -> List<Int> {
@@ -196,7 +210,7 @@ fn Model.write(edit self, nodes: [Node], shared: Str) {
 
 fn Model.write_mark(edit self, mark: Mark) {
   start = @text.size
-  copy_index = @copies.size
+  index = @shown.size
   var indentation = @indented(margin_at(@source, mark.offset))
   if mark.default is some(nodes) and not @entered.has(mark.number) {
     indentation = @indented(shared_margin(@source, mark))
@@ -218,11 +232,7 @@ fn Model.write_mark(edit self, mark: Mark) {
     indentation,
   }
 
-  if @home(mark.number).offset == mark.offset {
-    @blanks.push(place)
-  } else {
-    @copies.insert(copy_index, place)
-  }
+  @shown.insert(index, (mark, place))
 }
 
 // The text, with each mark's value as it is after each of its transformations and its indentation,
@@ -256,11 +266,12 @@ type Feature =
   | lines_in_chain
 
 fn Model.features(self, count_of_blanks: Int) -> List<Feature> {
+  blanks = @places(are_visited: true)
   var features: List<Feature> = [
-    if @blanks.size < count_of_blanks { :some_removed } else { :all_visited },
+    if blanks.size < count_of_blanks { :some_removed } else { :all_visited },
   ]
 
-  for place in @blanks {
+  for place in blanks {
     home = @home(place.number)
     if shared_margin(@source, home) != margin_at(@source, home.offset) {
       is_kept = not @entered.has(home.number)
@@ -305,10 +316,7 @@ fn compare(seed: Int) -> List<Feature> {
   model.write(body, "")
   expansion = expand(sample.source, indentation, entered)
   expect (sample.source, expansion.text) == (sample.source, model.text)
-  expect expansion.blanks
-    == model.blanks.filter(place => place.number > 0).sorted_by(place => place.number)
-      + model.blanks.filter(place => place.number == 0)
-  expect expansion.copies == model.copies
+  expect_places(expansion, model)
   expect expansion.values == Map.of(numbers, number => (number, model.value(number)))
 
   // A limit never changes an answer, and one that's ample is never reported as too small.
@@ -320,6 +328,14 @@ fn compare(seed: Int) -> List<Feature> {
   }
 
   model.features(numbers.size)
+}
+
+fn expect_places(expansion: Expansion, model: Model) {
+  blanks = model.places(are_visited: true)
+  expect expansion.blanks
+    == blanks.filter(place => place.number > 0).sorted_by(place => place.number)
+      + blanks.filter(place => place.number == 0)
+  expect expansion.copies == model.places(are_visited: false)
 }
 
 fn within(max_size: Size, source: Str, indentation: Str, entered: Map<Int, Text>) -> Expansion? {
@@ -343,3 +359,75 @@ test "random snippets expand as the model says" {
 }
 
 test "so do snippets from other seeds" (seed: Int) { expect not compare(seed).is_empty() }
+
+// Adds marks for blanks below a number, so that there's no circle. Few numbers make for many
+// appearances of each, at different depths.
+fn Sample.add_crowded(edit self, depth: Int, below: Int) -> List<Node> {
+  var nodes = List<Node>()
+  for _ in 0..(if below == 0 { 0 } else if depth == 0 { 6 } else { 3 }) {
+    number = max(@rng.below(below), if depth == 0 { @rng.below(below) } else { 0 })
+    original = @marks.first_where(mark => mark.number == number and mark.default is not none)
+    if original is some(mark) and @rng.below(2) == 0 {
+      nodes.push(:mark(@add_repeat(copy mark, depth)))
+      continue
+    }
+
+    var mark = Mark { offset: @source.size, number, depth }
+    @source.add("$\{{number}")
+    if original is none and number > 1 and @rng.below(4) > 0 {
+      @source.add(":")
+      mark.default = [@add_text("x")] + @add_crowded(depth + 1, number)
+    } else if @rng.below(2) == 0 {
+      mark.transforms.push(:style(:upper))
+      @source.add("|upper")
+    }
+
+    mark.closed_at = @source.size
+    @source.add(`}`)
+    @marks.push(mark)
+    nodes.push(:mark(mark))
+  }
+
+  nodes
+}
+
+// What became of a blank that still shows, once its home had gone with an overwritten default.
+type Outcome = left_order | at_repeat | at_first_copy | at_untransformed | at_less_nested
+
+fn Model.outcome(self, number: Int) -> Outcome? {
+  marks = @shown.map(((mark, _)) => mark).filter(mark => mark.number == number)
+  first = try marks.first()
+  if marks.has(@home(number)) { return none }
+  visited = marks.first_where(mark => @is_visited(mark)) else return Outcome.left_order
+  if visited.is_repeat { return Outcome.at_repeat }
+  if visited == first { return Outcome.at_first_copy }
+  if visited.transforms == first.transforms {
+    Outcome.at_less_nested
+  } else {
+    Outcome.at_untransformed
+  }
+}
+
+test "whichever defaults are overwritten, each blank is visited at the best place that's left" {
+  var outcomes = List<Outcome>()
+  for seed in 0..200 {
+    var sample = Sample { rng: random.new(seed) }
+    body = sample.add_crowded(0, below: highest_number + 1)
+    defaults = sample.marks.filter(mark => mark.default is not none)
+    for choice in 0..(1 << defaults.size) {
+      var entered = Map<Int, Text>()
+      for bit, mark in defaults {
+        if (choice >> bit) % 2 == 1 { entered[mark.number] = "v" }
+      }
+
+      var model = Model { source: sample.source, marks: sample.marks, entered }
+      model.write(body, "")
+      expect_places(expand(sample.source, "", entered), model)
+      outcomes.extend(
+        Set.of(sample.marks.map(mark => mark.number)).filter_map(number => model.outcome(number))
+      )
+    }
+  }
+
+  for outcome in Outcome.all { expect outcomes.count(each => each == outcome) >= 50 }
+}
