@@ -3,7 +3,6 @@
 ## Open questions about the spec
 - **Which notation?** SPEC.md names none. Blanks and defaults are written as in TextMate and the Language Server Protocol (`$1`, `${1:default}`). Transformations are a chain of names (`${1|trim|upper}`), and "reworded" is taken to mean replacing literal text. Those editors' regular expressions, choices and `${VARIABLES}` are refused.
 - **What does a copy show once its blank has gone with an overwritten default?** It goes on showing that blank's value, whether entered or default, though the blank is no longer visited.
-- **Should a blank be visited if it's nested in an overwritten default, but is also written somewhere that's still showing?** It isn't. Overwriting blank 1 takes blank 2 out of the order in `${1:$2} ${3:$2}`, `${1:$2} ${2|upper}` and `${1:${2:x}} ${2:x}`, so I can see it and am never sent to it. The alternative is to visit the first appearance that's left.
 - **Should an apostrophe end a word in a name?** It does, like a soft hyphen or an invisible joiner, so `snake` turns `user's name` into `user_s_name`. The alternative is `users_name`. A plural acronym is split too, as in `user_i_ds` from `userIDs`.
 - **Should `replace` know about CR LF?** It doesn't, so replacing `\n` leaves the CR behind, and `\r` is a backslash and an r. Making that an escape would change what `'C:\repo'` means.
 - **Which indentation does a blank get if its default has a line that's less indented than its first?** A value that's entered gets that of the blank's line, as rule 6 says. The default itself is the one exception to that rule, since it couldn't otherwise come out as written.
@@ -12,16 +11,18 @@
 1. Every copy shows its blank's current value, under that copy's transformations.
 2. A blank's value is what I entered, even if that's empty, and otherwise its default with the blanks in it filled in.
 3. The text at a reported position is that blank or copy, and nothing else.
-4. Once I overwrite a default, I'm never sent to a blank that was nested in it. I'm sent to every other blank once.
+4. I'm never sent into a default that I overwrote. I'm sent once to every blank that still shows an appearance that can be visited, and each place is reported just once.
 5. A snippet whose defaults depend on each other in a circle is refused, whatever has been entered.
 6. Every line of a multi-line value gets the indentation at the insertion point, and that of the snippet's line where its blank or copy is written.
 
 ## Other rules
-- Of a blank's appearances, the one with the default is visited. If none has one, an untransformed one is preferred, then the least deeply nested, then the first. The others are copies. So in `${1:$2} $2` blank 2 isn't nested in blank 1, but in `${1:$2} ${3:$2}` it is.
+- Of a blank's appearances, the one with the default is visited. If none has one, an untransformed one is preferred, then the least deeply nested, then the first. The others are copies.
+- If that appearance has gone with an overwritten default, one of the blank's reported copies is visited instead, chosen by the same preferences. Any of them can be if the blank has no default, and otherwise only a repeat of the default. An empty default, as in `${2:}`, is still a default. If none can be, the blank leaves the order.
+- A copy that's visited keeps the position and the indentation that it had as a copy.
 - A blank that only appears transformed is still visited, and its place shows the transformed value.
 - A default may be repeated word for word, and the repeat is a copy.
 - Entering a value overwrites the default, even if it's the same text. It's never read as a snippet.
-- The blanks inside a copy have no positions of their own.
+- The blanks inside a copy or a repeat have no positions of their own, even if it's visited.
 - A snippet without `$0` has no blank 0.
 - If several defaults are never closed, the innermost is reported. Of several circles, any one may be.
 - A `$` with no digit or `{` after it, a `}` with nothing to close, and a backslash that escapes nothing are plain text.

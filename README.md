@@ -46,6 +46,8 @@ Nothing is kept between calls, so call `expand` again whenever a value changes. 
 | `camel`, `pascal` | `user_id list` | `userIdList`, `UserIdList` |
 | `replace('my', 'your')` | `my order` | `your order` |
 
+Overwriting a default takes away the blanks in it, unless they still show elsewhere. A blank with no default is then visited at one of its copies, and one with a default at a word-for-word repeat of it. So after I overwrite blank 1 in `${1:int ${2:i} = 0}; ${2:i} < n`, I'm still sent to blank 2.
+
 `replace` changes every occurrence of its literal text, even inside a word. Its texts go in either kind of quotes, and can hold `\n`, `\t`, `\'` and `\"`, as well as the three escapes above.
 
 After each line break in a value comes the indentation that you passed, and then the spaces and tabs that begin the snippet's line where the blank or copy is written. A default that's still showing comes out as it was written, even if some of its lines are less indented than its first.
@@ -69,16 +71,16 @@ A `Place` has the blank's `number`, its `start` and `end` in bytes, its `transfo
 
 ## What's proved
 
-The proofs start from the snippet as it was read: its plain text, its blanks and copies, where each is in the source, and their transformations and defaults. That the reader gets those right is only tested.
+The proofs start from the snippet as it was read: its plain text, its blanks and copies, where each is in the source and how deeply it's nested, their transformations and defaults, and which appearance is each blank's own. That the reader gets those right is only tested.
 
 Whenever `expand` returns an expansion:
 - `text` is the whole snippet, filled in and indented, and is no larger than `max_size`.
 - A value that was entered is the blank's value. Any other blank's value is its default, filled in with the other blanks' current values.
 - Every reported position is inside the text. What's there is exactly that blank's current value, under that place's transformations and with that place's indentation.
 - Every place is for a blank or a copy that the snippet has there. It begins right after what's written before it, and has the transformations that are written on it.
-- A place's indentation is the one that you passed, and then the spaces and tabs that begin its line in the source. A blank that hasn't been overwritten may get only the first part of those, and how much is only tested.
-- Every copy in the text is reported once, in the order in which they're written. What's inside a copy, or inside an overwritten default, isn't reported.
-- A blank is visited exactly when it's in no default, or is in the default of a visited blank that hasn't been overwritten.
+- A place's indentation is the one that you passed, and then the spaces and tabs that begin its line in the source. A blank's own appearance, if it hasn't been overwritten, may get only the first part of those, and how much is only tested.
+- Every blank and copy in the text is reported once, and the copies in the order in which they're written. What's inside a copy, a repeat or an overwritten default isn't reported.
+- A blank is visited at its own appearance if that's in the text. If not, it's visited at the best of its copies that can be: untransformed, then least deeply nested, then first. It leaves the order only if none can be, so a blank with no default is visited whenever a copy of it is reported.
 - Blanks are visited once each, by rising number, with 0 last.
 
 Of refusals:
@@ -97,7 +99,7 @@ No rule is left to a check at run time.
 ## What's only tested
 
 - Reading the notation: that a well-written snippet is accepted and a malformed one isn't, escapes, repeated defaults, and the positions and wording of refusals.
-- Which of a blank's appearances is the one to visit.
+- Which of a blank's appearances is its own, the one that's visited unless it has gone.
 - How much leading space a default's lines share, and that a default comes out as it was written.
 - That the order in which copies are written is also their order in the text.
 - Splitting a name into words, and the capitals that are spelled out.

@@ -16,9 +16,11 @@ import ./src/form { Form }
 import ./src/indenting { with_indentation }
 import ./src/layout { home_shows_default, lay_out, layout_is_reported }
 import ./src/parser
-import ./src/places { are_all_copies, are_homes }
+import ./src/places { Appearance, are_all_copies, are_homes }
 import ./src/transforms
-import ./src/visiting { is_in_visiting_order, is_reached, visited_blanks, visiting_order }
+import ./src/visiting {
+  are_visited, blanks_and_copies, blanks_at_home, is_in_visiting_order, is_reached, unvisited,
+}
 
 pub type InvalidSnippet = errors.InvalidSnippet
 pub type Problem = errors.Problem
@@ -60,12 +62,21 @@ pub fn expand(
   }
 
   // Each of those is for a slot that the snippet has there, and has its transforms and the
-  // indentation that's due on its line. No copy in the text is left out, or reported twice.
+  // indentation that's due on its line. No slot in the text is left out, or reported twice. A blank
+  // is visited at its home, unless an overwritten default has taken that away, and then at the best
+  // copy that can stand in for it.
   claim if succeeds and parser.parse(source) returns parsed {
     form = Form { source, snippet: parsed, indentation, entered }
-    are_homes(result.blanks, form, result.values) and any copies: List<(Size, Place)> {
-      result.copies == copies.map(entry => entry.1)
-        and are_all_copies(copies, form, result.blanks, result.values)
+    any homes: Map<Int, Place> {
+      are_homes(homes, form, result.values)
+        and (every number, blank in parsed.blanks {
+          homes.has(number) == is_reached(blank, homes.keys(), entered)
+        })
+        and any copies: List<Appearance> {
+          are_all_copies(copies, form, homes, result.values)
+            and are_visited(result.blanks, parsed, homes, copies)
+            and result.copies == unvisited(parsed, homes, copies)
+        }
     }
   }
 
@@ -85,11 +96,12 @@ pub fn expand(
       and result.text == with_indentation(form.filled_in(none, result.values), indentation)
   }
 
-  // The blanks that are visited are exactly those that no overwritten default has taken away.
+  // Only the snippet's blanks are visited, and one without a default is if it can be seen at all.
   claim if succeeds and parser.parse(source) returns parsed {
     (every number in result.order() { parsed.blanks.has(number) })
-      and every number, blank in parsed.blanks {
-        result.order().has(number) == is_reached(blank, result.order(), entered)
+      and every place in result.copies {
+        parsed.blanks.get(place.number) is some(blank)
+          and (blank.has_default or result.order().has(place.number))
       }
   }
 
@@ -137,24 +149,21 @@ pub fn expand(
     parts_join(form, number, parts, parts.size, filled.values)
   }
 
-  visited = visited_blanks(snippet, numbers, entered)
-  showing_default = visited.filter(number => not entered.has(number))
+  at_home = blanks_at_home(snippet, numbers, entered)
+  showing_default = at_home.filter(number => not entered.has(number))
   layout = lay_out(form, filled, showing_default, edit budget)
-  order = visiting_order(visited)
-  prove every number in order { layout.homes.has(number) } by {
+  prove every number in at_home { layout.homes.has(number) } by {
     home_shows_default(layout, form, showing_default, number)
   }
 
-  blanks = order.map(number => layout.homes[number])
-  spec laid_out = layout
-  copies = layout.copies.sorted_by(entry => entry.0)
-  prove blanks.map(blank => blank.number) == order
-  prove every number: Int { order.has(number) == visited.has(number) }
-  proof layout_is_reported(laid_out, form, showing_default, blanks, copies)
-  Expansion {
-    text: layout.text,
-    blanks,
-    copies: copies.map(entry => entry.1),
-    values: layout.values,
+  prove every number: Int { layout.homes.has(number) == at_home.has(number) }
+  prove every number, blank in snippet.blanks {
+    layout.homes.has(number) == is_reached(blank, layout.homes.keys(), entered)
   }
+
+  spec laid_out = layout
+  in_order = layout.copies.sorted_by(entry => entry.slot.offset)
+  proof layout_is_reported(laid_out, form, showing_default, in_order)
+  (blanks, copies) = blanks_and_copies(snippet, layout.homes, in_order)
+  Expansion { text: layout.text, blanks, copies, values: layout.values }
 }

@@ -3,17 +3,16 @@ import ./budget { Budget }
 import ./filling { Filled, all_show, parts_join }
 import ./form { Form, margin_is_due }
 import ./indenting { indented, indented_size, indenting_twice, with_indentation }
-import ./places { Place, are_all_copies, are_homes }
+import ./places { Appearance, Place, are_all_copies, are_homes }
 import ./syntax { Address, Slot }
 import ./transforms { under }
 
-// Each copy comes with its offset in the source. That tells the order of two in the text even if
-// they're empty.
+// The copies are all the slots in the text but the homes, whether or not they'll be visited.
 pub data Layout {
   text: Text,
   values: Map<Int, Text>,
   homes: Map<Int, Place> = Map(),
-  copies: List<(Size, Place)> = [],
+  copies: List<Appearance> = [],
 }
 
 // `showing_default` has the blanks whose defaults are in the text, each after its parent.
@@ -67,6 +66,8 @@ fn Layout.add(
   indentation: Str,
   edit budget: Budget,
 ) {
+  from form
+
   proved require form.snippet.is_well_formed(form.source)
   proved require @is_right() and all_show(form, owner, parts, @values)
   proved require appears_at(@text, with_indentation(parts.join(""), indentation), start)
@@ -127,6 +128,8 @@ fn Layout.add(
 }
 
 fn Layout.record(edit self, form: Form, slot: Slot, take place: Place, at: ProofOnly<Address>) {
+  from slot
+
   proved require form.snippet.is_linked() and identical(form.snippet.slot_at(at), some(slot))
   proved require @is_right() and place.matches(@text, @values)
   proved require @follows(form) and @places(place, at, form) and not @has(form, slot)
@@ -141,7 +144,7 @@ fn Layout.record(edit self, form: Form, slot: Slot, take place: Place, at: Proof
   if form.snippet.blanks[slot.number].home == slot.offset {
     @homes[slot.number] = place
   } else {
-    @copies.push((slot.offset, place))
+    @copies.push(Appearance { slot, place })
   }
 }
 
@@ -156,10 +159,10 @@ pub spec fn Layout.follows(self, form: Form) -> Bool {
   })
     and (every entry in @copies {
       any at: Address {
-        form.snippet.copy_at(at) == entry.0 and @places(entry.1, at, form)
+        form.snippet.has_copy_at(at, entry.slot) and @places(entry.place, at, form)
       }
     })
-    and @copies.all_distinct(entry => entry.0)
+    and @copies.all_distinct(entry => entry.slot.offset)
 }
 
 pub spec fn Layout.places(self, place: Place, at: Address, form: Form) -> Bool {
@@ -183,13 +186,13 @@ pub spec fn Layout.has(self, form: Form, slot: Slot) -> Bool {
   if form.snippet.is_home(slot) {
     @homes.has(slot.number)
   } else {
-    @copies.any(entry => entry.0 == slot.offset)
+    @copies.any(entry => entry.slot.offset == slot.offset)
   }
 }
 
 pub spec fn Layout.is_right(self) -> Bool {
   (every number, home in @homes { home.number == number and home.matches(@text, @values) })
-    and every entry in @copies { entry.1.matches(@text, @values) }
+    and every entry in @copies { entry.place.matches(@text, @values) }
 }
 
 // If some parts are in a text, then each is right after those before it.
@@ -215,22 +218,19 @@ pub proof fn home_shows_default(layout: Layout, form: Form, done: [Int], number:
     and (home.transforms.is_empty() or form.snippet.blanks[number].default.is_empty())
 }
 
-// What a layout's places come to, once those of the visited blanks and the copies are put in order.
+// What a layout's places come to, once the copies are put in order.
 pub proof fn layout_is_reported(
   layout: Layout,
   form: Form,
   showing_default: [Int],
-  blanks: [Place],
-  copies: [(Size, Place)],
+  copies: [Appearance],
 ) {
   require layout.is_right() and layout.follows(form) and layout.has_just(form, showing_default)
-  require every blank in blanks { identical(layout.homes.get(blank.number), some(blank)) }
   require every number: Int {
-    showing_default.has(number)
-      == (not form.entered.has(number) and blanks.any(blank => blank.number == number))
+    showing_default.has(number) == (not form.entered.has(number) and layout.homes.has(number))
   }
 
-  require copies == layout.copies.sorted_by(entry => entry.0)
-  claim are_homes(blanks, form, layout.values)
-  claim are_all_copies(copies, form, blanks, layout.values)
+  require copies == layout.copies.sorted_by(entry => entry.slot.offset)
+  claim are_homes(layout.homes, form, layout.values)
+  claim are_all_copies(copies, form, layout.homes, layout.values)
 }

@@ -1,10 +1,10 @@
-// Reads a snippet, and decides which appearance of each blank is the one to visit.
+// Reads a snippet, and decides which appearance of each blank is its home.
 //
 // Open defaults are kept in a list and not on the call stack, so they can nest to any depth.
 import scan { Scanner }
 import ./errors { invalid }
 import ./lines { Line, line_from, margin_at, margin_bytes }
-import ./syntax { Address, Blank, Piece, Slot, Snippet }
+import ./syntax { Address, Blank, Piece, Rank, Slot, Snippet }
 import ./tokens { read_token }
 
 type Parser {
@@ -12,19 +12,13 @@ type Parser {
   line: Line,  // The line of the latest slot or brace.
   snippet: Snippet,
   open: List<OpenDefault> = [],
-  home_ranks: Map<Int, HomeRank> = Map(),
+  home_ranks: Map<Int, Rank> = Map(),
   written_defaults: Map<Int, Str> = Map(),  // The source of each closed default, with its brace.
 }
 
 // A default whose closing brace is still to come. Its source begins at `start`. Until it's closed,
 // its blank's margin is what its own lines so far have in common.
 type OpenDefault { number: Int, start: Size }
-
-// A blank's home is the first of its slots with the lowest rank. Depth counts, so that in
-// "${1:$2} $2" the default only refers to blank 2, and overwriting it doesn't take that away.
-type HomeRank { lacks_default: Bool, is_transformed: Bool, depth: Size }
-
-HomeRank is Ordered
 
 pub fn parse(source: Str) -> Snippet {
   claim if succeeds { result.is_well_formed(source) }
@@ -59,8 +53,9 @@ fn Parser.read_next(edit self) {
   match take token {
     :text(text) => @add_text(:text(text))
     :line_break => @add_text(:line_break(@input.eat_while(margin_bytes)))
-    :slot(slot) => @add_slot(Slot { ..slot, margin: @line.margin }, lacks_default: true)
-    :open(slot) => @open_default(Slot { ..slot, margin: @line.margin })
+    :slot(slot) =>
+      @add_slot(Slot { ..slot, margin: @line.margin, depth: @open.size }, lacks_default: true)
+    :open(slot) => @open_default(Slot { ..slot, margin: @line.margin, depth: @open.size })
     :close => @close_default()
   }
 }
@@ -96,6 +91,7 @@ fn Parser.move_to_line_of(edit self, offset: Size) {
   }
 }
 
+// A blank's home is the slot that has its default, or else the first with the lowest rank.
 fn Parser.add_slot(edit self, take slot: Slot, lacks_default: Bool) {
   proved require @is_right(slot.offset) and @is_next(slot)
   proved require lacks_default or (slot.transforms.is_empty() and not @has_default(slot.number))
@@ -106,23 +102,18 @@ fn Parser.add_slot(edit self, take slot: Slot, lacks_default: Bool) {
       and @snippet.blanks[slot.number].margin == @line.margin
   }
 
-  rank = HomeRank {
-    lacks_default,
-    is_transformed: not slot.transforms.is_empty(),
-    depth: @open.size,
-  }
-
   spec before = @snippet
   spec at = Address { owner: @owner(), index: @snippet.pieces_of(@owner()).size }
   spec added = slot
-  is_beaten = @home_ranks.get(slot.number) is some(best) and best <= rank
-  if not is_beaten {
-    prove not @has_default(slot.number)
+  rank = slot.rank()
+  is_beaten = lacks_default and @home_ranks.get(slot.number) is some(best) and best <= rank
+  if not is_beaten and not @has_default(slot.number) {
     @home_ranks[slot.number] = rank
     @snippet.blanks[slot.number] = Blank {
       home: slot.offset,
       parent: @owner(),
       margin: @line.margin,
+      has_default: not lacks_default,
     }
 
     prove every other: Address { identical(@snippet.slot_at(other), before.slot_at(other)) }
@@ -142,7 +133,7 @@ fn Parser.add_slot(edit self, take slot: Slot, lacks_default: Bool) {
 }
 
 fn Parser.has_default(self, number: Int) -> Bool {
-  @home_ranks.get(number) is some(rank) and not rank.lacks_default
+  @snippet.blanks.get(number) is some(blank) and blank.has_default
 }
 
 fn Parser.open_default(edit self, take slot: Slot) {
@@ -158,7 +149,7 @@ fn Parser.open_default(edit self, take slot: Slot) {
     @open.push(OpenDefault { number, start: @input.offset() })
   } else if @written_defaults.get(number) is some(written) and @input.eat(written) {
     // Editors' snippets often repeat a default word for word.
-    @add_slot(slot, lacks_default: true)
+    @add_slot(Slot { ..slot, is_repeat: true }, lacks_default: true)
   } else {
     // Of two defaults that differ, one would be lost.
     fail invalid(@input.text, slot.offset, :two_defaults(number))

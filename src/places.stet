@@ -1,7 +1,7 @@
 // Where a blank or a copy is in the text, and what it takes for that to be right.
 import ./form { Form }
 import ./indenting { with_indentation }
-import ./syntax { Address }
+import ./syntax { Address, Slot }
 import ./transforms { Transform, under }
 
 // Where a blank or a copy is. `text[start..end]`, in bytes, is the blank's value under the
@@ -13,6 +13,9 @@ pub data Place {
   transforms: List<Transform>,
   indentation: Text,
 }
+
+// A slot that's in the text, and where it is.
+pub data Appearance { slot: read Slot, place: Place }
 
 // Whether the text at this place is its blank's value, transformed and indented.
 pub spec fn Place.matches(self, text: [u8], values: Map<Int, Text>) -> Bool {
@@ -40,54 +43,63 @@ internal spec fn Place.is_for(
         + with_indentation(before, form.indentation + form.snippet.margin_in(at.owner)).size
 }
 
-// The same, for a slot that's in the text: in the body, or in the default of one of the blanks that
-// are visited, if that hasn't been overwritten.
+// The same, for a slot that's in the text: in the body, or in the default of a blank whose home
+// is, if that hasn't been overwritten.
 internal spec fn Place.is_shown_at(
   self,
   at: Address,
   form: Form,
-  blanks: [Place],
+  homes: Map<Int, Place>,
   values: Map<Int, Text>,
 ) -> Bool {
   number = at.owner else return @is_for(at, 0, form, values)
-  not form.entered.has(number) and any blank in blanks {
-    blank.number == number and @is_for(at, blank.start, form, values)
-  }
+  not form.entered.has(number)
+    and homes.get(number) is some(home)
+    and @is_for(at, home.start, form, values)
 }
 
 // Whether each place is for its blank's home.
-pub spec fn are_homes(blanks: [Place], form: Form, values: Map<Int, Text>) -> Bool {
-  every place in blanks {
-    any at: Address {
+pub spec fn are_homes(homes: Map<Int, Place>, form: Form, values: Map<Int, Text>) -> Bool {
+  every number, place in homes {
+    place.number == number and any at: Address {
       form.snippet.slot_at(at) is some(slot)
         and form.snippet.is_home(slot)
-        and place.is_shown_at(at, form, blanks, values)
+        and place.is_shown_at(at, form, homes, values)
     }
   }
 }
 
-// Whether there's one place for each of the other slots that are in the text, and no more. Each
-// comes with its slot's offset, and they're in the order in which they're written.
+// Whether there's one place for each of the other slots that are in the text, and no more.
+// They're in the order in which they're written.
 pub spec fn are_all_copies(
-  copies: [(Size, Place)],
+  copies: [Appearance],
   form: Form,
-  blanks: [Place],
+  homes: Map<Int, Place>,
   values: Map<Int, Text>,
 ) -> Bool {
-  (every i in 1..copies.size { copies[i - 1].0 < copies[i].0 })
+  are_in_written_order(copies)
     and (every entry in copies {
       any at: Address {
-        form.snippet.copy_at(at) == entry.0 and entry.1.is_shown_at(at, form, blanks, values)
+        form.snippet.has_copy_at(at, entry.slot)
+          and entry.place.is_shown_at(at, form, homes, values)
       }
     })
     and every at: Address {
-      if form.snippet.copy_at(at) is some(offset) and is_in_text(at.owner, form, blanks) {
-        copies.any(entry => entry.0 == offset)
+      if form.snippet.slot_at(at) is some(slot)
+          and not form.snippet.is_home(slot)
+          and is_in_text(at.owner, form, homes) {
+        copies.any(entry => entry.slot.offset == slot.offset)
       }
     }
 }
 
-spec fn is_in_text(owner: Int?, form: Form, blanks: [Place]) -> Bool {
+pub spec fn are_in_written_order(copies: [Appearance]) -> Bool {
+  every j in 0..copies.size {
+    every i in 0..j { copies[i].slot.offset < copies[j].slot.offset }
+  }
+}
+
+spec fn is_in_text(owner: Int?, form: Form, homes: Map<Int, Place>) -> Bool {
   number = owner else return true
-  not form.entered.has(number) and blanks.any(blank => blank.number == number)
+  not form.entered.has(number) and homes.has(number)
 }

@@ -9,14 +9,32 @@ pub type Piece = text(Str) | line_break(Str) | slot(Slot)
 
 // One appearance of a blank. The offset is where its $ is in the source, and so identifies it.
 // The margin is that of the line where it's written.
-pub data Slot { number: Int, offset: Size, transforms: List<Transform> = [], margin: Str = "" }
+pub data Slot {
+  number: Int,
+  offset: Size,
+  transforms: List<Transform> = [],
+  margin: Str = "",
+  depth: Size = 0,          // How many defaults it's written in.
+  is_repeat: Bool = false,  // Whether it repeats its blank's default.
+}
+
+// Of the slots where a blank could be visited, the first with the lowest rank is. Depth counts, so
+// that in "${1:$2} $2" the default only refers to blank 2.
+pub data Rank { is_transformed: Bool, depth: Size }
+
+Rank is Ordered
+
+pub fn Slot.rank(self) -> Rank {
+  Rank { is_transformed: not @transforms.is_empty(), depth: @depth }
+}
 
 // The margin is what the default's lines share, counting the one that it begins on. The blank's
 // value leaves that out, so that it has no indentation but its own, and suits a copy on any line.
 pub data Blank {
-  home: Size,    // The offset of the slot that's visited. The blank's other slots are its copies.
+  home: Size,    // The offset of the slot that's visited, if it's in the text. The rest are copies.
   parent: Int?,  // The blank in whose default the home is written.
   margin: Str,
+  has_default: Bool,  // Even an empty one.
   default: List<Piece> = [],
 }
 
@@ -80,9 +98,8 @@ pub spec fn Snippet.is_home(self, slot: Slot) -> Bool {
   @blanks.get(slot.number) is some(blank) and blank.home == slot.offset
 }
 
-// The offset of the slot at an address, if there's one and it's a copy.
-pub spec fn Snippet.copy_at(self, at: Address) -> Size? {
-  if @slot_at(at) is some(slot) and not @is_home(slot) { slot.offset } else { none }
+pub spec fn Snippet.has_copy_at(self, at: Address, slot: Slot) -> Bool {
+  identical(@slot_at(at), some(slot)) and not @is_home(slot)
 }
 
 // Whether every slot has a blank and an offset of its own, and every blank's home is in its parent.

@@ -1,9 +1,10 @@
-// Decides which blanks are visited, and in what order.
+// Decides which blanks are visited, where, and in what order.
 import ./dependencies { is_dependency_order, parents_come_later }
-import ./syntax { Blank, Snippet }
+import ./places { Appearance, Place, are_in_written_order }
+import ./syntax { Blank, Slot, Snippet }
 
-// Returns the blanks that haven't gone with an overwritten default, each after its parent.
-pub fn visited_blanks(snippet: Snippet, numbers: [Int], entered: Map<Int, Text>) -> List<Int> {
+// Returns the blanks whose homes haven't gone with an overwritten default, each after its parent.
+pub fn blanks_at_home(snippet: Snippet, numbers: [Int], entered: Map<Int, Text>) -> List<Int> {
   proved require snippet.is_linked() and is_dependency_order(snippet.blanks, numbers)
   claim every number in result { snippet.blanks.has(number) }
   claim every number, blank in snippet.blanks {
@@ -13,41 +14,171 @@ pub fn visited_blanks(snippet: Snippet, numbers: [Int], entered: Map<Int, Text>)
   claim result.all_distinct(number => number)
   claim snippet.has_parents_first(result)
 
-  var is_visited = Map<Int, Bool>(), visited = List<Int>()
+  var is_at_home = Map<Int, Bool>(), at_home = List<Int>()
 
   // A default mentions the blanks nested in it, so going backwards reaches a parent first.
   proof parents_come_later(snippet, numbers)
   for index, number in reverse numbers {
-    invariant every done, _ in is_visited { snippet.blanks.has(done) }
-    invariant every i in 0..numbers.size { is_visited.has(numbers[i]) == (i >= index) }
-    invariant every done in visited { is_visited.has(done) }
-    invariant every done, answer in is_visited { answer == visited.has(done) }
-    invariant every done, answer in is_visited {
-      answer == is_reached(snippet.blanks[done], visited, entered)
-        and if snippet.blanks[done].parent is some(parent) { is_visited.has(parent) }
+    invariant every done, _ in is_at_home { snippet.blanks.has(done) }
+    invariant every i in 0..numbers.size { is_at_home.has(numbers[i]) == (i >= index) }
+    invariant every done in at_home { is_at_home.has(done) }
+    invariant every done, answer in is_at_home { answer == at_home.has(done) }
+    invariant every done, answer in is_at_home {
+      answer == is_reached(snippet.blanks[done], at_home, entered)
+        and if snippet.blanks[done].parent is some(parent) { is_at_home.has(parent) }
     }
 
-    invariant visited.all_distinct(done => done)
-    invariant snippet.has_parents_first(visited)
+    invariant at_home.all_distinct(done => done)
+    invariant snippet.has_parents_first(at_home)
 
-    is_visited[number] = match snippet.blanks[number].parent {
-      some(parent) => is_visited[parent] and not entered.has(parent)
+    is_at_home[number] = match snippet.blanks[number].parent {
+      some(parent) => is_at_home[parent] and not entered.has(parent)
       none => true
     }
 
-    if is_visited[number] { visited.push(number) }
+    if is_at_home[number] { at_home.push(number) }
   }
 
-  visited
+  at_home
 }
 
-// Whether a blank is in no default, or in one that's visited and hasn't been overwritten.
-pub spec fn is_reached(blank: Blank, visited: [Int], entered: Map<Int, Text>) -> Bool {
-  if blank.parent is some(parent) { visited.has(parent) and not entered.has(parent) } else { true }
+// Whether a blank's home is in no default, or in one that's reached and hasn't been overwritten.
+pub spec fn is_reached(blank: Blank, at_home: [Int], entered: Map<Int, Text>) -> Bool {
+  if blank.parent is some(parent) { at_home.has(parent) and not entered.has(parent) } else { true }
+}
+
+// Sorts the places in the text into those that are visited, in order, and the rest.
+pub fn blanks_and_copies(
+  snippet: Snippet,
+  homes: Map<Int, Place>,
+  copies: [Appearance],
+) -> (List<Place>, List<Place>) {
+  proved require every number, home in homes { home.number == number }
+  proved require every entry in copies {
+    snippet.blanks.has(entry.slot.number) and entry.place.number == entry.slot.number
+  }
+
+  proved require are_in_written_order(copies)
+  claim are_visited(result.0, snippet, homes, copies)
+  claim result.1 == unvisited(snippet, homes, copies)
+  claim is_in_visiting_order(result.0.map(blank => blank.number))
+  claim every place in result.1 {
+    snippet.blanks.get(place.number) is some(blank)
+      and (blank.has_default or result.0.map(each => each.number).has(place.number))
+  }
+
+  stand_ins = find_stand_ins(snippet, homes, copies)
+  prove every entry in copies {
+    (stand_ins.get(entry.slot.number)?.slot.offset == entry.slot.offset)
+      == stands_in(entry.slot, snippet, homes, copies)
+  }
+
+  prove (homes.keys() + stand_ins.keys()).all_distinct(number => number)
+  order = visiting_order(homes.keys() + stand_ins.keys())
+  prove every number: Int {
+    order.has(number) == (homes.has(number) or stand_ins.has(number))
+  }
+
+  blanks = order.map(number => stand_ins.get(number)?.place else homes[number])
+  prove blanks.map(blank => blank.number) == order
+  rest = copies.filter(entry => stand_ins.get(entry.slot.number)?.slot.offset != entry.slot.offset)
+  prove identical(rest, copies.filter(entry => not stands_in(entry.slot, snippet, homes, copies)))
+  (blanks, rest.map(entry => entry.place))
+}
+
+// Finds, by blank number, the copy that's visited in place of each home that has gone, if any can
+// be.
+fn find_stand_ins(
+  snippet: Snippet,
+  homes: Map<Int, Place>,
+  copies: [Appearance],
+) -> Map<Int, read Appearance> {
+  from copies
+
+  proved require every entry in copies { snippet.blanks.has(entry.slot.number) }
+  proved require are_in_written_order(copies)
+  claim every number, chosen in result {
+    any entry in copies { identical(entry, chosen) }
+      and chosen.slot.number == number
+      and stands_in(chosen.slot, snippet, homes, copies)
+  }
+
+  claim every entry in copies {
+    if can_stand_in(entry.slot, snippet) {
+      homes.has(entry.slot.number) or result.has(entry.slot.number)
+    }
+  }
+
+  var stand_ins = Map<Int, read Appearance>()
+  for index, entry in copies {
+    invariant every number, chosen in stand_ins {
+      any done in copies[..index] { identical(done, chosen) }
+        and chosen.slot.number == number
+        and stands_in(chosen.slot, snippet, homes, copies[..index])
+    }
+
+    invariant every done in copies[..index] {
+      if can_stand_in(done.slot, snippet) {
+        homes.has(done.slot.number) or stand_ins.has(done.slot.number)
+      }
+    }
+
+    slot = entry.slot
+    if homes.has(slot.number) { continue }
+    if snippet.blanks[slot.number].has_default and not slot.is_repeat { continue }
+    if stand_ins.get(slot.number) is some(best) and best.slot.rank() <= slot.rank() { continue }
+    stand_ins[slot.number] = entry
+  }
+
+  stand_ins
+}
+
+// Whether the blanks are just the homes, and the copies that stand in for those that have gone.
+pub spec fn are_visited(
+  blanks: [Place],
+  snippet: Snippet,
+  homes: Map<Int, Place>,
+  copies: [Appearance],
+) -> Bool {
+  (every _, home in homes { blanks.has(home) })
+    and (every entry in copies {
+      if stands_in(entry.slot, snippet, homes, copies) { blanks.has(entry.place) }
+    })
+    and every blank in blanks {
+      homes.get(blank.number) == blank or any entry in copies {
+        stands_in(entry.slot, snippet, homes, copies) and entry.place == blank
+      }
+    }
+}
+
+pub spec fn unvisited(snippet: Snippet, homes: Map<Int, Place>, copies: [Appearance]) -> [Place] {
+  copies
+    .filter(entry => not stands_in(entry.slot, snippet, homes, copies))
+    .map(entry => entry.place)
+}
+
+// Whether a copy's home has gone, and it's the one that's preferred of those that can be visited.
+spec fn stands_in(
+  slot: Slot,
+  snippet: Snippet,
+  homes: Map<Int, Place>,
+  copies: [Appearance],
+) -> Bool {
+  not homes.has(slot.number) and can_stand_in(slot, snippet) and every other in copies {
+    if other.slot.number == slot.number and can_stand_in(other.slot, snippet) {
+      (slot.transforms.size > 0, slot.depth, slot.offset)
+        <= (other.slot.transforms.size > 0, other.slot.depth, other.slot.offset)
+    }
+  }
+}
+
+// Any copy can be visited if its blank has no default. If it has one, only a repeat of that can.
+spec fn can_stand_in(slot: Slot, snippet: Snippet) -> Bool {
+  snippet.blanks.get(slot.number) is some(blank) and (slot.is_repeat or not blank.has_default)
 }
 
 // Blanks are visited by rising number, but blank 0 is where the cursor ends up.
-pub fn visiting_order(numbers: [Int]) -> List<Int> {
+fn visiting_order(numbers: [Int]) -> List<Int> {
   claim is_permutation(result, numbers)
   claim if numbers.all_distinct(number => number) { is_in_visiting_order(result) }
 
