@@ -239,6 +239,35 @@ test "quoted text can hold any character" {
   expect filled(`${1|replace('\n', "\t}|$2'\"\\\d")}`, [(1, "a\nb")]).text == "a\t}|$2'\"\\\\db"
 }
 
+test "a line break in the text to find matches a whole LF or CR LF" {
+  expect filled(`${1|replace('\n', ', ')}`, [(1, "1 High St\r\nLeeds")]).text == "1 High St, Leeds"
+
+  (written, eol) = (each(`\n`, "\n", "\r\n"), each("\n", "\r\n"))
+  expect filled("$\{1|replace('a{written}b', '-')}", [(1, "<a{eol}b>")]).text == "<->"
+  expect filled("$\{1:a{eol}b} $\{1|replace('{written}', '-')}").text == "a{eol}b a-b"
+}
+
+test "a replacement's line breaks are written like the first one in its match" {
+  written = each(`\n`, "\n", "\r\n")
+  expect filled("$\{1|replace('\\n', ',{written}')}", [(1, "a\r\nb\nc")]).text == "a,\r\nb,\nc"
+
+  source = `${1|replace('\n\n', '\n')}`
+  expect filled(source, [(1, "a\r\n\r\nb")]).text == "a\r\nb"
+  expect filled(source, [(1, "a\r\n\nb\n\r\nc")]).text == "a\r\nb\nc"
+}
+
+test "a text to find with no line break is replaced just as it's written" {
+  expect filled(`${1|replace(', ', '\n')}`, [(1, "a, b\r\nc")]).text == "a\nb\r\nc"
+  expect filled("$\{1|replace(', ', '\r\n')}", [(1, "a, b\nc")]).text == "a\r\nb\nc"
+  expect filled("$\{1|replace('\r', '')}", [(1, "a\r\nb")]).text == "a\nb"
+}
+
+test "a lone CR is no line break, and has no escape" {
+  expect filled(`${1|replace('\n', '-')}`, [(1, "a\rb\r\r\nc")]).text == "a\rb\r-c"
+  expect filled(`${1|replace('\r', '-')}`, [(1, "C:\\repo\r")]).text == "C:-epo\r"
+  expect filled("$\{1|replace('\n\r', '-')}", [(1, "\n\r\n\ra")]).text == "\n-a"
+}
+
 test "quoted text takes the same escapes as the rest of a snippet" {
   expect filled(`${1|replace('\$', '\}')}`, [(1, `a$`)]).text == `a}`
 }
