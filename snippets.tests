@@ -397,6 +397,15 @@ test "max_size counts a replacement only where it's made" {
   expect expand("$\{1:{long}.}$\{1|replace('.', '{long}')}", max_size: 10_000).text.size == 3001
 }
 
+test "max_size counts the CRs that a replacement writes, and only those" {
+  // The last replacement leaves nothing to indent or to put in the text.
+  source = `${1|replace('\n', '` + "\n".repeat(100) + `')|replace('\n', '')}`
+  (value, cost) = each(("\n\n", 2 + 200 + 200), ("\n\r\n", 3 + 300 + 300))
+  entered = Map.of_pairs([(1, "{value}")])
+  expect expand(source, "", entered, max_size: cost).text == ""
+  expect expand(source, "", entered, max_size: cost - 1) fails TooLarge { .. }
+}
+
 test "text that just fits max_size is accepted" {
   expect expand("hello", max_size: 5).text == "hello"
   expect expand("hello", max_size: 4) fails TooLarge { .. }

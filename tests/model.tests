@@ -110,7 +110,7 @@ fn Sample.add_repeat(edit self, original: Mark, depth: Int) -> Mark {
 fn Sample.next_transform(edit self) -> Transform {
   match @rng.below(8) {
     0 | 1 => :replace("a", "\n")
-    2 => :replace("\n", ",")
+    2 => :replace("\n", [",", ",\n"][@rng.below(2)])
     else => :style(Style.all[@rng.below(Style.all.size)])
   }
 }

@@ -6,6 +6,9 @@ import unicode
 pub fn changed(value: Str, transform: Transform) -> Text {
   match transform {
     :style(style) => restyled(value, style)
+    :replace(part, replacement) if part.has('\n') => {
+      replaced_across_lines(units(value), units(part), units(replacement))
+    }
     :replace(part, replacement) => replaced(value, part, replacement)
   }
 }
@@ -52,6 +55,31 @@ fn replaced(value: Str, part: Str, replacement: Str) -> Text {
   var rest = value
   first = rest.next_char() else return ""
   "{first}{replaced(rest, part, replacement)}"
+}
+
+// A text's whole line breaks, and its other characters.
+fn units(text: Str) -> List<Text> {
+  var all = List<Text>()
+  for c in text.chars {
+    if c == '\n' and all.last() == "\r" { all[all.size - 1].add("\n") } else { all.push("{c}") }
+  }
+
+  all
+}
+
+fn is_line_break(unit: Str) -> Bool { unit is "\n" | "\r\n" }
+
+fn replaced_across_lines(value: [Text], part: [Text], replacement: [Text]) -> Text {
+  if value.size < part.size { return value.join("") }
+  for at, unit in part {
+    if unit != value[at] and not (is_line_break(unit) and is_line_break(value[at])) {
+      return value[0] + replaced_across_lines(value[1..], part, replacement)
+    }
+  }
+
+  first = value.first_where(unit => is_line_break(unit)) else panic("the match has a line break")
+  replacement.map(unit => if is_line_break(unit) { first } else { unit }).join("")
+    + replaced_across_lines(value[part.size..], part, replacement)
 }
 
 fn without_leading_space(chars: [Char]) -> List<Char> {
@@ -176,6 +204,31 @@ test "a replacement is literal, goes from left to right and isn't replaced again
   for value in all_texts("aA. ", 3) {
     expect (value, shown(value, [transform])) == (value, changed(value, transform))
   }
+}
+
+test "a replacement agrees with the model on every short mix of CRs and LFs" {
+  part = each(all_texts("é\r\n", 1) + all_texts("é\r\n", 2) + all_texts("é\r\n", 3))
+  transform: Transform = :replace(part, each("", "\n", "\r-\r\n\n"))
+  for value in all_texts("é\r\n", 5) {
+    expect (value, shown(value, [transform])) == (value, changed(value, transform))
+  }
+}
+
+fn with_endings(picks: [u8], eol: Str) -> Text {
+  picks.map(pick => ["a", "é", eol, eol][Int(pick) % 4]).join("")
+}
+
+test "whatever endings the snippet has, replacing line breaks keeps a value's, with no stray CR" (
+  value: List<u8>,
+  before: u8,
+  replacement: List<u8>,
+) {
+  eol = each("\n", "\r\n")
+  expected = with_endings(value, "\n")
+    .replace(with_endings([before], "\n") + "\n", with_endings(replacement, "\n"))
+  transform: Transform = :replace(with_endings([before], eol) + eol, with_endings(replacement, eol))
+  expect shown(with_endings(value, "\n"), [transform]) == expected
+  expect shown(with_endings(value, "\r\n"), [transform]) == expected.replace("\n", "\r\n")
 }
 
 test "a chain applies each transformation to what the last one gave" (
