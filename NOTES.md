@@ -4,7 +4,6 @@
 - **Which notation?** SPEC.md names none. Blanks and defaults are written as in TextMate and the Language Server Protocol (`$1`, `${1:default}`). Transformations are a chain of names (`${1|trim|upper}`), and "reworded" is taken to mean replacing literal text. Those editors' regular expressions, choices and `${VARIABLES}` are refused.
 - **What does a copy show once its blank has gone with an overwritten default?** It goes on showing that blank's value, whether entered or default, though the blank is no longer visited.
 - **Should an apostrophe end a word in a name?** It does, like a soft hyphen or an invisible joiner, so `snake` turns `user's name` into `user_s_name`. The alternative is `users_name`. A plural acronym is split too, as in `user_i_ds` from `userIDs`.
-- **Should `replace` know about CR LF?** It doesn't, so replacing `\n` leaves the CR behind, and `\r` is a backslash and an r. Making that an escape would change what `'C:\repo'` means.
 - **Which indentation does a blank get if its default has a line that's less indented than its first?** A value that's entered gets that of the blank's line, as rule 6 says. The default itself is the one exception to that rule, since it couldn't otherwise come out as written.
 
 ## Rules that must always hold
@@ -14,6 +13,7 @@
 4. I'm never sent into a default that I overwrote. I'm sent once to every blank that still shows an appearance that can be visited, and each place is reported just once.
 5. A snippet whose defaults depend on each other in a circle is refused, whatever has been entered.
 6. Every line of a multi-line value gets the indentation at the insertion point, and that of the snippet's line where its blank or copy is written.
+7. Replacing a line break never leaves its CR behind, and `max_size` pays for all that a replacement makes.
 
 ## Other rules
 - Of a blank's appearances, the one with the default is visited. If none has one, an untransformed one is preferred, then the least deeply nested, then the first. The others are copies.
@@ -27,7 +27,8 @@
 - If several defaults are never closed, the innermost is reported. Of several circles, any one may be.
 - A `$` with no digit or `{` after it, a `}` with nothing to close, and a backslash that escapes nothing are plain text.
 - A line break inside a repeated default or a chain of transformations begins a line of the snippet, like any other.
-- Only LF ends a line, so CR LF works and a lone CR doesn't. Line endings are never converted. Empty lines are indented too.
+- Only LF ends a line, so CR LF works and a lone CR doesn't. Line endings are never converted, except in a replacement. Empty lines are indented too.
+- A text to find that has a line break never matches half of a CR LF, even if it ends with a lone CR. One with no line break is found byte for byte, so it can match that CR.
 - A multi-line default comes out as written. The leading space that all its non-empty lines share, counting the line that it begins on, isn't part of its value, and is the blank's indentation until the default is overwritten. Its empty lines get that indentation too.
 - A letter with no capital of its own is spelled out, so `ﬁle` is capitalized as `File`.
 - `capitalize` and `title` leave a word that begins with a digit alone. `snake`, `kebab`, `camel` and `pascal` drop all but letters, digits and their accents.

@@ -48,7 +48,9 @@ Nothing is kept between calls, so call `expand` again whenever a value changes. 
 
 Overwriting a default takes away the blanks in it, unless they still show elsewhere. A blank with no default is then visited at one of its copies, and one with a default at a word-for-word repeat of it. So after I overwrite blank 1 in `${1:int ${2:i} = 0}; ${2:i} < n`, I'm still sent to blank 2.
 
-`replace` changes every occurrence of its literal text, even inside a word. Its texts go in either kind of quotes, and can hold `\n`, `\t`, `\'` and `\"`, as well as the three escapes above.
+`replace` changes every occurrence of its literal text, even inside a word. Its texts go in either kind of quotes, and can hold `\n`, `\t`, `\'` and `\"`, as well as the three escapes above. `\r` is no escape.
+
+A line break in the text to find, written as `\n` or as itself, matches one whole line break in the value, whether LF or CR LF. The replacement's line breaks are then written like the first one in that match. If the text to find has no line break, the replacement goes in as it's written.
 
 After each line break in a value comes the indentation that you passed, and then the spaces and tabs that begin the snippet's line where the blank or copy is written. A default that's still showing comes out as it was written, even if some of its lines are less indented than its first.
 
@@ -90,7 +92,8 @@ Of refusals:
 - `expand` always ends and never panics, given enough memory. So any other snippet that can be read is expanded, unless it's refused with `TooLarge`. Indenting a text counts as exactly the size of its result, and a chain that ends in a replacement as at least that, but the total is only tested.
 
 Of transformations, with Stet's `unicode` package saying what a letter, a space and a capital are:
-- `upper`, `lower`, `trim`, `first_word` and `replace` give just what the library's function for that job gives.
+- `upper`, `lower`, `trim` and `first_word` give just what the library's function for that job gives, and so does `replace` if the text to find has no line break.
+- If it has one, `replace` finds every match from left to right, with each line break matching a whole LF or CR LF, and writes the replacement's like the first in the match. Joining lines with `replace('\n', ', ')` leaves nothing of their line breaks.
 - `capitalize` and `title` change the first letter or digit, of the value or of each word, to its capital, and nothing else. The capital of a letter that has to be spelled out, such as `ß` or the ligature `ﬁ`, is only tested.
 - `snake`, `kebab`, `camel` and `pascal` join a name's words in their own ways. Splitting it into lowercase words is only tested.
 

@@ -392,6 +392,13 @@ test "a long margin isn't compared or copied again for each blank on its line" {
   expect expand(source, max_size: 1_000_000) fails TooLarge { .. }
 }
 
+test "a text to find that has many lines isn't tried again at each line of a value" {
+  set_time_limit(30s)  // This takes under a second, and would take minutes.
+  source = `${1|replace('` + "\n".repeat(200_000) + `x', '-')}`
+  value = "\r\n".repeat(600_000) + "x"
+  expect filled(source, [(1, value)]).text == "\r\n".repeat(400_000) + "-"
+}
+
 test "max_size counts a replacement only where it's made" {
   long = "x".repeat(1000)
   expect expand("$\{1:{long}.}$\{1|replace('.', '{long}')}", max_size: 10_000).text.size == 3001

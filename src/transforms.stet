@@ -1,6 +1,7 @@
 // The ways in which a copy can differ from its blank.
 import unicode
 import ./budget { Budget }
+import ./replacing { pay_for_replacing, replaced, with_replacement }
 
 pub type Style =
   | upper
@@ -31,7 +32,7 @@ pub fn transformed(value: Str, transforms: [Transform], edit budget: Budget) -> 
     // Only a replacement can make text more than a few times longer.
     budget.spend(text.size)
     if transform is :replace(part, replacement) {
-      budget.spend(replacement.size, times: text.count(part))
+      pay_for_replacing(text, part, replacement, edit budget)
     }
 
     text = applied(text, transform)
@@ -52,7 +53,7 @@ pub spec fn under(value: Text, transforms: [Transform]) -> Text {
 // `under` calls this too, so it needs a claim of its own, or a slip here would change both.
 fn applied(text: Str, transform: Transform) -> Text {
   claim match transform {
-    :replace(part, replacement) => result == text.bytes.replace(part, replacement)
+    :replace(part, replacement) => result == with_replacement(text, part, replacement)
     :style(:upper) => result == unicode.upper(text)
     :style(:lower) => result == unicode.lower(text)
     :style(:trim) => result == unicode.trim(text)
@@ -67,7 +68,7 @@ fn applied(text: Str, transform: Transform) -> Text {
 
   match transform {
     :style(style) => styled(text, style)
-    :replace(part, replacement) => text.replace(part, replacement)
+    :replace(part, replacement) => replaced(text, part, replacement)
   }
 }
 
