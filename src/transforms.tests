@@ -34,6 +34,34 @@ test "a titlecase letter begins a word, like any other capital" {
   expect styled("\u{1c5}EP", :kebab) == "\u{1c6}ep"
 }
 
+test "an apostrophe inside a word is dropped, and its two sides are one word" {
+  expect styled("user's name", :snake) == "users_name"
+  expect styled("doesn’t lose user's name", :camel) == "doesntLoseUsersName"
+  expect styled("O'Neil", :snake) == "oneil" and styled("O'Neil", :pascal) == "Oneil"
+  expect styled("DON'T", :snake) == "dont"
+  expect styled("rock'n'Roll 80's 5'10", :kebab) == "rocknroll-80s-510"
+  expect styled("cafe\u{301}'sMenu", :snake) == "cafe\u{301}s_menu"
+  expect styled("ΩΣ'Α", :snake) == "ωσα"
+}
+
+test "any other apostrophe ends a word, as does a soft hyphen or a joiner" {
+  expect styled("say 'hi' now", :snake) == "say_hi_now"
+  between = each("''", "' ", "-’", "‘", "'\u{301}", "-\u{301}'", "\u{ad}", "\u{200d}", "\u{2060}")
+  expect styled("a{between}b", :snake) == "a_b"
+}
+
+test "capitals keep an s that no letter follows" {
+  expect styled("userIDs", :snake) == "user_ids"
+  expect styled("URLs list", :snake) == "urls_list"
+  expect styled("IDs2Go URLs_old PDFs'", :kebab) == "ids2-go-urls-old-pdfs"
+}
+
+test "before any other lowercase letters, the last capital begins a word" {
+  expect styled("URLIsValid", :snake) == "url_is_valid"
+  expect styled("getIDsByName", :snake) == "get_i_ds_by_name"
+  expect styled("aIs URLTo IDs中 IDs\u{301}", :snake) == "a_is_url_to_i_ds中_i_ds\u{301}"
+}
+
 test "digits and accents stay in their words" {
   expect styled("utf8Text v2", :snake) == "utf8_text_v2"
   expect styled("E\u{301}TE\u{301}Cafe\u{301}Noir", :kebab) == "e\u{301}te\u{301}-cafe\u{301}-noir"
