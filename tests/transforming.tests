@@ -113,12 +113,28 @@ fn words(chars: [Char]) -> List<Text> {
     base = chars[..at + 1].last_where(other => not is_accent(other)) else ' '
     before = chars[..at].last_where(other => not is_accent(other)) else ' '
     after = chars[at + 1..].first_where(other => not is_accent(other)) else ' '
-    if is_capital(c) and (not is_capital(before) or unicode.is_lower(after)) { spaced.add(" ") }
-
+    is_plural = after == 's' and is_last_letter(chars[at + 1..])
+    begins_word =
+      is_capital(c) and (not is_capital(before) or (unicode.is_lower(after) and not is_plural))
+    if begins_word and not is_inner_apostrophe(chars, at - 1) { spaced.add(" ") }
+    if is_inner_apostrophe(chars, at) { continue }
     spaced.push_char(if is_alphanumeric(base) { c } else { ' ' })
   }
 
   spaced.words().map(word => unicode.lower(word))
+}
+
+fn is_inner_apostrophe(chars: [Char], at: Int) -> Bool {
+  chars.get(at) is some('\'' | '’')
+    and is_alphanumeric(chars[..at].last_where(c => not is_accent(c)) else ' ')
+    and is_alphanumeric(chars.get(at + 1) else ' ')
+}
+
+// Whether the first of these that isn't an accent has no accent or letter right after it.
+fn is_last_letter(chars: [Char]) -> Bool {
+  at = chars.find_where(c => not is_accent(c)) else return false
+  next = chars.get(at + 1) else return true
+  not unicode.is_letter(next) and not is_accent(next)
 }
 
 fn is_alphanumeric(c: Char) -> Bool { unicode.is_letter(c) or unicode.is_digit(c) }
@@ -135,7 +151,7 @@ fn shown(value: Str, transforms: [Transform]) -> Text {
 }
 
 // One or two of each kind of character that some transformation treats in its own way.
-const alphabet = "aBÉßǆǅΣ中3٣ \n\u{a0}-_'\u{301}\u{93e}\u{20e3}"
+const alphabet = "asBÉßǆǅΣ中3٣ \n\u{a0}-_'’\u{301}\u{93e}\u{20e3}"
 
 fn spelled(picks: [u8]) -> Text {
   chars = alphabet.char_list()
@@ -152,6 +168,22 @@ test "every style agrees with the model on every short value" {
   for value in all_texts(alphabet, 1) + all_texts(alphabet, 2) + all_texts("aB3 -\u{301}", 4) {
     expect (value, shown(value, [:style(style)])) == (value, restyled(value, style))
   }
+}
+
+test "names agree with the model on every short mix of capitals, plurals and apostrophes" {
+  first = each("asB3'\u{301}".char_list())
+  for rest in all_texts("asB3'\u{301}", 4) + all_texts("sB'", 6) {
+    value = "{first}{rest}"
+    expect (value, shown(value, [:style(:snake)])) == (value, restyled(value, :snake))
+  }
+}
+
+test "a name has a word for each ordinary word that it's made from" (picks: List<u8>) {
+  ordinary = "user's DON'T O’Neil l’été 80's rock'n'roll IDs ǄEs URL's PDFs2 As is".words().list()
+  chosen = picks.map(pick => ordinary[Int(pick) % ordinary.size])
+  expected = chosen.map(word => unicode.lower(word.replace("'", "").replace("’", "")))
+  between = each(" ", "_", "' '", "\u{ad}")
+  expect shown(chosen.join(between), [:style(:kebab)]) == expected.join("-")
 }
 
 test "every style agrees with the model on longer values" (picks: List<u8>) {
