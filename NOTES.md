@@ -3,7 +3,6 @@
 ## Open questions about the spec
 - **Which notation?** SPEC.md names none. Blanks and defaults are written as in TextMate and the Language Server Protocol (`$1`, `${1:default}`). Transformations are a chain of names (`${1|trim|upper}`), and "reworded" is taken to mean replacing literal text. Those editors' regular expressions, choices and `${VARIABLES}` are refused.
 - **What does a copy show once its blank has gone with an overwritten default?** It goes on showing that blank's value, whether entered or default, though the blank is no longer visited.
-- **Should an apostrophe end a word in a name?** It does, like a soft hyphen or an invisible joiner, so `snake` turns `user's name` into `user_s_name`. The alternative is `users_name`. A plural acronym is split too, as in `user_i_ds` from `userIDs`.
 - **Which indentation does a blank get if its default has a line that's less indented than its first?** A value that's entered gets that of the blank's line, as rule 6 says. The default itself is the one exception to that rule, since it couldn't otherwise come out as written.
 
 ## Rules that must always hold
@@ -32,3 +31,5 @@
 - A multi-line default comes out as written. The leading space that all its non-empty lines share, counting the line that it begins on, isn't part of its value, and is the blank's indentation until the default is overwritten. Its empty lines get that indentation too.
 - A letter with no capital of its own is spelled out, so `ﬁle` is capitalized as `File`.
 - `capitalize` and `title` leave a word that begins with a digit alone. `snake`, `kebab`, `camel` and `pascal` drop all but letters, digits and their accents.
+- In a name, a letter and its accents count as one letter. So `café's` is one word however it's encoded, and `ś` makes no plural.
+- The words on the two sides of an apostrophe are found first and then joined, so `O'NeilSmith` has `oneil` and `smith`.

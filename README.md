@@ -48,6 +48,8 @@ Nothing is kept between calls, so call `expand` again whenever a value changes. 
 
 Overwriting a default takes away the blanks in it, unless they still show elsewhere. A blank with no default is then visited at one of its copies, and one with a default at a word-for-word repeat of it. So after I overwrite blank 1 in `${1:int ${2:i} = 0}; ${2:i} < n`, I'm still sent to blank 2.
 
+`snake`, `kebab`, `camel` and `pascal` drop an apostrophe (`'` or `’`) that has a letter or digit on each side, and keep the word whole, so `user's name` becomes `users_name`. Two or more capitals keep an `s` that follows them, so `userIDs` becomes `user_ids`, but only if no letter comes right after the `s`. Nothing can tell `URLsFor` from `URLIsValid`, so `getIDsByName` becomes `get_i_ds_by_name`.
+
 `replace` changes every occurrence of its literal text, even inside a word. Its texts go in either kind of quotes, and can hold `\n`, `\t`, `\'` and `\"`, as well as the three escapes above. `\r` is no escape.
 
 A line break in the text to find, written as `\n` or as itself, matches one whole line break in the value, whether LF or CR LF. The replacement's line breaks are then written like the first one in that match. If the text to find has no line break, the replacement goes in as it's written.

@@ -160,30 +160,42 @@ fn camel_case(words: [Text]) -> Text {
 // Splits a name into lowercase words, so that "parseHTTPReply now" has parse, http, reply and now.
 fn name_words(text: Str) -> List<Text> {
   var words = List<Text>()
-  for run in unicode.split_where(text, c => not is_letter_or_digit(c) and not is_mark(c)) {
-    // Marks at the start belong to a character that was dropped, such as an emoji.
-    (_, kept) = unicode.split_prefix_where(run, is_mark)
-
-    // Going by graphemes keeps an accent with its letter.
-    letters = unicode.graphemes(kept).list()
+  for stretch in unicode.split_where(text, c => not is_in_name(c)) {
+    // A word goes on across an apostrophe that has a letter or digit on each side.
     var word = ""
-    for index, letter in letters {
-      if starts_word(letters, index) { words.push(unicode.lower(replace(edit word, ""))) }
-      word.add(letter)
+    for run in unicode.split_where(stretch, is_apostrophe) {
+      // Marks at the start belong to a character that was dropped, such as an emoji.
+      (marks, kept) = unicode.split_prefix_where(run, is_mark)
+      if kept.is_empty() or not marks.is_empty() { end_word(edit word, edit words) }
+
+      // Going by graphemes keeps an accent with its letter.
+      letters = unicode.graphemes(kept).list()
+      for index, letter in letters {
+        if starts_word(letters, index) { end_word(edit word, edit words) }
+        word.add(letter)
+      }
     }
 
-    if not word.is_empty() { words.push(unicode.lower(word)) }
+    end_word(edit word, edit words)
   }
 
   words
 }
 
-// A capital starts a new word after anything but a capital, or if a lowercase letter follows it.
+fn end_word(edit word: Text, edit words: List<Text>) {
+  if not word.is_empty() { words.push(unicode.lower(replace(edit word, ""))) }
+}
+
+// A capital starts a new word after anything but a capital, or if a lowercase letter follows it,
+// unless that only makes a plural, as in "IDs".
 fn starts_word(letters: [Str], index: Size) -> Bool {
   require index < letters.size
 
   if index == 0 or not is_capital(letters[index]) { return false }
-  not is_capital(letters[index - 1]) or (letters.get(index + 1) is some(next) and is_small(next))
+  if not is_capital(letters[index - 1]) { return true }
+  next = letters.get(index + 1) else return false
+  if next != "s" { return is_small(next) }
+  letters.get(index + 2) is some(after) and after.chars.first() is some(c) and unicode.is_letter(c)
 }
 
 fn is_capital(letter: Str) -> Bool {
@@ -196,6 +208,10 @@ fn is_small(letter: Str) -> Bool {
 }
 
 fn is_letter_or_digit(c: Char) -> Bool { unicode.is_letter(c) or unicode.is_digit(c) }
+
+fn is_in_name(c: Char) -> Bool { is_letter_or_digit(c) or is_mark(c) or is_apostrophe(c) }
+
+fn is_apostrophe(c: Char) -> Bool { c is '\'' | '’' }
 
 fn is_mark(c: Char) -> Bool {
   unicode.category(c) is :nonspacing_mark | :spacing_mark | :enclosing_mark

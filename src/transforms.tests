@@ -38,6 +38,7 @@ test "an apostrophe inside a word is dropped, and its two sides are one word" {
   expect styled("user's name", :snake) == "users_name"
   expect styled("doesn’t lose user's name", :camel) == "doesntLoseUsersName"
   expect styled("O'Neil", :snake) == "oneil" and styled("O'Neil", :pascal) == "Oneil"
+  expect styled("O'NeilSmith", :snake) == "oneil_smith"
   expect styled("DON'T", :snake) == "dont"
   expect styled("rock'n'Roll 80's 5'10", :kebab) == "rocknroll-80s-510"
   expect styled("cafe\u{301}'sMenu", :snake) == "cafe\u{301}s_menu"
