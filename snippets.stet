@@ -74,8 +74,8 @@ pub fn expand(
         })
         and any copies: List<Appearance> {
           are_all_copies(copies, form, homes, result.values)
-            and are_visited(result.blanks, parsed, homes, copies)
-            and result.copies == unvisited(parsed, homes, copies)
+            and are_visited(result.blanks, homes, copies)
+            and result.copies == unvisited(homes, copies)
         }
     }
   }
@@ -96,7 +96,7 @@ pub fn expand(
       and result.text == with_indentation(form.filled_in(none, result.values), indentation)
   }
 
-  // Only the snippet's blanks are visited, and one without a default is if it can be seen at all.
+  // Only the snippet's blanks are visited. One with no default is never left showing and unvisited.
   claim if succeeds and parser.parse(source) returns parsed {
     (every number in result.order() { parsed.blanks.has(number) })
       and every place in result.copies {
@@ -149,6 +149,10 @@ pub fn expand(
     parts_join(form, number, parts, parts.size, filled.values)
   }
 
+  prove every number, value in filled.values {
+    entered.has(number) or value == form.filled_in(number, filled.values)
+  }
+
   at_home = blanks_at_home(snippet, numbers, entered)
   showing_default = at_home.filter(number => not entered.has(number))
   layout = lay_out(form, filled, showing_default, edit budget)
@@ -162,8 +166,8 @@ pub fn expand(
   }
 
   spec laid_out = layout
-  in_order = layout.copies.sorted_by(entry => entry.slot.offset)
+  in_order = layout.copies.sorted_by(entry => entry.offset)
   proof layout_is_reported(laid_out, form, showing_default, in_order)
-  (blanks, copies) = blanks_and_copies(snippet, layout.homes, in_order)
+  (blanks, copies) = blanks_and_copies(layout.homes, in_order)
   Expansion { text: layout.text, blanks, copies, values: layout.values }
 }

@@ -66,8 +66,6 @@ fn Layout.add(
   indentation: Str,
   edit budget: Budget,
 ) {
-  from form
-
   proved require form.snippet.is_well_formed(form.source)
   proved require @is_right() and all_show(form, owner, parts, @values)
   proved require appears_at(@text, with_indentation(parts.join(""), indentation), start)
@@ -128,8 +126,6 @@ fn Layout.add(
 }
 
 fn Layout.record(edit self, form: Form, slot: Slot, take place: Place, at: ProofOnly<Address>) {
-  from slot
-
   proved require form.snippet.is_linked() and identical(form.snippet.slot_at(at), some(slot))
   proved require @is_right() and place.matches(@text, @values)
   proved require @follows(form) and @places(place, at, form) and not @has(form, slot)
@@ -141,10 +137,12 @@ fn Layout.record(edit self, form: Form, slot: Slot, take place: Place, at: Proof
     }
   }
 
-  if form.snippet.blanks[slot.number].home == slot.offset {
+  blank = form.snippet.blanks[slot.number]
+  if blank.home == slot.offset {
     @homes[slot.number] = place
   } else {
-    @copies.push(Appearance { slot, place })
+    can_stand_in = slot.is_repeat or not blank.has_default
+    @copies.push(Appearance { offset: slot.offset, depth: slot.depth, can_stand_in, place })
   }
 }
 
@@ -159,10 +157,10 @@ pub spec fn Layout.follows(self, form: Form) -> Bool {
   })
     and (every entry in @copies {
       any at: Address {
-        form.snippet.has_copy_at(at, entry.slot) and @places(entry.place, at, form)
+        entry.is_copy_at(at, form) and @places(entry.place, at, form)
       }
     })
-    and @copies.all_distinct(entry => entry.slot.offset)
+    and @copies.all_distinct(entry => entry.offset)
 }
 
 pub spec fn Layout.places(self, place: Place, at: Address, form: Form) -> Bool {
@@ -186,7 +184,7 @@ pub spec fn Layout.has(self, form: Form, slot: Slot) -> Bool {
   if form.snippet.is_home(slot) {
     @homes.has(slot.number)
   } else {
-    @copies.any(entry => entry.slot.offset == slot.offset)
+    @copies.any(entry => entry.offset == slot.offset)
   }
 }
 
@@ -230,7 +228,7 @@ pub proof fn layout_is_reported(
     showing_default.has(number) == (not form.entered.has(number) and layout.homes.has(number))
   }
 
-  require copies == layout.copies.sorted_by(entry => entry.slot.offset)
+  require copies == layout.copies.sorted_by(entry => entry.offset)
   claim are_homes(layout.homes, form, layout.values)
   claim are_all_copies(copies, form, layout.homes, layout.values)
 }

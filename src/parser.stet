@@ -105,7 +105,7 @@ fn Parser.add_slot(edit self, take slot: Slot, lacks_default: Bool) {
   spec before = @snippet
   spec at = Address { owner: @owner(), index: @snippet.pieces_of(@owner()).size }
   spec added = slot
-  rank = slot.rank()
+  rank = Rank(slot.transforms, slot.depth)
   is_beaten = lacks_default and @home_ranks.get(slot.number) is some(best) and best <= rank
   if not is_beaten and not @has_default(slot.number) {
     @home_ranks[slot.number] = rank

@@ -1,7 +1,7 @@
 // Where a blank or a copy is in the text, and what it takes for that to be right.
 import ./form { Form }
 import ./indenting { with_indentation }
-import ./syntax { Address, Slot }
+import ./syntax { Address }
 import ./transforms { Transform, under }
 
 // Where a blank or a copy is. `text[start..end]`, in bytes, is the blank's value under the
@@ -14,8 +14,19 @@ pub data Place {
   indentation: Text,
 }
 
-// A slot that's in the text, and where it is.
-pub data Appearance { slot: read Slot, place: Place }
+// A copy that's in the text, with what it takes to choose among a blank's copies. It doesn't borrow
+// its slot, so that a large snippet can be freed before the copies are reported.
+pub data Appearance { offset: Size, depth: Size, can_stand_in: Bool, place: Place }
+
+// Any copy can be visited if its blank has no default. If it has one, only a repeat of that can.
+pub spec fn Appearance.is_copy_at(self, at: Address, form: Form) -> Bool {
+  slot = form.snippet.slot_at(at) else return false
+  blank = form.snippet.blanks.get(slot.number) else return false
+  blank.home != slot.offset
+    and @offset == slot.offset
+    and @depth == slot.depth
+    and @can_stand_in == if blank.has_default { slot.is_repeat } else { true }
+}
 
 // Whether the text at this place is its blank's value, transformed and indented.
 pub spec fn Place.matches(self, text: [u8], values: Map<Int, Text>) -> Bool {
@@ -80,22 +91,21 @@ pub spec fn are_all_copies(
   are_in_written_order(copies)
     and (every entry in copies {
       any at: Address {
-        form.snippet.has_copy_at(at, entry.slot)
-          and entry.place.is_shown_at(at, form, homes, values)
+        entry.is_copy_at(at, form) and entry.place.is_shown_at(at, form, homes, values)
       }
     })
     and every at: Address {
       if form.snippet.slot_at(at) is some(slot)
           and not form.snippet.is_home(slot)
           and is_in_text(at.owner, form, homes) {
-        copies.any(entry => entry.slot.offset == slot.offset)
+        copies.any(entry => entry.offset == slot.offset)
       }
     }
 }
 
 pub spec fn are_in_written_order(copies: [Appearance]) -> Bool {
   every j in 0..copies.size {
-    every i in 0..j { copies[i].slot.offset < copies[j].slot.offset }
+    every i in 0..j { copies[i].offset < copies[j].offset }
   }
 }
 

@@ -24,8 +24,8 @@ pub data Rank { is_transformed: Bool, depth: Size }
 
 Rank is Ordered
 
-pub fn Slot.rank(self) -> Rank {
-  Rank { is_transformed: not @transforms.is_empty(), depth: @depth }
+pub fn Rank.new(transforms: [Transform], depth: Size) -> Rank {
+  Rank { is_transformed: not transforms.is_empty(), depth }
 }
 
 // The margin is what the default's lines share, counting the one that it begins on. The blank's
@@ -96,10 +96,6 @@ pub spec fn Snippet.slot_at(self, at: Address) -> Slot? {
 
 pub spec fn Snippet.is_home(self, slot: Slot) -> Bool {
   @blanks.get(slot.number) is some(blank) and blank.home == slot.offset
-}
-
-pub spec fn Snippet.has_copy_at(self, at: Address, slot: Slot) -> Bool {
-  identical(@slot_at(at), some(slot)) and not @is_home(slot)
 }
 
 // Whether every slot has a blank and an offset of its own, and every blank's home is in its parent.

@@ -1,7 +1,7 @@
 // Decides which blanks are visited, where, and in what order.
 import ./dependencies { is_dependency_order, parents_come_later }
 import ./places { Appearance, Place, are_in_written_order }
-import ./syntax { Blank, Slot, Snippet }
+import ./syntax { Blank, Rank, Snippet }
 
 // Returns the blanks whose homes haven't gone with an overwritten default, each after its parent.
 pub fn blanks_at_home(snippet: Snippet, numbers: [Int], entered: Map<Int, Text>) -> List<Int> {
@@ -49,28 +49,24 @@ pub spec fn is_reached(blank: Blank, at_home: [Int], entered: Map<Int, Text>) ->
 
 // Sorts the places in the text into those that are visited, in order, and the rest.
 pub fn blanks_and_copies(
-  snippet: Snippet,
   homes: Map<Int, Place>,
   copies: [Appearance],
 ) -> (List<Place>, List<Place>) {
   proved require every number, home in homes { home.number == number }
-  proved require every entry in copies {
-    snippet.blanks.has(entry.slot.number) and entry.place.number == entry.slot.number
-  }
-
   proved require are_in_written_order(copies)
-  claim are_visited(result.0, snippet, homes, copies)
-  claim result.1 == unvisited(snippet, homes, copies)
+  claim are_visited(result.0, homes, copies)
+  claim result.1 == unvisited(homes, copies)
   claim is_in_visiting_order(result.0.map(blank => blank.number))
   claim every place in result.1 {
-    snippet.blanks.get(place.number) is some(blank)
-      and (blank.has_default or result.0.map(each => each.number).has(place.number))
+    any entry in copies {
+      entry.place == place
+        and if entry.can_stand_in { result.0.map(blank => blank.number).has(place.number) }
+    }
   }
 
-  stand_ins = find_stand_ins(snippet, homes, copies)
+  stand_ins = find_stand_ins(homes, copies)
   prove every entry in copies {
-    (stand_ins.get(entry.slot.number)?.slot.offset == entry.slot.offset)
-      == stands_in(entry.slot, snippet, homes, copies)
+    (stand_ins.get(entry.place.number)?.offset == entry.offset) == stands_in(entry, homes, copies)
   }
 
   prove (homes.keys() + stand_ins.keys()).all_distinct(number => number)
@@ -81,31 +77,29 @@ pub fn blanks_and_copies(
 
   blanks = order.map(number => stand_ins.get(number)?.place else homes[number])
   prove blanks.map(blank => blank.number) == order
-  rest = copies.filter(entry => stand_ins.get(entry.slot.number)?.slot.offset != entry.slot.offset)
-  prove identical(rest, copies.filter(entry => not stands_in(entry.slot, snippet, homes, copies)))
-  (blanks, rest.map(entry => entry.place))
+  rest = copies.filter_map(entry => {
+    if stand_ins.get(entry.place.number)?.offset == entry.offset { none } else { entry.place }
+  })
+
+  prove rest == unvisited(homes, copies)
+  (blanks, rest)
 }
 
 // Finds, by blank number, the copy that's visited in place of each home that has gone, if any can
 // be.
-fn find_stand_ins(
-  snippet: Snippet,
-  homes: Map<Int, Place>,
-  copies: [Appearance],
-) -> Map<Int, read Appearance> {
+fn find_stand_ins(homes: Map<Int, Place>, copies: [Appearance]) -> Map<Int, read Appearance> {
   from copies
 
-  proved require every entry in copies { snippet.blanks.has(entry.slot.number) }
   proved require are_in_written_order(copies)
   claim every number, chosen in result {
     any entry in copies { identical(entry, chosen) }
-      and chosen.slot.number == number
-      and stands_in(chosen.slot, snippet, homes, copies)
+      and chosen.place.number == number
+      and stands_in(chosen, homes, copies)
   }
 
   claim every entry in copies {
-    if can_stand_in(entry.slot, snippet) {
-      homes.has(entry.slot.number) or result.has(entry.slot.number)
+    if entry.can_stand_in {
+      homes.has(entry.place.number) or result.has(entry.place.number)
     }
   }
 
@@ -113,68 +107,51 @@ fn find_stand_ins(
   for index, entry in copies {
     invariant every number, chosen in stand_ins {
       any done in copies[..index] { identical(done, chosen) }
-        and chosen.slot.number == number
-        and stands_in(chosen.slot, snippet, homes, copies[..index])
+        and chosen.place.number == number
+        and stands_in(chosen, homes, copies[..index])
     }
 
     invariant every done in copies[..index] {
-      if can_stand_in(done.slot, snippet) {
-        homes.has(done.slot.number) or stand_ins.has(done.slot.number)
+      if done.can_stand_in {
+        homes.has(done.place.number) or stand_ins.has(done.place.number)
       }
     }
 
-    slot = entry.slot
-    if homes.has(slot.number) { continue }
-    if snippet.blanks[slot.number].has_default and not slot.is_repeat { continue }
-    if stand_ins.get(slot.number) is some(best) and best.slot.rank() <= slot.rank() { continue }
-    stand_ins[slot.number] = entry
+    number = entry.place.number
+    if homes.has(number) or not entry.can_stand_in { continue }
+    if stand_ins.get(number) is some(best) and rank_of(best) <= rank_of(entry) { continue }
+    stand_ins[number] = entry
   }
 
   stand_ins
 }
 
+fn rank_of(entry: Appearance) -> Rank { Rank(entry.place.transforms, entry.depth) }
+
 // Whether the blanks are just the homes, and the copies that stand in for those that have gone.
-pub spec fn are_visited(
-  blanks: [Place],
-  snippet: Snippet,
-  homes: Map<Int, Place>,
-  copies: [Appearance],
-) -> Bool {
+pub spec fn are_visited(blanks: [Place], homes: Map<Int, Place>, copies: [Appearance]) -> Bool {
   (every _, home in homes { blanks.has(home) })
     and (every entry in copies {
-      if stands_in(entry.slot, snippet, homes, copies) { blanks.has(entry.place) }
+      if stands_in(entry, homes, copies) { blanks.has(entry.place) }
     })
     and every blank in blanks {
-      homes.get(blank.number) == blank or any entry in copies {
-        stands_in(entry.slot, snippet, homes, copies) and entry.place == blank
-      }
+      homes.get(blank.number) == blank
+        or any entry in copies { stands_in(entry, homes, copies) and entry.place == blank }
     }
 }
 
-pub spec fn unvisited(snippet: Snippet, homes: Map<Int, Place>, copies: [Appearance]) -> [Place] {
-  copies
-    .filter(entry => not stands_in(entry.slot, snippet, homes, copies))
-    .map(entry => entry.place)
+pub spec fn unvisited(homes: Map<Int, Place>, copies: [Appearance]) -> [Place] {
+  copies.filter_map(entry => if stands_in(entry, homes, copies) { none } else { entry.place })
 }
 
 // Whether a copy's home has gone, and it's the one that's preferred of those that can be visited.
-spec fn stands_in(
-  slot: Slot,
-  snippet: Snippet,
-  homes: Map<Int, Place>,
-  copies: [Appearance],
-) -> Bool {
-  not homes.has(slot.number) and can_stand_in(slot, snippet) and every other in copies {
-    if other.slot.number == slot.number and can_stand_in(other.slot, snippet) {
-      (slot.transforms.size > 0, slot.depth, slot.offset)
-        <= (other.slot.transforms.size > 0, other.slot.depth, other.slot.offset)
+spec fn stands_in(entry: Appearance, homes: Map<Int, Place>, copies: [Appearance]) -> Bool {
+  not homes.has(entry.place.number) and entry.can_stand_in and every other in copies {
+    if other.place.number == entry.place.number and other.can_stand_in {
+      (entry.place.transforms.size > 0, entry.depth, entry.offset)
+        <= (other.place.transforms.size > 0, other.depth, other.offset)
     }
   }
-}
-
-// Any copy can be visited if its blank has no default. If it has one, only a repeat of that can.
-spec fn can_stand_in(slot: Slot, snippet: Snippet) -> Bool {
-  snippet.blanks.get(slot.number) is some(blank) and (slot.is_repeat or not blank.has_default)
 }
 
 // Blanks are visited by rising number, but blank 0 is where the cursor ends up.
