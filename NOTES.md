@@ -1,20 +1,17 @@
 # Notes
 
-## Open questions about the spec
-- **Which notation?** SPEC.md names none. Blanks and defaults are written as in TextMate and the Language Server Protocol (`$1`, `${1:default}`). Transformations are a chain of names (`${1|trim|upper}`), and "reworded" is taken to mean replacing literal text. Those editors' regular expressions, choices and `${VARIABLES}` are refused.
-- **What does a copy show once its blank has gone with an overwritten default?** It goes on showing that blank's value, whether entered or default, though the blank is no longer visited.
-- **Which indentation does a blank get if its default has a line that's less indented than its first?** A value that's entered gets that of the blank's line, as rule 6 says. The default itself is the one exception to that rule, since it couldn't otherwise come out as written.
-
 ## Rules that must always hold
 1. Every copy shows its blank's current value, under that copy's transformations.
 2. A blank's value is what I entered, even if that's empty, and otherwise its default with the blanks in it filled in.
 3. The text at a reported position is that blank or copy, and nothing else.
 4. I'm never sent into a default that I overwrote. I'm sent once to every blank that still shows an appearance that can be visited, and each place is reported just once.
 5. A snippet whose defaults depend on each other in a circle is refused, whatever has been entered.
-6. Every line of a multi-line value gets the indentation at the insertion point, and that of the snippet's line where its blank or copy is written.
+6. Every line of a multi-line value gets the indentation at the insertion point, and that of the snippet's line where its blank or copy is written. The one exception is a default that has a line less indented than its first, which comes out as written.
 7. Replacing a line break never leaves its CR behind, and `max_size` pays for all that a replacement makes.
 
 ## Other rules
+- Blanks and defaults are written as in TextMate and the Language Server Protocol, but those editors' regular expressions, choices and `${VARIABLES}` are refused.
+- A copy goes on showing the value of a blank that has gone with an overwritten default, whether that value was entered or is its default.
 - Of a blank's appearances, the one with the default is visited. If none has one, an untransformed one is preferred, then the least deeply nested, then the first. The others are copies.
 - If that appearance has gone with an overwritten default, one of the blank's reported copies is visited instead, chosen by the same preferences. Any of them can be if the blank has no default, and otherwise only a repeat of the default. An empty default, as in `${2:}`, is still a default. If none can be, the blank leaves the order.
 - A copy that's visited keeps the position and the indentation that it had as a copy.

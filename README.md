@@ -73,6 +73,8 @@ A `Place` has the blank's `number`, its `start` and `end` in bytes, its `transfo
 | `UnknownBlank` | A value is for a number that the snippet doesn't have |
 | `TooLarge` | The text, and the copies made on the way to it, come to more than `max_size` bytes. Each appearance of a blank makes a copy of its value and its indentation, so `${1:hello}` needs 10. There's no limit unless you pass one. Do so for snippets that you don't trust, since a short one can expand to gigabytes |
 
+`max_size` doesn't limit the memory for reading a snippet, so limit an untrusted source's length too. A 4 MB source took 389 MB with `max_size` at 1,000.
+
 ## What's proved
 
 The proofs start from the snippet as it was read: its plain text, its blanks and copies, where each is in the source and how deeply it's nested, their transformations and defaults, and which appearance is each blank's own. That the reader gets those right is only tested.
@@ -110,4 +112,4 @@ No rule is left to a check at run time.
 - Splitting a name into words, and the capitals that are spelled out.
 - That `max_size` also limits the copies made on the way to the text, and that a snippet which fits isn't refused.
 
-Besides examples, the tests compare 5,000 random snippets with a separate model, and try damaged ones. The random ones have repeated defaults, lines that are less indented than their default's first, and all eleven transformations, which have a model of their own. Capitalizing and splitting are also tried with every letter that has a capital.
+Besides examples, the tests compare 5,000 random snippets with a separate model, and try damaged ones. Another 200, crowded with copies, are tried with every choice of defaults overwritten. The random ones have repeated defaults, lines that are less indented than their default's first, and all eleven transformations, which have a model of their own. Capitalizing and splitting are also tried with every letter that has a capital.
