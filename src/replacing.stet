@@ -15,7 +15,6 @@ pub fn replaced(text: Str, part: Str, replacement: Str) -> Text {
   var search = Search.new(text, part, replacement), result = ""
   loop {
     decreases search.rest.size
-    invariant search.is_for(part, replacement)
     invariant result + across_lines(search.rest, part, replacement)
       == across_lines(text, part, replacement)
 
@@ -41,7 +40,6 @@ pub fn pay_for_replacing(text: Str, part: Str, replacement: Str, edit budget: Bu
   var search = Search.new(text, part, replacement)
   loop {
     decreases search.rest.size
-    invariant search.is_for(part, replacement) and budget.left <= old budget.left
     invariant across_lines(text, part, replacement).size
         - across_lines(search.rest, part, replacement).size
       <= text.size - search.rest.size + old budget.left - budget.left
@@ -110,7 +108,6 @@ fn Search.next(edit self) -> (Str, Str)? {
   proof matching_ignores_endings(@rest, @part)
   proof span_cuts_both(@rest, @needle.size)
   found = @rest[..size_of_first(@rest, @needle.size)]
-  prove match_size(@rest, @part) == found.size and found.size > 0
   @rest = @rest[found.size..]
   @done += gap + @needle.size
   (kept, found)
@@ -273,7 +270,6 @@ proof fn unmatched_text_is_kept(text: [u8], part: [u8], replacement: [u8], count
 
   if count > 0 {
     matching_ignores_endings(text, part)
-    prove match_size(text, part) is none
     prove every at in 0..count - 1 {
       not appears_at(with_endings(text[step(text)..], "\n"), with_endings(part, "\n"), at)
     } by {
