@@ -77,7 +77,7 @@ A `Place` has the blank's `number`, its `start` and `end` in bytes, its `transfo
 
 ## What's proved
 
-The proofs start from the snippet as it was read: its plain text, its blanks and copies, where each is in the source and how deeply it's nested, their transformations and defaults, and which appearance is each blank's own. That the reader gets those right is only tested.
+The proofs start from the snippet as it was read: its plain text, its blanks and copies, where each is in the source and how deeply it's nested, their transformations and defaults, which copies repeat a default, and which appearance is each blank's own. That the reader gets those right is only tested.
 
 Whenever `expand` returns an expansion:
 - `text` is the whole snippet, filled in and indented, and is no larger than `max_size`.
@@ -112,4 +112,4 @@ No rule is left to a check at run time.
 - Splitting a name into words, and the capitals that are spelled out.
 - That `max_size` also limits the copies made on the way to the text, and that a snippet which fits isn't refused.
 
-Besides examples, the tests compare 5,000 random snippets with a separate model, and try damaged ones. Another 200, crowded with copies, are tried with every choice of defaults overwritten. The random ones have repeated defaults, lines that are less indented than their default's first, and all eleven transformations, which have a model of their own. Capitalizing and splitting are also tried with every letter that has a capital.
+Besides examples, the tests compare 5,000 random snippets with a separate model, and try damaged ones. The random ones have repeated defaults, lines that are less indented than their default's first, and all eleven transformations, which have a model of their own. Another 200, crowded with copies, are tried with every choice of defaults overwritten. Capitalizing and splitting are also tried with every letter that has a capital.
