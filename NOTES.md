@@ -2,15 +2,17 @@
 
 ## Rules that must always hold
 1. Every copy shows its blank's current value, under that copy's transformations.
-2. A blank's value is what I entered, even if that's empty, and otherwise its default with the blanks in it filled in.
+2. A blank's value is what I entered, even if that's empty, and otherwise its default with the blanks and variables in it filled in.
 3. The text at a reported position is that blank or copy, and nothing else.
-4. I'm never sent into a default that I overwrote. I'm sent once to every blank that still shows an appearance that can be visited, and each place is reported just once.
-5. A snippet whose defaults depend on each other in a circle is refused, whatever has been entered.
-6. Every line of a multi-line value gets the indentation at the insertion point, and that of the snippet's line where its blank or copy is written. The one exception is a default that has a line less indented than its first, which comes out as written.
+4. I'm never sent into a default that I overwrote, or a fallback that isn't showing. I'm sent once to every blank that still shows an appearance that can be visited, and each place is reported just once.
+5. A snippet whose defaults depend on each other in a circle is refused, whatever has been entered or supplied. A default depends on every blank in its fallbacks, used or not.
+6. Every line of a multi-line value gets the indentation at the insertion point, and that of the snippet's line where its blank, copy or variable is written. The one exception is a default or a fallback that has a line less indented than its first, which comes out as written.
 7. Replacing a line break never leaves its CR behind, and `max_size` pays for all that a replacement makes.
+8. A variable shows exactly what was supplied, transformed and indented, or else its fallback. If one that's needed is missing, I get no text at all, and typing never changes that.
+9. A snippet whose only variables are bare ones that weren't supplied expands as if they were plain text, with the same `max_size`.
 
 ## Other rules
-- Blanks and defaults are written as in TextMate and the Language Server Protocol, but those editors' regular expressions, choices and `${VARIABLES}` are refused.
+- Blanks, defaults and variables are written as in TextMate and the Language Server Protocol, but those editors' regular expressions and choices are refused. So is a numbered blank with both transformations and a default.
 - A copy goes on showing the value of a blank that has gone with an overwritten default, whether that value was entered or is its default.
 - Of a blank's appearances, the one with the default is visited. If none has one, an untransformed one is preferred, then the least deeply nested, then the first. The others are copies.
 - If that appearance has gone with an overwritten default, one of the blank's reported copies is visited instead, chosen by the same preferences. Any of them can be if the blank has no default, and otherwise only a repeat of the default. An empty default, as in `${2:}`, is still a default. If none can be, the blank leaves the order.
@@ -20,12 +22,18 @@
 - Entering a value overwrites the default, even if it's the same text. It's never read as a snippet.
 - The blanks inside a copy or a repeat have no positions of their own, even if it's visited.
 - A snippet without `$0` has no blank 0.
-- If several defaults are never closed, the innermost is reported. Of several circles, any one may be.
-- A `$` with no digit or `{` after it, a `}` with nothing to close, and a backslash that escapes nothing are plain text.
+- If several defaults or fallbacks are never closed, the innermost is reported. Of several circles, any one may be.
+- A `$` with no digit, name or `{` after it, a `}` with nothing to close, and a backslash that escapes nothing are plain text.
 - A line break inside a repeated default or a chain of transformations begins a line of the snippet, like any other.
 - Only LF ends a line, so CR LF works and a lone CR doesn't. Line endings are never converted, except in a replacement. Empty lines are indented too.
 - A text to find that has a line break never matches half of a CR LF, even if it ends with a lone CR. One with no line break is found byte for byte, so it can match that CR.
 - A multi-line default comes out as written. The leading space that all its non-empty lines share, counting the line that it begins on, isn't part of its value, and is the blank's indentation until the default is overwritten. Its empty lines get that indentation too.
+- A fallback that isn't used has gone just as an overwritten default has. Used or not, it's one level of nesting, and its lines are among those of the default around it.
+- A fallback is indented like a default. Its lines are counted from the one that has its variable's `$`.
+- A space can come before a fallback's colon only at the end of a chain of transformations. `${A :x}` is refused, as `${1 :x}` is.
+- A variable is needed by the body or the default that it's written in, unless it's in an unused fallback there. A default needs its variables even if it's overwritten or has gone.
+- Refusals come in this order: an invalid snippet, the first missing variable, an unknown blank, too large.
+- A needed variable with both transformations and a fallback is transformed before missing ones after it are looked for, and even in an overwritten default. `max_size` pays for that, so it can be refused as too large first.
 - A letter with no capital of its own is spelled out, so `ﬁle` is capitalized as `File`.
 - `capitalize` and `title` leave a word that begins with a digit alone. `snake`, `kebab`, `camel` and `pascal` drop all but letters, digits and their accents.
 - In a name, a letter and its accents count as one letter. So `café's` is one word however it's encoded, and `ś` makes no plural.
