@@ -18,11 +18,13 @@ import ./src/layout { home_shows_default, lay_out, layout_is_reported }
 import ./src/parser
 import ./src/places { Appearance, are_all_copies, are_homes }
 import ./src/transforms
+import ./src/variables { check_supplied }
 import ./src/visiting {
   are_visited, blanks_and_copies, blanks_at_home, is_in_visiting_order, is_reached, unvisited,
 }
 
 pub type InvalidSnippet = errors.InvalidSnippet
+pub type MissingVariable = errors.MissingVariable
 pub type Problem = errors.Problem
 pub type TooLarge = errors.TooLarge
 pub type UnknownBlank = errors.UnknownBlank
@@ -46,12 +48,16 @@ pub fn Expansion.order(self) -> List<Int> { @blanks.map(blank => blank.number) }
 //
 // A short snippet can expand to gigabytes, so pass `max_size` for one that you don't trust. It
 // limits the total bytes of the text and of the copies that are made on the way to it.
+//
+// `variables` has the texts that you already know, by name. They're never read as snippets, and the
+// snippet needn't mention them all.
 pub fn expand(
   source: Str,
   indentation: Str = "",
   entered: Map<Int, Text> = Map(),
   max_size: Size = system.default_decode_limit,
-) -> Expansion fails InvalidSnippet | UnknownBlank | TooLarge {
+  variables: Map<Text, Text> = Map(),
+) -> Expansion fails InvalidSnippet | MissingVariable | UnknownBlank | TooLarge {
   // Every blank and copy is where it's said to be, and shows its blank's current value.
   claim if succeeds {
     every place in result.blanks { place.matches(result.text, result.values) }
@@ -66,7 +72,7 @@ pub fn expand(
   // is visited at its home, unless an overwritten default has taken that away, and then at the best
   // copy that can stand in for it.
   claim if succeeds and parser.parse(source) returns parsed {
-    form = Form { source, snippet: parsed, indentation, entered }
+    form = Form { source, snippet: parsed, indentation, entered, supplied: variables }
     any homes: Map<Int, Place> {
       are_homes(homes, form, result.values)
         and (every number, blank in parsed.blanks {
@@ -88,7 +94,7 @@ pub fn expand(
   // Any other blank's value is its default, filled in with the current values, and the text is the
   // whole snippet, filled in and indented.
   claim if succeeds and parser.parse(source) returns parsed {
-    form = Form { source, snippet: parsed, indentation, entered }
+    form = Form { source, snippet: parsed, indentation, entered, supplied: variables }
     (every number: Int { result.values.has(number) == parsed.blanks.has(number) })
       and (every number, value in result.values {
         entered.has(number) or value == form.filled_in(number, result.values)
@@ -133,13 +139,16 @@ pub fn expand(
   snippet = parser.parse(source)
   proof linked_blanks_mention_each_other(snippet)
   numbers = dependency_order(source, snippet.blanks)
+  form = Form { source, snippet, indentation, entered, supplied: variables }
+
+  // This comes before anything that depends on what was entered, so that typing can't change it.
+  check_supplied(form)
   for number, _ in entered {
     if not snippet.blanks.has(number) { fail UnknownBlank { number } }
   }
 
   prove every number, _ in entered { snippet.blanks.has(number) }
   var budget = Budget.new(max_size)
-  form = Form { source, snippet, indentation, entered }
   filled = fill(form, numbers, edit budget)
   prove every number, value in entered { filled.values.get(number) == value }
   proof parts_join(form, none, filled.body, filled.body.size, filled.values)

@@ -52,7 +52,7 @@ test "a blank's number ends at the first character that isn't a digit" {
 }
 
 test "a malformed blank is refused, with its position" {
-  expect filled(`${HOME}`) fails InvalidSnippet { problem: :expected_number, offset: 2, .. }
+  expect filled(`${-HOME}`) fails InvalidSnippet { problem: :expected_number, offset: 2, .. }
   expect filled(`${ 1}`) fails InvalidSnippet { problem: :expected_number, offset: 2, .. }
   expect filled(`${1 :a}`) fails InvalidSnippet { problem: :unexpected(':'), offset: 4, .. }
   expect filled(`${1:${2:a`) fails InvalidSnippet { problem: :unclosed, offset: 4, .. }
@@ -68,7 +68,12 @@ test "a refusal gives the line and column" {
 
 test "each refusal says what's wrong" {
   (source, expected) = each(
-    (`${x}`, `line 1, column 3: expected a blank's number (write \$ for a plain dollar sign)`),
+    (
+      `${?}`,
+      `line 1, column 3: expected a blank's number or a variable's name`
+        + ` (write \$ for a plain dollar sign)`,
+    ),
+    (`${x}`, "line 1, column 1: the variable x wasn't supplied"),
     ("$99999999999999999999", "line 1, column 2: this blank's number is too large"),
     (`${1/}`, "line 1, column 4: didn't expect '/' in a blank"),
     (`${1|uper}`, "line 1, column 5: no transformation is called 'uper'"),

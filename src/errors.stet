@@ -17,6 +17,9 @@ pub data InvalidSnippet { problem: Problem, offset: Size, line: Int, column: Int
 // A value was given for a number that the snippet doesn't have, and so would have been lost.
 pub data UnknownBlank { number: Int }
 
+// A variable that's needed has no fallback, and wasn't supplied. The position is that of its $.
+pub data MissingVariable { name: Text, offset: Size, line: Int, column: Int }
+
 pub data TooLarge { max_size: Size }
 
 pub fn invalid(source: Str, offset: Size, take problem: Problem) -> InvalidSnippet {
@@ -24,10 +27,16 @@ pub fn invalid(source: Str, offset: Size, take problem: Problem) -> InvalidSnipp
   InvalidSnippet { problem, offset, line: position.line, column: position.column }
 }
 
+pub fn missing(source: Str, offset: Size, name: Str) -> MissingVariable {
+  position = scan.position(source, offset)
+  MissingVariable { name, offset, line: position.line, column: position.column }
+}
+
 Problem is Shown {
   fn text(self) -> Text {
     match self {
-      :expected_number => `expected a blank's number (write \$ for a plain dollar sign)`
+      :expected_number =>
+        `expected a blank's number or a variable's name (write \$ for a plain dollar sign)`
       :number_too_large => "this blank's number is too large"
       :unclosed => "this blank is never closed"
       :unexpected(found) => "didn't expect '{found}' in a blank"
@@ -49,6 +58,12 @@ InvalidSnippet is Shown {
 
 UnknownBlank is Shown {
   fn text(self) -> Text { "the snippet has no blank {@number}" }
+}
+
+MissingVariable is Shown {
+  fn text(self) -> Text {
+    "line {@line}, column {@column}: the variable {@name} wasn't supplied"
+  }
 }
 
 TooLarge is Shown {

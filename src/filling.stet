@@ -92,6 +92,12 @@ fn fill_piece(
       shown = transformed(values[slot.number], slot.transforms, edit budget)
       indented(shown, form.margin_of(slot, outer), edit budget)
     }
+    :variable(index) => {
+      variable = form.snippet.variables[index]
+      value = form.supplied.get(variable.name) else return "${variable.name}"
+      shown = transformed(value, variable.transforms, edit budget)
+      indented(shown, variable.margin[outer.size..], edit budget)
+    }
   }
 }
 

@@ -1,10 +1,16 @@
 // A snippet with all that its caller supplied, and what its pieces are then meant to show.
 import ./indenting { with_indentation, without_margin }
 import ./lines { margin_at }
-import ./syntax { Address, Piece, Slot, Snippet }
+import ./syntax { Address, Piece, Slot, Snippet, Variable }
 import ./transforms { under }
 
-pub data Form { source: Str, snippet: read Snippet, indentation: Str, entered: read Map<Int, Text> }
+pub data Form {
+  source: Str,
+  snippet: read Snippet,
+  indentation: Str,
+  entered: read Map<Int, Text>,
+  supplied: read Map<Text, Text>,
+}
 
 // The margin that goes before each line of what a slot shows, but the first. That's its line's,
 // except that a default gets back just what its value left out, and so comes out as it was written.
@@ -60,6 +66,21 @@ pub spec fn Form.shown(self, piece: Piece, outer: [u8], values: Map<Int, Text>) 
       value = values.get(slot.number) else return []
       with_indentation(under(value, slot.transforms), without_margin(@due_margin(slot), outer))
     }
+    :variable(index) => {
+      variable = @snippet.variables.get(index) else return []
+      @shown_for(variable, outer)
+    }
+  }
+}
+
+spec fn Form.shown_for(self, variable: Variable, outer: [u8]) -> [u8] {
+  if @supplied.get(variable.name) is some(value) {
+    margin = without_margin(margin_at(@source, variable.offset), outer)
+    with_indentation(under(value, variable.transforms), margin)
+  } else if variable.notation == :bare {
+    "$" + variable.name
+  } else {
+    []
   }
 }
 

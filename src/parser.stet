@@ -4,12 +4,12 @@
 import scan { Scanner }
 import ./errors { invalid }
 import ./lines { Line, line_from, margin_at, margin_bytes }
-import ./syntax { Address, Blank, Piece, Rank, Slot, Snippet }
+import ./syntax { Address, Blank, Piece, Rank, Slot, Snippet, Variable }
 import ./tokens { read_token }
 
 type Parser {
   input: Scanner,
-  line: Line,  // The line of the latest slot or brace.
+  line: Line,  // The line of the latest slot, variable or brace.
   snippet: Snippet,
   open: List<OpenDefault> = [],
   home_ranks: Map<Int, Rank> = Map(),
@@ -49,13 +49,14 @@ fn Parser.read_next(edit self) {
 
   offset = @input.offset()
   token = read_token(edit @input)
-  if token is :slot(_) | :open(_) | :close { @move_to_line_of(offset) }
+  if token is :slot(_) | :open(_) | :variable(_) | :close { @move_to_line_of(offset) }
   match take token {
     :text(text) => @add_text(:text(text))
     :line_break => @add_text(:line_break(@input.eat_while(margin_bytes)))
     :slot(slot) =>
       @add_slot(Slot { ..slot, margin: @line.margin, depth: @open.size }, lacks_default: true)
     :open(slot) => @open_default(Slot { ..slot, margin: @line.margin, depth: @open.size })
+    :variable(variable) => @add_variable(Variable { ..variable, margin: @line.margin })
     :close => @close_default()
   }
 }
@@ -154,6 +155,11 @@ fn Parser.open_default(edit self, take slot: Slot) {
     // Of two defaults that differ, one would be lost.
     fail invalid(@input.text, slot.offset, :two_defaults(number))
   }
+}
+
+fn Parser.add_variable(edit self, take variable: Variable) {
+  @snippet.add(@owner(), :variable(@snippet.variables.size))
+  @snippet.variables.push(variable)
 }
 
 // A brace that has nothing to close is plain text.

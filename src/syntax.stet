@@ -2,10 +2,15 @@
 import ./lines { margin_at }
 import ./transforms { Transform }
 
-pub data Snippet { body: List<Piece>, blanks: Map<Int, Blank> }
+pub data Snippet {
+  body: List<Piece>,
+  blanks: Map<Int, Blank>,
+  variables: List<Variable> = [],  // In the order in which they're written.
+}
 
 // A line break comes with the next line's margin, which is the spaces and tabs that it begins with.
-pub type Piece = text(Str) | line_break(Str) | slot(Slot)
+// A variable is known by its index in the snippet's list.
+pub type Piece = text(Str) | line_break(Str) | slot(Slot) | variable(Size)
 
 // One appearance of a blank. The offset is where its $ is in the source, and so identifies it.
 // The margin is that of the line where it's written.
@@ -17,6 +22,18 @@ pub data Slot {
   depth: Size = 0,          // How many defaults it's written in.
   is_repeat: Bool = false,  // Whether it repeats its blank's default.
 }
+
+// One appearance of a variable. Its offset and its margin are like a slot's.
+pub data Variable {
+  name: Str,
+  notation: Notation,
+  offset: Size,
+  transforms: List<Transform> = [],
+  margin: Str = "",
+}
+
+// As in $NAME and ${NAME}.
+pub type Notation = bare | braced
 
 // Of the slots where a blank could be visited, the first with the lowest rank is. Depth counts, so
 // that in "${1:$2} $2" the default only refers to blank 2.

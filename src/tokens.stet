@@ -1,11 +1,11 @@
-// Splits a snippet's source into plain text and the marks of its blanks.
+// Splits a snippet's source into plain text and the marks of its blanks and variables.
 import scan { Scanner }
 import ./errors { InvalidSnippet, invalid }
-import ./syntax { Slot }
+import ./syntax { Slot, Variable }
 import ./transforms { Style, Transform }
 
 // `open` is a "${1:", which begins a default, and `close` is any "}" that might end one.
-pub type Token = text(Str) | line_break | slot(Slot) | open(Slot) | close
+pub type Token = text(Str) | line_break | slot(Slot) | open(Slot) | variable(Variable) | close
 
 const digits = ascii_set("0123456789")
 const name_bytes = ascii_set_where(c => c is 'a'..='z' | 'A'..='Z' | '0'..='9' | '_')
@@ -27,6 +27,10 @@ pub fn read_token(edit input: Scanner) -> Token {
   if input.eat("\n") { return :line_break }
   if not input.eat("$") { return :text(input.eat_until_one_of(special)) }
   if input.eat(`{`) { return read_braced(edit input, offset) }
+  if read_name(edit input) is some(name) {
+    return :variable(Variable { name, notation: :bare, offset })
+  }
+
   if input.peek_byte() is not some('0'..='9') { return :text("$") }
 
   :slot(Slot { number: read_number(edit input), offset })
@@ -46,16 +50,40 @@ fn read_braced(edit input: Scanner, offset: Size) -> Token {
   claim if succeeds and result is :slot(slot) | :open(slot) { slot.offset == offset }
   claim if succeeds and result is :open(slot) { slot.transforms.is_empty() }
 
+  if read_name(edit input) is some(name) {
+    return :variable(read_variable(edit input, name, offset))
+  }
+
   number = read_number(edit input)
   if input.eat(":") { return :open(Slot { number, offset }) }
 
-  var transforms = List<Transform>()
-  while input.eat_token("|") { transforms.push(read_transform(edit input, offset)) }
+  transforms = read_chain(edit input, offset)
   expect_mark(edit input, `}`, offset)
   :slot(Slot { number, offset, transforms })
 }
 
-// From here on, `opened_at` is the offset of the blank that's being read.
+// Consumes a variable's name, if one comes next.
+fn read_name(edit input: Scanner) -> Str? {
+  if input.peek_byte() is not some('a'..='z' | 'A'..='Z' | '_') { return none }
+  input.eat_while(name_bytes)
+}
+
+// Reads what follows the "${NAME" at the given offset.
+fn read_variable(edit input: Scanner, name: Str, offset: Size) -> Variable {
+  transforms = read_chain(edit input, offset)
+  expect_mark(edit input, `}`, offset)
+  Variable { name, notation: :braced, offset, transforms }
+}
+
+// From here on, `opened_at` is the offset of the blank or the variable that's being read.
+fn read_chain(edit input: Scanner, opened_at: Size) -> List<Transform> {
+  claim has_moved_on(input, old input)
+
+  var transforms = List<Transform>()
+  while input.eat_token("|") { transforms.push(read_transform(edit input, opened_at)) }
+  transforms
+}
+
 fn read_transform(edit input: Scanner, opened_at: Size) -> Transform {
   claim has_moved_on(input, old input)
 
