@@ -18,7 +18,7 @@ import ./src/layout { home_shows_default, lay_out, layout_is_reported }
 import ./src/parser
 import ./src/places { Appearance, are_all_copies, are_homes }
 import ./src/transforms
-import ./src/variables { check_supplied }
+import ./src/variables { choose_fallbacks }
 import ./src/visiting {
   are_visited, blanks_and_copies, blanks_at_home, is_in_visiting_order, is_reached, unvisited,
 }
@@ -140,16 +140,16 @@ pub fn expand(
   proof linked_blanks_mention_each_other(snippet)
   numbers = dependency_order(source, snippet.blanks)
   form = Form { source, snippet, indentation, entered, supplied: variables }
+  var budget = Budget.new(max_size)
 
   // This comes before anything that depends on what was entered, so that typing can't change it.
-  check_supplied(form)
+  choices = choose_fallbacks(form, edit budget)
   for number, _ in entered {
     if not snippet.blanks.has(number) { fail UnknownBlank { number } }
   }
 
   prove every number, _ in entered { snippet.blanks.has(number) }
-  var budget = Budget.new(max_size)
-  filled = fill(form, numbers, edit budget)
+  filled = fill(form, choices, numbers, edit budget)
   prove every number, value in entered { filled.values.get(number) == value }
   proof parts_join(form, none, filled.body, filled.body.size, filled.values)
   prove every number, parts in filled.defaults {
@@ -162,9 +162,9 @@ pub fn expand(
     entered.has(number) or value == form.filled_in(number, filled.values)
   }
 
-  at_home = blanks_at_home(snippet, numbers, entered)
+  at_home = blanks_at_home(snippet, choices, numbers, entered)
   showing_default = at_home.filter(number => not entered.has(number))
-  layout = lay_out(form, filled, showing_default, edit budget)
+  layout = lay_out(form, choices, filled, showing_default, edit budget)
   prove every number in at_home { layout.homes.has(number) } by {
     home_shows_default(layout, form, showing_default, number)
   }

@@ -5,12 +5,13 @@ import ./form { Form, margin_is_due }
 import ./indenting { indented }
 import ./syntax { Address, Piece }
 import ./transforms { transformed }
+import ./variables { Choices }
 
 // `body` has the text of each piece of the snippet's body. `defaults` has the same for each
 // default that hasn't been overwritten.
 pub data Filled { values: Map<Int, Text>, defaults: Map<Int, List<Text>>, body: List<Text> }
 
-pub fn fill(form: Form, numbers: [Int], edit budget: Budget) -> Filled {
+pub fn fill(form: Form, choices: Choices, numbers: [Int], edit budget: Budget) -> Filled {
   proved require form.snippet.is_well_formed(form.source)
   proved require is_dependency_order(form.snippet.blanks, numbers)
   claim budget.left <= old budget.left
@@ -40,17 +41,23 @@ pub fn fill(form: Form, numbers: [Int], edit budget: Budget) -> Filled {
     if form.entered.get(number) is some(value) {
       values[number] = value
     } else {
-      parts = fill_pieces(form, number, values, edit budget)
+      parts = fill_pieces(form, choices, number, values, edit budget)
       values[number] = parts.join("")
       defaults[number] = parts
     }
   }
 
-  body = fill_pieces(form, none, values, edit budget)
+  body = fill_pieces(form, choices, none, values, edit budget)
   Filled { values, defaults, body }
 }
 
-fn fill_pieces(form: Form, owner: Int?, values: Map<Int, Text>, edit budget: Budget) -> List<Text> {
+fn fill_pieces(
+  form: Form,
+  choices: Choices,
+  owner: Int?,
+  values: Map<Int, Text>,
+  edit budget: Budget,
+) -> List<Text> {
   proved require form.snippet.is_well_formed(form.source)
   proved require if owner is some(number) { form.snippet.blanks.has(number) }
   proved require every index: Int {
@@ -66,7 +73,7 @@ fn fill_pieces(form: Form, owner: Int?, values: Map<Int, Text>, edit budget: Bud
     invariant parts.size == index
       and every i in 0..index { shows(form, pieces[i], outer, parts[i], values) }
 
-    parts.push(fill_piece(form, piece, outer, values, edit budget))
+    parts.push(fill_piece(form, choices, piece, outer, values, edit budget))
   }
 
   parts
@@ -75,6 +82,7 @@ fn fill_pieces(form: Form, owner: Int?, values: Map<Int, Text>, edit budget: Bud
 // `outer` is the margin of the default that the piece is in, which it leaves out.
 fn fill_piece(
   form: Form,
+  choices: Choices,
   piece: Piece,
   outer: Str,
   values: Map<Int, Text>,
@@ -86,19 +94,46 @@ fn fill_piece(
   claim if succeeds { shows(form, piece, outer, result, values) }
 
   match piece {
-    :text(text) => text
-    :line_break(margin) => "\n{margin.trim_prefix(outer)}"
+    :text(text, within) => if choices.is_in_use(within) { text } else { "" }
+    :line_break(margin, within) => {
+      if not choices.is_in_use(within) { return "" }
+
+      // Only an empty line can have less than its fallback's margin, and then it's given that.
+      if within is some(index)
+          and margin.size < form.snippet.variables[index].fallback_margin.size {
+        shared = form.snippet.variables[index].fallback_margin
+        budget.spend(shared.size)
+        return "\n{shared.trim_prefix(outer)}"
+      }
+
+      "\n{margin.trim_prefix(outer)}"
+    }
     :slot(slot) => {
+      if not choices.is_in_use(slot.within) { return "" }
       shown = transformed(values[slot.number], slot.transforms, edit budget)
       indented(shown, form.margin_of(slot, outer), edit budget)
     }
-    :variable(index) => {
-      variable = form.snippet.variables[index]
-      value = form.supplied.get(variable.name) else return "${variable.name}"
-      shown = transformed(value, variable.transforms, edit budget)
-      indented(shown, variable.margin[outer.size..], edit budget)
-    }
+    :variable(index) => fill_variable(form, choices, index, outer, edit budget)
   }
+}
+
+fn fill_variable(
+  form: Form,
+  choices: Choices,
+  index: Size,
+  outer: Str,
+  edit budget: Budget,
+) -> Text {
+  variable = form.snippet.variables[index]
+
+  // A fallback that's used is shown by the pieces that follow.
+  if not choices.is_in_use(variable.within) or choices.fallbacks.has(index) { return "" }
+
+  // Only a bare name can be needed and not supplied.
+  value = form.supplied.get(variable.name) else return "${variable.name}"
+  margin = variable.margin[outer.size..]
+  if choices.transformed.get(index) is some(shown) { return indented(shown, margin, edit budget) }
+  indented(transformed(value, variable.transforms, edit budget), margin, edit budget)
 }
 
 // Whether the body and the defaults all show the final values, and none that came before them.

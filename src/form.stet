@@ -1,7 +1,7 @@
 // A snippet with all that its caller supplied, and what its pieces are then meant to show.
 import ./indenting { with_indentation, without_margin }
 import ./lines { margin_at }
-import ./syntax { Address, Piece, Slot, Snippet, Variable }
+import ./syntax { Address, Piece, Slot, Snippet, Variable, Within }
 import ./transforms { under }
 
 pub data Form {
@@ -60,17 +60,52 @@ pub spec fn Form.filled_up_to(self, owner: Int?, count: Int, values: Map<Int, Te
 // What a piece shows, in a default whose margin is `outer`.
 pub spec fn Form.shown(self, piece: Piece, outer: [u8], values: Map<Int, Text>) -> [u8] {
   match piece {
-    :text(text) => text
-    :line_break(margin) => "\n" + without_margin(margin, outer)
+    :text(text, within) => if @is_in_use(within) { text } else { [] }
+    :line_break(margin, within) => if @is_in_use(within) {
+      "\n" + without_margin(@line_margin(margin, within), outer)
+    } else {
+      []
+    }
     :slot(slot) => {
+      if not @is_in_use(slot.within) { return [] }
       value = values.get(slot.number) else return []
       with_indentation(under(value, slot.transforms), without_margin(@due_margin(slot), outer))
     }
     :variable(index) => {
       variable = @snippet.variables.get(index) else return []
-      @shown_for(variable, outer)
+
+      // A fallback that's used is shown by the pieces that follow.
+      if @is_in_use(variable.within) and not @falls_back(variable) {
+        @shown_for(variable, outer)
+      } else {
+        []
+      }
     }
   }
+}
+
+// Whether what's written there is part of its body or default: every fallback around it is used.
+pub spec fn Form.is_in_use(self, within: Within) -> Bool {
+  decreases if within is some(index) { index + 1 } else { 0 }
+
+  index = within else return true
+  variable = @snippet.variables.get(index) else return false
+  if variable.within is some(outer) and outer >= index { return false }
+  @falls_back(variable) and @is_in_use(variable.within)
+}
+
+pub spec fn Form.falls_back(self, variable: Variable) -> Bool {
+  variable.notation == :with_fallback
+    and if @supplied.get(variable.name) is some(value) {
+      under(value, variable.transforms).size == 0
+    }
+}
+
+// A fallback's empty lines get the margin that its other lines share.
+spec fn Form.line_margin(self, written: [u8], within: Within) -> [u8] {
+  index = within else return written
+  variable = @snippet.variables.get(index) else return written
+  if written.size < variable.fallback_margin.size { variable.fallback_margin } else { written }
 }
 
 spec fn Form.shown_for(self, variable: Variable, outer: [u8]) -> [u8] {

@@ -6,6 +6,7 @@ import ./indenting { indented, indented_size, indenting_twice, with_indentation 
 import ./places { Appearance, Place, are_all_copies, are_homes }
 import ./syntax { Address, Slot }
 import ./transforms { under }
+import ./variables { Choices }
 
 // The copies are all the slots in the text but the homes, whether or not they'll be visited.
 pub data Layout {
@@ -16,7 +17,13 @@ pub data Layout {
 }
 
 // `showing_default` has the blanks whose defaults are in the text, each after its parent.
-pub fn lay_out(form: Form, filled: Filled, showing_default: [Int], edit budget: Budget) -> Layout {
+pub fn lay_out(
+  form: Form,
+  choices: Choices,
+  filled: Filled,
+  showing_default: [Int],
+  edit budget: Budget,
+) -> Layout {
   proved require form.snippet.is_well_formed(form.source) and filled.is_current(form)
   proved require showing_default.all_distinct(number => number)
   proved require every number in showing_default {
@@ -40,7 +47,7 @@ pub fn lay_out(form: Form, filled: Filled, showing_default: [Int], edit budget: 
 
   text = indented(filled.body.join(""), form.indentation, edit budget)
   var layout = Layout { text, values: filled.values }
-  layout.add(form, none, filled.body, 0, form.indentation, edit budget)
+  layout.add(form, choices, none, filled.body, 0, form.indentation, edit budget)
   for index, number in showing_default {
     invariant layout.is_right() and identical(layout.values, filled.values)
     invariant layout.follows(form)
@@ -49,7 +56,15 @@ pub fn lay_out(form: Form, filled: Filled, showing_default: [Int], edit budget: 
     if form.snippet.blanks[number].default.is_empty() { continue }
     proof home_shows_default(layout, form, showing_default[..index], number)
     home = layout.homes[number]
-    layout.add(form, number, filled.defaults[number], home.start, home.indentation, edit budget)
+    layout.add(
+      form,
+      choices,
+      number,
+      filled.defaults[number],
+      home.start,
+      home.indentation,
+      edit budget,
+    )
   }
 
   layout
@@ -60,6 +75,7 @@ pub fn lay_out(form: Form, filled: Filled, showing_default: [Int], edit budget: 
 fn Layout.add(
   edit self,
   form: Form,
+  choices: Choices,
   owner: Int?,
   parts: [Text],
   start: Size,
@@ -100,7 +116,7 @@ fn Layout.add(
 
     proof part_appears(@text, parts, index, indentation, start)
     end = position + indented_size(parts[index], indentation)
-    if piece is :slot(slot) {
+    if piece is :slot(slot) and choices.is_in_use(slot.within) {
       spec at = Address { owner, index }
       prove identical(form.snippet.slot_at(at), some(slot))
       proof margin_is_due(form, at)

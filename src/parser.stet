@@ -1,10 +1,11 @@
 // Reads a snippet, and decides which appearance of each blank is its home.
 //
-// Open defaults are kept in a list and not on the call stack, so they can nest to any depth.
+// Open defaults and fallbacks are kept in lists and not on the call stack, so they can nest to any
+// depth.
 import scan { Scanner }
 import ./errors { invalid }
 import ./lines { Line, line_from, margin_at, margin_bytes }
-import ./syntax { Address, Blank, Piece, Rank, Slot, Snippet, Variable }
+import ./syntax { Address, Blank, Piece, Rank, Slot, Snippet, Variable, Within }
 import ./tokens { read_token }
 
 type Parser {
@@ -12,6 +13,7 @@ type Parser {
   line: Line,  // The line of the latest slot, variable or brace.
   snippet: Snippet,
   open: List<OpenDefault> = [],
+  fallbacks: List<OpenFallback> = [],
   home_ranks: Map<Int, Rank> = Map(),
   written_defaults: Map<Int, Str> = Map(),  // The source of each closed default, with its brace.
 }
@@ -20,17 +22,24 @@ type Parser {
 // its blank's margin is what its own lines so far have in common.
 type OpenDefault { number: Int, start: Size }
 
+// The same for a fallback, whose margin is what its lines so far have in common.
+type OpenFallback { variable: Size, defaults_around: Size, margin: Str }
+
 pub fn parse(source: Str) -> Snippet {
   claim if succeeds { result.is_well_formed(source) }
 
   var input = scan.new(source)
-  snippet = Snippet { body: [:text(input.eat_while(margin_bytes))], blanks: Map() }
+  snippet = Snippet { body: [:text(input.eat_while(margin_bytes), none)], blanks: Map() }
   var parser = Parser { input, line: line_from(source, 0), snippet }
   while not parser.input.is_at_end() {
     decreases parser.input.remaining()
     invariant parser.input.text == source and parser.is_right(parser.input.offset())
 
     parser.read_next()
+  }
+
+  if parser.within() is some(index) {
+    fail invalid(source, parser.snippet.variables[index].offset, :unclosed)
   }
 
   if parser.owner() is some(number) {
@@ -50,19 +59,27 @@ fn Parser.read_next(edit self) {
   offset = @input.offset()
   token = read_token(edit @input)
   if token is :slot(_) | :open(_) | :variable(_) | :close { @move_to_line_of(offset) }
+  within = @within()
+  depth = @open.size + @fallbacks.size
   match take token {
-    :text(text) => @add_text(:text(text))
-    :line_break => @add_text(:line_break(@input.eat_while(margin_bytes)))
+    :text(text) => @add_text(:text(text, within))
+    :line_break => @add_text(:line_break(@input.eat_while(margin_bytes), within))
     :slot(slot) =>
-      @add_slot(Slot { ..slot, margin: @line.margin, depth: @open.size }, lacks_default: true)
-    :open(slot) => @open_default(Slot { ..slot, margin: @line.margin, depth: @open.size })
-    :variable(variable) => @add_variable(Variable { ..variable, margin: @line.margin })
-    :close => @close_default()
+      @add_slot(Slot { ..slot, margin: @line.margin, within, depth }, lacks_default: true)
+    :open(slot) => @open_default(Slot { ..slot, margin: @line.margin, within, depth })
+    :variable(variable) => @add_variable(Variable { ..variable, margin: @line.margin, within })
+    :close => if within is none { @close_default() } else { @close_fallback() }
   }
 }
 
 // The blank whose default is being read, if any.
 fn Parser.owner(self) -> Int? { @open.last()?.number }
+
+// The variable whose fallback is being read, unless a default is open inside that.
+fn Parser.within(self) -> Within {
+  fallback = try @fallbacks.last()
+  if fallback.defaults_around == @open.size { fallback.variable } else { none }
+}
 
 fn Parser.add_text(edit self, take piece: Piece) {
   proved require @is_right(@input.offset()) and piece is not :slot(_)
@@ -87,6 +104,10 @@ fn Parser.move_to_line_of(edit self, offset: Size) {
 
     // Editors strip the margin from an empty line, so that says nothing about the default's.
     if @line.end < offset and @line.is_empty(@input.text) { continue }
+    if edit @fallbacks.last() is some(fallback) {
+      fallback.margin = fallback.margin.common_prefix(@line.margin)
+    }
+
     number = @owner() else continue
     @snippet.set_margin(number, @snippet.blanks[number].margin.common_prefix(@line.margin))
   }
@@ -113,6 +134,7 @@ fn Parser.add_slot(edit self, take slot: Slot, lacks_default: Bool) {
     @snippet.blanks[slot.number] = Blank {
       home: slot.offset,
       parent: @owner(),
+      within: slot.within,
       margin: @line.margin,
       has_default: not lacks_default,
     }
@@ -158,8 +180,27 @@ fn Parser.open_default(edit self, take slot: Slot) {
 }
 
 fn Parser.add_variable(edit self, take variable: Variable) {
-  @snippet.add(@owner(), :variable(@snippet.variables.size))
+  index = @snippet.variables.size
+  if variable.notation == :with_fallback {
+    @fallbacks.push(OpenFallback {
+      variable: index,
+      defaults_around: @open.size,
+      margin: @line.margin,
+    })
+  }
+
   @snippet.variables.push(variable)
+  @snippet.add(@owner(), :variable(index))
+}
+
+fn Parser.close_fallback(edit self) {
+  OpenFallback { variable, margin, .. } = @fallbacks.pop() else panic("a fallback is open")
+  @snippet.variables[variable].fallback_margin = margin
+
+  // As with defaults, it and the fallback around it share the shorter of their margins.
+  if edit @fallbacks.last() is some(outer) and margin.size < outer.margin.size {
+    outer.margin = margin
+  }
 }
 
 // A brace that has nothing to close is plain text.
@@ -167,7 +208,7 @@ fn Parser.close_default(edit self) {
   proved require @is_right(@input.offset())
   claim @is_right(@input.offset()) and identical(@input, old @input)
 
-  OpenDefault { number, start } = @open.pop() else return @add_text(:text(`}`))
+  OpenDefault { number, start } = @open.pop() else return @add_text(:text(`}`, none))
   @written_defaults[number] = @input.text_since(start)
 
   // Both margins are part of that of the line where this default began, so they share the shorter.

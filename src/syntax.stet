@@ -9,8 +9,13 @@ pub data Snippet {
 }
 
 // A line break comes with the next line's margin, which is the spaces and tabs that it begins with.
-// A variable is known by its index in the snippet's list.
-pub type Piece = text(Str) | line_break(Str) | slot(Slot) | variable(Size)
+// A variable is known by its index in the snippet's list. Its fallback's pieces come right after
+// it, whether or not they'll be used, and so are part of the same body or default.
+pub type Piece = text(Str, Within) | line_break(Str, Within) | slot(Slot) | variable(Size)
+
+// The variable in whose fallback something is written, or none if it's directly in the body or in a
+// default. That's so even if the default is itself in a fallback, since it has a value anyway.
+pub type Within = Size?
 
 // One appearance of a blank. The offset is where its $ is in the source, and so identifies it.
 // The margin is that of the line where it's written.
@@ -19,7 +24,8 @@ pub data Slot {
   offset: Size,
   transforms: List<Transform> = [],
   margin: Str = "",
-  depth: Size = 0,          // How many defaults it's written in.
+  within: Within = none,
+  depth: Size = 0,          // How many defaults and fallbacks it's written in.
   is_repeat: Bool = false,  // Whether it repeats its blank's default.
 }
 
@@ -30,10 +36,12 @@ pub data Variable {
   offset: Size,
   transforms: List<Transform> = [],
   margin: Str = "",
+  within: Within = none,
+  fallback_margin: Str = "",  // What the fallback's lines share, as for a default.
 }
 
-// As in $NAME and ${NAME}.
-pub type Notation = bare | braced
+// As in $NAME, ${NAME} and ${NAME:fallback}.
+pub type Notation = bare | braced | with_fallback
 
 // Of the slots where a blank could be visited, the first with the lowest rank is. Depth counts, so
 // that in "${1:$2} $2" the default only refers to blank 2.
@@ -48,8 +56,9 @@ pub fn Rank.new(transforms: [Transform], depth: Size) -> Rank {
 // The margin is what the default's lines share, counting the one that it begins on. The blank's
 // value leaves that out, so that it has no indentation but its own, and suits a copy on any line.
 pub data Blank {
-  home: Size,    // The offset of the slot that's visited, if it's in the text. The rest are copies.
+  home: Size,  // The offset of the slot that's visited, if it's in the text. The rest are copies.
   parent: Int?,  // The blank in whose default the home is written.
+  within: Within,  // That of the home.
   margin: Str,
   has_default: Bool,  // Even an empty one.
   default: List<Piece> = [],
@@ -125,7 +134,9 @@ pub spec fn Snippet.slots_have_blanks(self) -> Bool {
     if @slot_at(at) is some(slot) {
       @blanks.get(slot.number) is some(blank)
         and if blank.home == slot.offset {
-          blank.parent == at.owner and (slot.transforms.is_empty() or blank.default.is_empty())
+          blank.parent == at.owner
+            and blank.within == slot.within
+            and (slot.transforms.is_empty() or blank.default.is_empty())
         }
     }
   }

@@ -5,6 +5,7 @@ import ./syntax { Slot, Variable }
 import ./transforms { Style, Transform }
 
 // `open` is a "${1:", which begins a default, and `close` is any "}" that might end one.
+// A variable that has a fallback ends at its colon, and a `close` ends the fallback.
 pub type Token = text(Str) | line_break | slot(Slot) | open(Slot) | variable(Variable) | close
 
 const digits = ascii_set("0123456789")
@@ -70,7 +71,13 @@ fn read_name(edit input: Scanner) -> Str? {
 
 // Reads what follows the "${NAME" at the given offset.
 fn read_variable(edit input: Scanner, name: Str, offset: Size) -> Variable {
+  if input.eat(":") { return Variable { name, notation: :with_fallback, offset } }
+
   transforms = read_chain(edit input, offset)
+  if not transforms.is_empty() and input.eat_token(":") {
+    return Variable { name, notation: :with_fallback, offset, transforms }
+  }
+
   expect_mark(edit input, `}`, offset)
   Variable { name, notation: :braced, offset, transforms }
 }

@@ -2,9 +2,16 @@
 import ./dependencies { is_dependency_order, parents_come_later }
 import ./places { Appearance, Place, are_in_written_order }
 import ./syntax { Blank, Rank, Snippet }
+import ./variables { Choices }
 
-// Returns the blanks whose homes haven't gone with an overwritten default, each after its parent.
-pub fn blanks_at_home(snippet: Snippet, numbers: [Int], entered: Map<Int, Text>) -> List<Int> {
+// Returns the blanks whose homes haven't gone with an overwritten default or an unused fallback,
+// each after its parent.
+pub fn blanks_at_home(
+  snippet: Snippet,
+  choices: Choices,
+  numbers: [Int],
+  entered: Map<Int, Text>,
+) -> List<Int> {
   proved require snippet.is_linked() and is_dependency_order(snippet.blanks, numbers)
   claim every number in result { snippet.blanks.has(number) }
   claim every number, blank in snippet.blanks {
@@ -31,7 +38,8 @@ pub fn blanks_at_home(snippet: Snippet, numbers: [Int], entered: Map<Int, Text>)
     invariant at_home.all_distinct(done => done)
     invariant snippet.has_parents_first(at_home)
 
-    is_at_home[number] = match snippet.blanks[number].parent {
+    blank = snippet.blanks[number]
+    is_at_home[number] = choices.is_in_use(blank.within) and match blank.parent {
       some(parent) => is_at_home[parent] and not entered.has(parent)
       none => true
     }

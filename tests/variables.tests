@@ -85,6 +85,8 @@ test "a malformed variable is refused" {
   expect filled(`${A|x,y|}`, a) fails InvalidSnippet { problem: :unknown_transform("x"), .. }
   expect filled(`${Aé}`, a) fails InvalidSnippet { problem: :unexpected('é'), offset: 3, .. }
   expect filled(`a ${A`, a) fails InvalidSnippet { problem: :unclosed, offset: 2, .. }
+  expect filled(`${A :x}`, a) fails InvalidSnippet { problem: :unexpected(':'), offset: 4, .. }
+  expect filled(`${A|:x}`, a) fails InvalidSnippet { problem: :unexpected(':'), offset: 4, .. }
   expect filled(`${1|upper:x}`, a) fails InvalidSnippet { problem: :unexpected(':'), .. }
 }
 
@@ -101,4 +103,119 @@ test "max_size doesn't count a variable that isn't shown, or a bare name twice" 
   supplied: [(Str, Str)] = [("A", "x".repeat(600))]
   expect filled(`${1:${A|upper}}`, supplied, [(1, "")], max_size: 0).text == ""
   expect filled("$HOME", supplied, max_size: 5).text == "$HOME"
+}
+
+test "a fallback shows if its variable wasn't supplied, or is empty once it's transformed" {
+  source = `Hi ${NAME|first_word:${1:dear customer}}, $0`
+  named: [(Str, Str)] = [("NAME", "Zoë Lee")]
+  expect outline(filled(source, named)) == "Hi Zoë,  [(0, 9, 9)] []"
+  expect outline(filled(source, named, [(1, "all")])) == "Hi Zoë,  [(0, 9, 9)] []"
+
+  unnamed = "Hi dear customer,  [(1, 3, 16), (0, 18, 18)] []"
+  expect outline(filled(source)) == unnamed
+  expect outline(filled(source, [("NAME", "  ")])) == unnamed
+}
+
+expect filled(`${A:x} ${A:y} <${A:}> ${A | upper :z}`).text == "x y <> z"
+expect filled(`${A:x}|${A|trim:y}|${A|trim}`, [("A", " ")]).text == " |y|"
+expect filled(`${A:\}$B\$} }`, [("A", "")]).text == `}$B$ }`
+
+test "a selection is indented as the blank in its fallback would be" {
+  source = "try \{\n\t$\{SEL:$1}\n}$0"
+  text = "try \{\n  \ta\n  \tb\n  }"
+  expect outline(filled(source, [("SEL", "a\nb")], [], "  ")) == "{text} [(0, 19, 19)] []"
+  expect outline(filled(source, [], [(1, "a\nb")], "  ")) == "{text} [(1, 9, 15), (0, 19, 19)] []"
+}
+
+test "an unused fallback has gone as an overwritten default has" {
+  a: [(Str, Str)] = [("A", "a")]
+  expect outline(filled(`${A:$1} ${B:$1}`, a, [(1, "xy")])) == "a xy [(1, 2, 4)] []"
+  expect outline(filled(`${A:${1:x}} $1`, a)) == "a x [] [(1, 2, 3)]"
+  expect outline(filled(`${A:${1:x}} ${1:x}`, a)) == "a x [(1, 2, 3)] []"
+  expect outline(filled(`${A:${B:${1:$2}}} $1`, a, [(2, "y")])) == "a y [] [(1, 2, 3)]"
+}
+
+test "a fallback is one level of nesting" {
+  expect outline(filled(`${B:$1} $1`, [("A", "a")], [(1, "x")])) == "x x [(1, 2, 3)] [(1, 0, 1)]"
+  expect outline(filled(`${B:$1} ${2:$1}`, [], [(1, "x")]))
+    == "x x [(1, 0, 1), (2, 2, 3)] [(1, 2, 3)]"
+}
+
+test "a variable that only an unused fallback needs may be missing" {
+  source = `Hi ${NICK:${FIRST}}!`
+  expect filled(source, [("NICK", "Al")]).text == "Hi Al!"
+  expect filled(source, [("FIRST", "")]).text == "Hi !"
+  expect filled(source) fails MissingVariable { name: "FIRST", line: 1, column: 11, .. }
+  expect filled(`${A:${B:${C}}}`, [("A", "a")]).text == "a"
+}
+
+test "a default needs its variables, even if it has gone or is overwritten" {
+  expect filled(`${A:${1:${B}}}`, [("A", "a")]) fails MissingVariable {
+    name: "B",
+    line: 1,
+    column: 9,
+    ..,
+  }
+
+  expect filled(`${1:${A|trim:${B}}}`, [("A", " ")], [(1, "x")]) fails MissingVariable {
+    name: "B",
+    ..,
+  }
+}
+
+test "a circle through a fallback is refused, even if that's unused" {
+  expect filled(`${1:${A:$1}}`, [("A", "a")]) fails InvalidSnippet { problem: :circle([1]), .. }
+}
+
+test "the innermost default or fallback that's never closed is reported" {
+  expect filled(each(`${A:${1:x`, `${1:${A:x`)) fails InvalidSnippet {
+    problem: :unclosed,
+    offset: 4,
+    ..,
+  }
+
+  expect filled(each(`${A:${1:x}`, `${1:${A:x}`)) fails InvalidSnippet {
+    problem: :unclosed,
+    offset: 0,
+    ..,
+  }
+}
+
+test "a fallback is indented like a default" {
+  source = each(
+    "\t@a\n\n\t\tb\r\n\r\n\t}",
+    "\t\t@a\n\n\t$2}",
+    "\t\t@\n\n\t\t$\{B:\n\tb}}",
+    "\t\t@\n\n\t\t$\{3:\n\tb}}",
+    "\t$\{3:\n\t\t@a\n\n\t\tb}\n\n\t}\n$3",
+  )
+
+  entered: [(Int, Str)] = [(2, "x\ny")]
+  expect filled(source.replace("@", `${A:`) + "$2", [], entered, ">").text
+    == filled(source.replace("@", `${1:`) + "$2", [], entered, ">").text
+}
+
+test "max_size counts just what a variable with a fallback shows, and transforms it once" {
+  supplied: [(Str, Str)] = [("A", "x".repeat(600))]
+  (source, cost) = each((`${A:$A${A|upper:}}`, 1200), (`${A|upper:$A}`, 1800))
+  expect filled(source, supplied, max_size: cost).text.size == 600
+  expect filled(source, supplied, max_size: cost - 1) fails TooLarge { .. }
+}
+
+test "a long margin isn't compared or copied without limit for fallbacks and variables" {
+  set_time_limit(30s)  // Each case takes under a second, and would take minutes.
+  margin = " ".repeat(20_000_000)
+  source = each(
+    "{margin}$\{B:" + "\n".repeat(200_000) + "{margin}}",
+    "{margin}$\{1:\n{margin}" + "$A".repeat(200_000) + `}`,
+    margin + `${B:`.repeat(200_000) + "\n{margin}" + `}`.repeat(200_000),
+  )
+
+  expect filled(source, [("A", "\n")]) fails TooLarge { .. }
+}
+
+test "fallbacks nest to any depth" {
+  source = `${A:`.repeat(100_000) + `${1:x}` + `}`.repeat(100_000)
+  expect outline(filled(source)) == "x [(1, 0, 1)] []"
+  expect outline(filled(source, [("A", "a")])) == "a [] []"
 }
