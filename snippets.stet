@@ -18,7 +18,7 @@ import ./src/layout { home_shows_default, lay_out, layout_is_reported }
 import ./src/parser
 import ./src/places { Appearance, are_all_copies, are_homes }
 import ./src/transforms
-import ./src/variables { choose_fallbacks }
+import ./src/variables { choose_fallbacks, names_of }
 import ./src/visiting {
   are_visited, blanks_and_copies, blanks_at_home, is_in_visiting_order, is_reached, unvisited,
 }
@@ -179,4 +179,13 @@ pub fn expand(
   proof layout_is_reported(laid_out, form, showing_default, in_order)
   (blanks, copies) = blanks_and_copies(layout.homes, in_order)
   Expansion { text: layout.text, blanks, copies, values: layout.values }
+}
+
+// Returns the names of the variables that a snippet mentions, so that you only look up those. Each
+// is there once, in the order first written, even if it's bare or in a default or a fallback.
+pub fn variable_names(source: Str) -> List<Text> fails InvalidSnippet {
+  snippet = parser.parse(source)
+  proof linked_blanks_mention_each_other(snippet)
+  _ = dependency_order(source, snippet.blanks)  // This refuses a circle.
+  names_of(snippet.variables)
 }

@@ -2,7 +2,7 @@
 import ./budget { Budget }
 import ./errors { missing }
 import ./form { Form }
-import ./syntax { Within }
+import ./syntax { Variable, Within }
 import ./transforms { transformed }
 
 // Variables are known by their indexes in the snippet's list.
@@ -45,4 +45,16 @@ pub fn choose_fallbacks(form: Form, edit budget: Budget) -> Choices {
   }
 
   choices
+}
+
+// Returns each name once, in the order in which they first appear.
+pub fn names_of(variables: [Variable]) -> List<Text> {
+  var names = List<Text>(), seen = Set<Str>()
+  for variable in variables {
+    if seen.has(variable.name) { continue }
+    seen.add(variable.name)
+    names.push(variable.name)
+  }
+
+  names
 }

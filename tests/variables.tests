@@ -1,4 +1,6 @@
-import snippets { Expansion, InvalidSnippet, MissingVariable, Place, TooLarge, expand }
+import snippets {
+  Expansion, InvalidSnippet, MissingVariable, Place, TooLarge, expand, variable_names,
+}
 
 fn filled(
   source: Str,
@@ -218,4 +220,20 @@ test "fallbacks nest to any depth" {
   source = `${A:`.repeat(100_000) + `${1:x}` + `}`.repeat(100_000)
   expect outline(filled(source)) == "x [(1, 0, 1)] []"
   expect outline(filled(source, [("A", "a")])) == "a [] []"
+}
+
+test "the names that a snippet mentions are listed once each, in the order first written" {
+  expect variable_names(`$B ${1:${A:${C}}} \$D ${B|upper}`) == ["B", "A", "C"]
+  expect variable_names(`${1:x}`).is_empty()
+  expect variable_names(`${2:$b} ${1:$B} ${2:$b} ${1|replace('$C', '${D}')}`) == ["b", "B"]
+}
+
+test "asking for the names refuses an invalid snippet" {
+  expect variable_names(`${1:${A:$1}}`) fails InvalidSnippet { problem: :circle([1]), .. }
+  expect variable_names(`$A ${B:`) fails InvalidSnippet { problem: :unclosed, offset: 3, .. }
+}
+
+test "a snippet can mention any number of names" {
+  names = List.filled_by(200_000, n => "N{n}")
+  expect variable_names("$" + (names + names).join("$")) == names
 }
