@@ -1,5 +1,5 @@
 // Rules that hold for any source at all, however it's damaged.
-import snippets { InvalidSnippet, expand }
+import snippets { InvalidSnippet, MissingVariable, TooLarge, expand, variable_names }
 
 const fragments =
   "$~$1~$2~$\{~$\{1:~$\{2:~$\{3:~$\{1|~}~}~\\~|~title~camel~replace(~'é'~,~)~'~é~\n~\n\t~\r\n ~ ~0"
@@ -24,15 +24,53 @@ test "a source is either refused at a position in it, or has positions in its te
   }
 }
 
-type Step = open | close | word | line | tab_line | spaced_line
+const variable_fragments = "$A~$B~$\{A~$\{B~$\{A:~$\{B:~|trim:~:~}"
 
-test "untouched defaults come out as they were written, whatever their margins" (
+fn refusal_of_names(source: Str) -> InvalidSnippet? {
+  _ = variable_names(source) catch refusal { return refusal }
+  none
+}
+
+test "the same holds with variables, and asking for their names refuses the same sources" (
+  picks: List<u8>,
+  value: Text,
+) {
+  choices = fragments.split('~').list() + variable_fragments.split('~').list()
+  source = picks.map(pick => choices[Int(pick) % choices.size]).join("")
+  variables: Map<Text, Text> = Map.of_pairs([("A", value)])
+  expansion = expand(source, max_size: 10_000_000, variables: variables) catch e {
+    match e {
+      InvalidSnippet(refusal) =>
+        expect source.is_boundary(refusal.offset) and refusal_of_names(source) == refusal
+      MissingVariable(refusal) => {
+        expect source[refusal.offset..].starts_with("$\{{refusal.name}")
+        expect refusal.name != "A" and variable_names(source).has(refusal.name)
+      }
+      TooLarge(_) => expect refusal_of_names(source) is none
+      else => expect false
+    }
+
+    return
+  }
+
+  expect refusal_of_names(source) is none
+  for place in expansion.blanks + expansion.copies {
+    shown = try expansion.text.slice(place.start, place.end)
+    if place.transforms.is_empty() {
+      expect shown == expansion.values[place.number].replace("\n", "\n" + place.indentation)
+    }
+  }
+}
+
+type Step = open | open_fallback | close | word | line | tab_line | spaced_line
+
+test "untouched defaults and used fallbacks come out as they were written, whatever their margins" (
   steps: List<Step>,
 ) {
   var source = "", written = "", depth = 0
   for number, step in steps {
     text = match step {
-      :open | :close => ""
+      :open | :open_fallback | :close => ""
       :word => "a"
       :line => "\nb"
       :tab_line => "\n\t"
@@ -43,6 +81,9 @@ test "untouched defaults come out as they were written, whatever their margins" 
     written.add(text.replace("\n", "\n>"))
     if step == :open {
       source.add("$\{{number}:")
+      depth += 1
+    } else if step == :open_fallback {
+      source.add(`${A:`)
       depth += 1
     } else if step == :close and depth > 0 {
       source.add(`}`)
@@ -57,4 +98,9 @@ test "any text can be escaped, and then comes out unchanged" (text: Text) {
   escaped = text.replace(`\`, `\\`).replace("$", `\$`).replace(`}`, `\}`)
   expect expand(escaped).text == text
   expect expand("$\{1:{escaped}}").text == text
+}
+
+test "any text can be supplied, and comes out unchanged" (text: Text) {
+  source = each("$A", `${A}`, `${A:}`, `${1:${B:$A}}`)
+  expect expand(source, variables: Map.of_pairs([("A", text)])).text == text
 }

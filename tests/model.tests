@@ -1,11 +1,14 @@
 // Compares the package with a slow, recursive model, on random snippets. Each snippet is made as a
 // tree and written out as it's made, so the model shares no parser with the package.
 import random
-import snippets { Expansion, InvalidSnippet, Place, Style, TooLarge, Transform, expand }
+import snippets {
+  Expansion, InvalidSnippet, MissingVariable, Place, Style, TooLarge, Transform, expand,
+  variable_names,
+}
 import ./transforming { changed, written }
 
 // A line is known by the offset at which it starts in the source, and a mark by that of its $.
-type Node = text(Text) | line(Int) | mark(Mark)
+type Node = text(Text) | line(Int) | mark(Mark) | variable(Variable)
 
 // A default that's repeated is a copy, so its mark has no default of its own.
 data Mark {
@@ -18,14 +21,26 @@ data Mark {
   is_repeat: Bool = false,
 }
 
+data Variable {
+  offset: Int,
+  name: Text,
+  is_bare: Bool = false,
+  transforms: List<Transform> = [],
+  fallback: List<Node>? = none,
+  closed_at: Int = 0,
+}
+
+const names: List<Text> = ["A", "a", "_b2"]
 const highest_number = 6
 const values: List<Text> = ["", "a", "ß a", "a\n b\n", "\r\n\n", `$1}`, " aB-cD\nE a "]
 const margins: List<Text> = ["", "\t", "  "]
 
 type Sample {
   rng: random.Rng,
+  has_variables: Bool,
   source: Text = "",
   marks: List<Mark> = [],
+  variables: List<Variable> = [],
   defaulted: Set<Int> = Set(),
 }
 
@@ -45,6 +60,7 @@ fn Sample.add_nodes(edit self, depth: Int) -> List<Node> {
         nodes.push(:line(@source.size))
         @source.add(@next_margin())
       }
+      5 | 6 if @has_variables => nodes.push(:variable(@add_variable(depth)))
       else => nodes.push(:mark(@add_mark(depth)))
     }
   }
@@ -78,18 +94,54 @@ fn Sample.add_mark(edit self, depth: Int) -> Mark {
     @source.add(":")
     mark.default = @add_nodes(depth + 1)
   } else {
-    for _ in 0..@rng.below(3) {
-      if @rng.below(8) == 0 { @source.add("\n" + margins[@rng.below(margins.size)]) }
-      transform = @next_transform()
-      @source.add(written(transform))
-      mark.transforms.push(transform)
-    }
+    mark.transforms = @add_chain()
   }
 
   mark.closed_at = @source.size
   @source.add(`}`)
   @marks.push(mark)
   mark
+}
+
+fn Sample.add_variable(edit self, depth: Int) -> Variable {
+  var variable = Variable { offset: @source.size, name: names[@rng.below(names.size)] }
+  variable.is_bare = @rng.below(5) == 0
+  if variable.is_bare {
+    @source.add("${variable.name}")
+  } else {
+    @source.add("$\{{variable.name}")
+    variable.transforms = @add_chain()
+    if @rng.below(4) > 0 {
+      @source.add(":")
+      variable.fallback =
+        (if @rng.below(4) == 0 { @add_empty_line() } else { [] }) + @add_nodes(depth + 1)
+    }
+
+    variable.closed_at = @source.size
+    @source.add(`}`)
+  }
+
+  @variables.push(variable)
+  variable
+}
+
+// The line after it has the margin of the line before it, so that there's a margin to share.
+fn Sample.add_empty_line(edit self) -> List<Node> {
+  start = @source.size + 1
+  @source.add("\n\n" + margin_at(@source, @source.size))
+  [:line(start), :line(start + 1)]
+}
+
+fn Sample.add_chain(edit self) -> List<Transform> {
+  var transforms = List<Transform>()
+  for _ in 0..@rng.below(3) {
+    if @rng.below(8) == 0 { @source.add("\n" + margins[@rng.below(margins.size)]) }
+    transform = @next_transform()
+    @source.add(written(transform))
+    transforms.push(transform)
+  }
+
+  transforms
 }
 
 fn Sample.add_repeat(edit self, original: Mark, depth: Int) -> Mark {
@@ -125,10 +177,15 @@ fn is_empty_line(source: Str, start: Int) -> Bool {
   source[start..].starts_with("\n") or source[start..].starts_with("\r\n")
 }
 
-// The leading space that a default's non-empty lines share, counting the line that it begins on.
 fn shared_margin(source: Str, mark: Mark) -> Text {
-  var margin = margin_at(source, mark.offset)
-  for at in mark.offset..mark.closed_at {
+  margin_between(source, mark.offset, mark.closed_at)
+}
+
+// The leading space that the non-empty lines of a default or a fallback share, counting the line
+// that it begins on.
+fn margin_between(source: Str, offset: Int, closed_at: Int) -> Text {
+  var margin = margin_at(source, offset)
+  for at in offset..closed_at {
     if source[at] != '\n' or is_empty_line(source, at + 1) { continue }
     while not source[at + 1..].starts_with(margin) { _ = margin.pop() }
   }
@@ -142,6 +199,7 @@ type Model {
   source: Text,
   marks: List<Mark>,
   entered: Map<Int, Text>,
+  supplied: Map<Text, Text>,
   indentation: Text = "",
   left_out: Text = "",
   text: Text = "",
@@ -170,12 +228,47 @@ fn Model.places(self, are_visited: Bool) -> List<Place> {
   @shown.filter(((mark, _)) => @is_visited(mark) == are_visited).map(((_, place)) => place)
 }
 
-fn Model.mentions(self, number: Int) -> List<Int> {
-  (@home(number).default else []).filter_map(node => if node is :mark(mark) {
-    mark.number
-  } else {
-    none
-  })
+fn Model.mentions(self, number: Int) -> List<Int> { numbers_in(@home(number).default else []) }
+
+fn numbers_in(nodes: [Node]) -> List<Int> {
+  var numbers = List<Int>()
+  for node in nodes {
+    if node is :mark(mark) { numbers.push(mark.number) }
+    if node is :variable(variable) { numbers.extend(numbers_in(variable.fallback else [])) }
+  }
+
+  numbers
+}
+
+fn all_changed(value: Text, transforms: [Transform]) -> Text {
+  var shown = value
+  for transform in transforms { shown = changed(shown, transform) }
+  shown
+}
+
+fn Model.used_fallback(self, variable: Variable) -> List<Node>? {
+  value = @supplied.get(variable.name) else return variable.fallback
+  if all_changed(value, variable.transforms) == "" { variable.fallback } else { none }
+}
+
+// The variables that some nodes need and lack, leaving out what the defaults among them do.
+fn Model.missing_from(self, nodes: [Node]) -> List<Variable> {
+  var missing = List<Variable>()
+  for node in nodes {
+    :variable(variable) = node else continue
+    if @used_fallback(variable) is some(fallback) {
+      missing.extend(@missing_from(fallback))
+    } else if not variable.is_bare and not @supplied.has(variable.name) {
+      missing.push(variable)
+    }
+  }
+
+  missing
+}
+
+fn Model.first_missing(self, body: [Node]) -> Variable? {
+  in_defaults = @marks.flat_map(mark => @missing_from(mark.default else []))
+  (@missing_from(body) + in_defaults).min_by(variable => variable.offset)
 }
 
 // Without a circle, no chain of defaults is longer than the count of blanks.
@@ -187,7 +280,14 @@ fn Model.value(self, number: Int) -> Text {
   if @entered.get(number) is some(value) { return value }
   home = @home(number)
   left_out = shared_margin(@source, home)
-  var alone = Model { source: @source, marks: @marks, entered: @entered, left_out }
+  var alone = Model {
+    source: @source,
+    marks: @marks,
+    entered: @entered,
+    supplied: @supplied,
+    left_out,
+  }
+
   alone.write(home.default else [], left_out)
   alone.text
 }
@@ -196,7 +296,8 @@ fn Model.indented(self, margin: Str) -> Text {
   @indentation + (margin.strip_prefix(@left_out) else panic("every line has what's left out"))
 }
 
-// An empty line gets `shared`, which is the margin of the default that the nodes are in.
+// An empty line gets `shared`, which is the margin of the default or fallback that the nodes are
+// in.
 fn Model.write(edit self, nodes: [Node], shared: Str) {
   for node in nodes {
     match node {
@@ -204,7 +305,28 @@ fn Model.write(edit self, nodes: [Node], shared: Str) {
       :line(start) if is_empty_line(@source, start) => @text.add("\n" + @indented(shared))
       :line(start) => @text.add("\n" + @indented(margin_at(@source, start)))
       :mark(mark) => @write_mark(mark)
+      :variable(variable) => @write_variable(variable)
     }
+  }
+}
+
+fn Model.write_variable(edit self, variable: Variable) {
+  if @used_fallback(variable) is some(nodes) {
+    @write(nodes, margin_between(@source, variable.offset, variable.closed_at))
+  } else if @supplied.get(variable.name) is some(value) {
+    @write_value(
+      all_changed(value, variable.transforms),
+      @indented(margin_at(@source, variable.offset)),
+    )
+  } else {
+    @text.add("${variable.name}")
+  }
+}
+
+fn Model.write_value(edit self, value: Str, indentation: Str) {
+  for c in value.chars {
+    @text.push_char(c)
+    if c == '\n' { @text.add(indentation) }
   }
 }
 
@@ -216,12 +338,7 @@ fn Model.write_mark(edit self, mark: Mark) {
     indentation = @indented(shared_margin(@source, mark))
     @write(nodes, shared_margin(@source, mark))
   } else {
-    var shown = @value(mark.number)
-    for transform in mark.transforms { shown = changed(shown, transform) }
-    for c in shown.chars {
-      @text.push_char(c)
-      if c == '\n' { @text.add(indentation) }
-    }
+    @write_value(all_changed(@value(mark.number), mark.transforms), indentation)
   }
 
   place = Place {
@@ -235,23 +352,35 @@ fn Model.write_mark(edit self, mark: Mark) {
   @shown.insert(index, (mark, place))
 }
 
-// The text, with each mark's value as it is after each of its transformations and its indentation,
-// and the indentation that its place reports.
-fn Model.ample_size(self) -> Size {
+// The text, with each mark's or variable's value as it is after each of its transformations and its
+// indentation, the indentation that a mark's place reports, and that of a fallback's lines.
+fn Model.ample_size(self, variables: [Variable]) -> Size {
   var size = @text.size
   for mark in @marks {
-    var shown = @value(mark.number)
-    for transform in mark.transforms {
-      next = changed(shown, transform)
-      size += shown.size + next.size
-      shown = next
-    }
-
     margin = margin_at(@source, mark.offset)
-    size += shown.size + (shown.count("\n") + 1) * margin.size + @indentation.size
+    size += size_of_copies(@value(mark.number), mark.transforms, margin)
+      + margin.size
+      + @indentation.size
+  }
+
+  for variable in variables {
+    margin = margin_at(@source, variable.offset)
+    size += size_of_copies(@supplied.get(variable.name) else "", variable.transforms, margin)
+    size += (variable.fallback else []).count(node => node is :line(_)) * margin.size
   }
 
   size
+}
+
+fn size_of_copies(value: Text, transforms: [Transform], margin: Str) -> Size {
+  var size = 0, shown = value
+  for transform in transforms {
+    next = changed(shown, transform)
+    size += shown.size + next.size
+    shown = next
+  }
+
+  size + shown.size + shown.count("\n") * margin.size
 }
 
 // What a snippet turned out to try. The test needs plenty of each.
@@ -264,6 +393,21 @@ type Feature =
   | repeat_with_margin
   | lines_in_repeat
   | lines_in_chain
+  | missing
+  | missing_but_unneeded
+  | emptied_by_chain
+  | blank_in_used_fallback
+  | blank_in_unused_fallback
+  | empty_line_in_fallback
+
+const variable_features: List<Feature> = [
+  :missing,
+  :missing_but_unneeded,
+  :emptied_by_chain,
+  :blank_in_used_fallback,
+  :blank_in_unused_fallback,
+  :empty_line_in_fallback,
+]
 
 fn Model.features(self, count_of_blanks: Int) -> List<Feature> {
   blanks = @places(are_visited: true)
@@ -292,8 +436,31 @@ fn Model.features(self, count_of_blanks: Int) -> List<Feature> {
   features
 }
 
-fn compare(seed: Int) -> List<Feature> {
-  var sample = Sample { rng: random.new(seed) }
+fn Model.features_of(self, variable: Variable) -> List<Feature> {
+  supplied = @supplied.get(variable.name)
+  nodes = variable.fallback else {
+    return if supplied is none and not variable.is_bare { [:missing_but_unneeded] } else { [] }
+  }
+
+  var features = List<Feature>()
+  is_used = @used_fallback(variable) is not none
+  if is_used and supplied is some(value) and value != "" { features.push(:emptied_by_chain) }
+  if not numbers_in(nodes).is_empty() {
+    features.push(if is_used { :blank_in_used_fallback } else { :blank_in_unused_fallback })
+  }
+
+  has_empty_line = nodes.any(node => node is :line(start) and is_empty_line(@source, start))
+  if is_used
+      and has_empty_line
+      and margin_between(@source, variable.offset, variable.closed_at) != "" {
+    features.push(:empty_line_in_fallback)
+  }
+
+  features
+}
+
+fn compare(seed: Int, has_variables: Bool) -> List<Feature> {
+  var sample = Sample { rng: random.new(seed), has_variables }
   body = sample.add_nodes(0)
   numbers = Set.of(sample.marks.map(mark => mark.number)).keys().sorted()
   indentation = ["", "  ", "> "][sample.rng.below(3)]
@@ -302,32 +469,48 @@ fn compare(seed: Int) -> List<Feature> {
     if sample.rng.below(3) == 0 { entered[number] = values[sample.rng.below(values.size)] }
   }
 
-  var model = Model { source: sample.source, marks: sample.marks, entered, indentation }
+  var supplied = Map<Text, Text>()
+  for name in names {
+    if has_variables and sample.rng.below(3) > 0 {
+      supplied[name] = sample.rng.choice(values + ["", " \n"]) else panic("there are values")
+    }
+  }
+
+  var model = Model { source: sample.source, marks: sample.marks, entered, supplied, indentation }
   if numbers.any(number => model.has_chain(number, numbers.size)) {
-    circle = refused_circle(sample.source, entered)
+    circle = refused_circle(model)
     expect not circle.is_empty()
     for at, number in circle {
       expect model.mentions(number).has(circle[(at + 1) % circle.size])
     }
 
+    expect variable_names(sample.source) fails InvalidSnippet { problem: :circle(_), .. }
     return [:circle]
   }
 
+  in_order = sample.variables.sorted_by(variable => variable.offset)
+  expect variable_names(sample.source) == Set.of(in_order.map(variable => variable.name)).keys()
+  if model.first_missing(body) is some(variable) {
+    expect refused_variable(model) == (variable.name, variable.offset)
+    return [:missing]
+  }
+
   model.write(body, "")
-  expansion = expand(sample.source, indentation, entered)
+  expansion = expand(sample.source, indentation, entered, variables: supplied)
   expect (sample.source, expansion.text) == (sample.source, model.text)
   expect_places(expansion, model)
   expect expansion.values == Map.of(numbers, number => (number, model.value(number)))
 
   // A limit never changes an answer, and one that's ample is never reported as too small.
-  limited = expand(sample.source, indentation, entered, model.ample_size())
+  limited =
+    expand(sample.source, indentation, entered, model.ample_size(sample.variables), supplied)
   expect limited == expansion
   tight = sample.rng.below(2 * expansion.text.size + 1)
-  if within(tight, sample.source, indentation, entered) is some(fitting) {
+  if within(tight, model) is some(fitting) {
     expect fitting == expansion and fitting.text.size <= tight
   }
 
-  model.features(numbers.size)
+  model.features(numbers.size) + sample.variables.flat_map(variable => model.features_of(variable))
 }
 
 fn expect_places(expansion: Expansion, model: Model) {
@@ -338,33 +521,66 @@ fn expect_places(expansion: Expansion, model: Model) {
   expect expansion.copies == model.places(are_visited: false)
 }
 
-fn within(max_size: Size, source: Str, indentation: Str, entered: Map<Int, Text>) -> Expansion? {
-  expand(source, indentation, entered, max_size) catch TooLarge(refusal) {
+fn within(max_size: Size, model: Model) -> Expansion? {
+  expand(
+    model.source, model.indentation, model.entered, max_size, model.supplied,
+  ) catch TooLarge(refusal) {
     expect refusal.max_size == max_size
     return none
   }
 }
 
-fn refused_circle(source: Str, entered: Map<Int, Text>) -> List<Int> {
-  _ = expand(source, "", entered) catch InvalidSnippet { problem: :circle(circle), .. } {
+fn refused_circle(model: Model) -> List<Int> {
+  _ = expand(model.source, "", model.entered, variables: model.supplied) catch InvalidSnippet {
+    problem: :circle(circle),
+    ..,
+  } {
     return circle
   }
 
   []
 }
 
+fn refused_variable(model: Model) -> (Text, Int)? {
+  _ = expand(
+    model.source,
+    "",
+    model.entered,
+    variables: model.supplied,
+  ) catch MissingVariable(refusal) {
+    return (refusal.name, refusal.offset)
+  }
+
+  none
+}
+
 test "random snippets expand as the model says" {
-  tried = List.filled_by(5000, seed => compare(seed))
+  tried = List.filled_by(5000, seed => compare(seed, has_variables: false))
+  for feature in Feature.all.filter(feature => not variable_features.has(feature)) {
+    expect tried.count(features => features.has(feature)) >= 100
+  }
+}
+
+test "so do those with variables" {
+  set_time_limit(120s)
+  tried = List.filled_by(40_000, seed => compare(seed, has_variables: true))
   for feature in Feature.all { expect tried.count(features => features.has(feature)) >= 100 }
 }
 
-test "so do snippets from other seeds" (seed: Int) { expect not compare(seed).is_empty() }
+test "so do snippets from other seeds" (seed: Int) {
+  expect not compare(seed, has_variables: each(false, true)).is_empty()
+}
 
 // Adds marks for blanks below a number, so that there's no circle. Few numbers make for many
 // appearances of each, at different depths.
 fn Sample.add_crowded(edit self, depth: Int, below: Int) -> List<Node> {
   var nodes = List<Node>()
   for _ in 0..(if below == 0 { 0 } else if depth == 0 { 6 } else { 3 }) {
+    if @has_variables and depth < 3 and @rng.below(4) == 0 {
+      nodes.push(:variable(@add_crowded_fallback(depth, below)))
+      continue
+    }
+
     number = max(@rng.below(below), if depth == 0 { @rng.below(below) } else { 0 })
     original = @marks.first_where(mark => mark.number == number and mark.default is not none)
     if original is some(mark) and @rng.below(2) == 0 {
@@ -391,7 +607,16 @@ fn Sample.add_crowded(edit self, depth: Int, below: Int) -> List<Node> {
   nodes
 }
 
-// What became of a blank that still shows, once its home had gone with an overwritten default.
+fn Sample.add_crowded_fallback(edit self, depth: Int, below: Int) -> Variable {
+  offset = @source.size
+  name = ["A", "B"][@rng.below(2)]
+  @source.add("$\{{name}:")
+  fallback = @add_crowded(depth + 1, below)
+  @source.add(`}`)
+  Variable { offset, name, fallback, closed_at: @source.size - 1 }
+}
+
+// What became of a blank that still shows, once its home had gone with a default or a fallback.
 type Outcome = left_order | at_repeat | at_first_copy | at_untransformed | at_less_nested
 
 fn Model.outcome(self, number: Int) -> Outcome? {
@@ -409,9 +634,14 @@ fn Model.outcome(self, number: Int) -> Outcome? {
 }
 
 test "whichever defaults are overwritten, each blank is visited at the best place that's left" {
+  set_time_limit(120s)
+
+  // A's fallbacks aren't used, and B's are.
+  has_variables = each(false, true)
+  supplied: Map<Text, Text> = Map.of_pairs([("A", "a")])
   var outcomes = List<Outcome>()
   for seed in 0..200 {
-    var sample = Sample { rng: random.new(seed) }
+    var sample = Sample { rng: random.new(seed), has_variables }
     body = sample.add_crowded(0, below: highest_number + 1)
     defaults = sample.marks.filter(mark => mark.default is not none)
     for choice in 0..(1 << defaults.size) {
@@ -420,9 +650,9 @@ test "whichever defaults are overwritten, each blank is visited at the best plac
         if (choice >> bit) % 2 == 1 { entered[mark.number] = "v" }
       }
 
-      var model = Model { source: sample.source, marks: sample.marks, entered }
+      var model = Model { source: sample.source, marks: sample.marks, entered, supplied }
       model.write(body, "")
-      expect_places(expand(sample.source, "", entered), model)
+      expect_places(expand(sample.source, "", entered, variables: supplied), model)
       outcomes.extend(
         Set.of(sample.marks.map(mark => mark.number)).filter_map(number => model.outcome(number))
       )
