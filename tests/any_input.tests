@@ -24,7 +24,7 @@ test "a source is either refused at a position in it, or has positions in its te
   }
 }
 
-const variable_fragments = "$A~$B~$\{A~$\{B~$\{A:~$\{B:~|trim:~:~}"
+const variable_fragments = "$A~$B~$\{B}~$\{A~$\{B~$\{A:~$\{B:~|trim:~:~}"
 
 fn refusal_of_names(source: Str) -> InvalidSnippet? {
   _ = variable_names(source) catch refusal { return refusal }
@@ -38,7 +38,7 @@ test "the same holds with variables, and asking for their names refuses the same
   choices = fragments.split('~').list() + variable_fragments.split('~').list()
   source = picks.map(pick => choices[Int(pick) % choices.size]).join("")
   variables: Map<Text, Text> = Map.of_pairs([("A", value)])
-  expansion = expand(source, max_size: 10_000_000, variables: variables) catch e {
+  expansion = expand(source, max_size: each(4, 10_000_000), variables: variables) catch e {
     match e {
       InvalidSnippet(refusal) =>
         expect source.is_boundary(refusal.offset) and refusal_of_names(source) == refusal
