@@ -16,9 +16,14 @@ import ./src/form { Form }
 import ./src/indenting { with_indentation }
 import ./src/layout { home_shows_default, lay_out, layout_is_reported }
 import ./src/parser
-import ./src/places { Appearance, are_all_copies, are_homes }
+import ./src/places {
+  Appearance, are_all_copies, are_homes, is_outside_hidden_fallbacks,
+  places_are_outside_hidden_fallbacks,
+}
 import ./src/transforms
-import ./src/variables { choose_fallbacks, names_of }
+import ./src/variables {
+  choose_fallbacks, first_mentions, has_chain_and_fallback, is_first_missing, names_of,
+}
 import ./src/visiting {
   are_visited, blanks_and_copies, blanks_at_home, is_in_visiting_order, is_reached, unvisited,
 }
@@ -69,14 +74,14 @@ pub fn expand(
 
   // Each of those is for a slot that the snippet has there, and has its transforms and the
   // indentation that's due on its line. No slot in the text is left out, or reported twice. A blank
-  // is visited at its home, unless an overwritten default has taken that away, and then at the best
-  // copy that can stand in for it.
+  // is visited at its home, unless an overwritten default or an unused fallback has taken that
+  // away, and then at the best copy that can stand in for it.
   claim if succeeds and parser.parse(source) returns parsed {
     form = Form { source, snippet: parsed, indentation, entered, supplied: variables }
     any homes: Map<Int, Place> {
       are_homes(homes, form, result.values)
         and (every number, blank in parsed.blanks {
-          homes.has(number) == is_reached(blank, homes.keys(), entered)
+          homes.has(number) == is_reached(blank, homes.keys(), form)
         })
         and any copies: List<Appearance> {
           are_all_copies(copies, form, homes, result.values)
@@ -111,6 +116,11 @@ pub fn expand(
       }
   }
 
+  // I'm never sent to a blank that's only written in the fallbacks of variables that show a value.
+  claim if succeeds and parser.parse(source) returns parsed {
+    every blank in result.blanks { is_outside_hidden_fallbacks(blank.number, parsed, variables) }
+  }
+
   claim if succeeds { is_in_visiting_order(result.order()) }
 
   claim if succeeds { result.text.size <= max_size }
@@ -125,6 +135,23 @@ pub fn expand(
       and if fails InvalidSnippet { problem, .. } {
         problem is :circle(circle) and is_circle(parsed.blanks, circle)
       }
+  }
+
+  // The variable that's reported as missing is the first that is. If there's one, that's the
+  // refusal whatever has been entered, unless choosing the fallbacks has used up `max_size`.
+  claim if parser.parse(source) returns parsed {
+    form = Form { source, snippet: parsed, indentation, entered, supplied: variables }
+    (if fails MissingVariable { name, offset, .. } { is_first_missing(form, name, offset) })
+      and if form.lacks_any() and not has_circle(parsed.blanks) {
+        fails MissingVariable or (fails TooLarge and has_chain_and_fallback(parsed.variables))
+      }
+  }
+
+  // A reply never goes out as "Dear ,".
+  claim if succeeds and parser.parse(source) returns parsed {
+    every variable in parsed.variables {
+      if variable.notation == :braced and variable.within is none { variables.has(variable.name) }
+    }
   }
 
   // Values are only refused for a number that was entered, and that the snippet doesn't have.
@@ -162,7 +189,7 @@ pub fn expand(
     entered.has(number) or value == form.filled_in(number, filled.values)
   }
 
-  at_home = blanks_at_home(snippet, choices, numbers, entered)
+  at_home = blanks_at_home(form, choices, numbers)
   showing_default = at_home.filter(number => not entered.has(number))
   layout = lay_out(form, choices, filled, showing_default, edit budget)
   prove every number in at_home { layout.homes.has(number) } by {
@@ -171,19 +198,33 @@ pub fn expand(
 
   prove every number: Int { layout.homes.has(number) == at_home.has(number) }
   prove every number, blank in snippet.blanks {
-    layout.homes.has(number) == is_reached(blank, layout.homes.keys(), entered)
+    layout.homes.has(number) == is_reached(blank, layout.homes.keys(), form)
   }
 
   spec laid_out = layout
   in_order = layout.copies.sorted_by(entry => entry.offset)
   proof layout_is_reported(laid_out, form, showing_default, in_order)
   (blanks, copies) = blanks_and_copies(layout.homes, in_order)
+  proof places_are_outside_hidden_fallbacks(form, laid_out.homes, in_order, laid_out.values)
+  prove every blank in blanks {
+    is_outside_hidden_fallbacks(blank.number, snippet, variables)
+  }
+
   Expansion { text: layout.text, blanks, copies, values: layout.values }
 }
 
 // Returns the names of the variables that a snippet mentions, so that you only look up those. Each
 // is there once, in the order first written, even if it's bare or in a default or a fallback.
 pub fn variable_names(source: Str) -> List<Text> fails InvalidSnippet {
+  claim if succeeds and parser.parse(source) returns parsed {
+    result == first_mentions(parsed.variables)
+  }
+
+  // It refuses the same snippets as `expand`.
+  claim if parser.parse(source) returns parsed { fails == has_circle(parsed.blanks) } else { fails }
+  claim terminates
+  claim never panics
+
   snippet = parser.parse(source)
   proof linked_blanks_mention_each_other(snippet)
   _ = dependency_order(source, snippet.blanks)  // This refuses a circle.

@@ -12,7 +12,7 @@ import ./variables { Choices }
 pub data Filled { values: Map<Int, Text>, defaults: Map<Int, List<Text>>, body: List<Text> }
 
 pub fn fill(form: Form, choices: Choices, numbers: [Int], edit budget: Budget) -> Filled {
-  proved require form.snippet.is_well_formed(form.source)
+  proved require form.snippet.is_well_formed(form.source) and choices.are_right(form)
   proved require is_dependency_order(form.snippet.blanks, numbers)
   claim budget.left <= old budget.left
   claim if succeeds { result.is_current(form) }
@@ -58,7 +58,7 @@ fn fill_pieces(
   values: Map<Int, Text>,
   edit budget: Budget,
 ) -> List<Text> {
-  proved require form.snippet.is_well_formed(form.source)
+  proved require form.snippet.is_well_formed(form.source) and choices.are_right(form)
   proved require if owner is some(number) { form.snippet.blanks.has(number) }
   proved require every index: Int {
     if form.snippet.slot_at(Address { owner, index }) is some(slot) { values.has(slot.number) }
@@ -73,6 +73,7 @@ fn fill_pieces(
     invariant parts.size == index
       and every i in 0..index { shows(form, pieces[i], outer, parts[i], values) }
 
+    proof margin_is_due(form, Address { owner, index })
     parts.push(fill_piece(form, choices, piece, outer, values, edit budget))
   }
 
@@ -89,7 +90,8 @@ fn fill_piece(
   edit budget: Budget,
 ) -> Text {
   proved require if piece is :slot(slot) { values.has(slot.number) and form.can_place(slot, outer) }
-
+  proved require if piece is :variable(index) { form.can_place_variable(index, outer) }
+  proved require choices.are_right(form)
   claim budget.left <= old budget.left
   claim if succeeds { shows(form, piece, outer, result, values) }
 
@@ -124,6 +126,10 @@ fn fill_variable(
   outer: Str,
   edit budget: Budget,
 ) -> Text {
+  proved require form.can_place_variable(index, outer) and choices.are_right(form)
+  claim budget.left <= old budget.left
+  claim if succeeds { result == form.shown_for(index, outer) }
+
   variable = form.snippet.variables[index]
 
   // A fallback that's used is shown by the pieces that follow.

@@ -36,6 +36,15 @@ pub spec fn Form.can_place(self, slot: Slot, outer: [u8]) -> Bool {
     and every byte in @due_margin(slot) { byte is ' ' | '\t' }
 }
 
+// The same for a variable, which also has to come after the one whose fallback it's in.
+pub spec fn Form.can_place_variable(self, index: Int, outer: [u8]) -> Bool {
+  @snippet.variables.get(index) is some(variable)
+    and variable.margin == margin_at(@source, variable.offset)
+    and (if variable.within is some(around) { around < index })
+    and outer.is_prefix_of(variable.margin)
+    and every byte in variable.margin { byte is ' ' | '\t' }
+}
+
 // A slot's whole margin, for claims, which take it from the source and not from the parser.
 pub spec fn Form.due_margin(self, slot: Slot) -> [u8] {
   if @snippet.is_home(slot) and not @entered.has(slot.number) {
@@ -71,16 +80,7 @@ pub spec fn Form.shown(self, piece: Piece, outer: [u8], values: Map<Int, Text>) 
       value = values.get(slot.number) else return []
       with_indentation(under(value, slot.transforms), without_margin(@due_margin(slot), outer))
     }
-    :variable(index) => {
-      variable = @snippet.variables.get(index) else return []
-
-      // A fallback that's used is shown by the pieces that follow.
-      if @is_in_use(variable.within) and not @falls_back(variable) {
-        @shown_for(variable, outer)
-      } else {
-        []
-      }
-    }
+    :variable(index) => @shown_for(index, outer)
   }
 }
 
@@ -101,6 +101,16 @@ pub spec fn Form.falls_back(self, variable: Variable) -> Bool {
     }
 }
 
+// Whether the body or a default needs a variable, which has no fallback and wasn't supplied. It
+// doesn't matter what was entered.
+pub spec fn Form.lacks(self, variable: Variable) -> Bool {
+  variable.notation == :braced and not @supplied.has(variable.name) and @is_in_use(variable.within)
+}
+
+pub spec fn Form.lacks_any(self) -> Bool {
+  any variable in @snippet.variables { @lacks(variable) }
+}
+
 // A fallback's empty lines get the margin that its other lines share.
 spec fn Form.line_margin(self, written: [u8], within: Within) -> [u8] {
   index = within else return written
@@ -108,7 +118,10 @@ spec fn Form.line_margin(self, written: [u8], within: Within) -> [u8] {
   if written.size < variable.fallback_margin.size { variable.fallback_margin } else { written }
 }
 
-spec fn Form.shown_for(self, variable: Variable, outer: [u8]) -> [u8] {
+// What a variable's own piece shows. A fallback that's used is shown by the pieces that follow.
+pub spec fn Form.shown_for(self, index: Int, outer: [u8]) -> [u8] {
+  variable = @snippet.variables.get(index) else return []
+  if not @is_in_use(variable.within) or @falls_back(variable) { return [] }
   if @supplied.get(variable.name) is some(value) {
     margin = without_margin(margin_at(@source, variable.offset), outer)
     with_indentation(under(value, variable.transforms), margin)
@@ -123,5 +136,9 @@ pub proof fn margin_is_due(form: Form, at: Address) {
   require form.snippet.is_well_formed(form.source)
   claim if form.snippet.slot_at(at) is some(slot) {
     form.can_place(slot, form.snippet.margin_in(at.owner))
+  }
+
+  claim if form.snippet.variable_at(at) is some(index) {
+    form.can_place_variable(index, form.snippet.margin_in(at.owner))
   }
 }

@@ -25,9 +25,13 @@ pub fn lay_out(
   edit budget: Budget,
 ) -> Layout {
   proved require form.snippet.is_well_formed(form.source) and filled.is_current(form)
-  proved require showing_default.all_distinct(number => number)
+  proved require choices.are_right(form) and showing_default.all_distinct(number => number)
   proved require every number in showing_default {
     filled.defaults.has(number) and not form.entered.has(number)
+  }
+
+  proved require every number in showing_default {
+    form.snippet.blanks.get(number) is some(blank) and form.is_in_use(blank.within)
   }
 
   proved require form.snippet.has_parents_first(showing_default)
@@ -82,7 +86,7 @@ fn Layout.add(
   indentation: Str,
   edit budget: Budget,
 ) {
-  proved require form.snippet.is_well_formed(form.source)
+  proved require form.snippet.is_well_formed(form.source) and choices.are_right(form)
   proved require @is_right() and all_show(form, owner, parts, @values)
   proved require appears_at(@text, with_indentation(parts.join(""), indentation), start)
   proved require @follows(form) and @start_of(owner) == start
@@ -97,7 +101,8 @@ fn Layout.add(
   claim if succeeds {
     every at: Address {
       if form.snippet.slot_at(at) is some(slot) {
-        @has(form, slot) == ((old self).has(form, slot) or at.owner == owner)
+        @has(form, slot)
+          == ((old self).has(form, slot) or (at.owner == owner and form.is_in_use(slot.within)))
       }
     }
   }
@@ -110,7 +115,9 @@ fn Layout.add(
     invariant @follows(form) and @start_of(owner) == start
     invariant every at: Address {
       if form.snippet.slot_at(at) is some(slot) {
-        @has(form, slot) == ((old self).has(form, slot) or (at.owner == owner and at.index < index))
+        @has(form, slot)
+          == ((old self).has(form, slot)
+            or (at.owner == owner and at.index < index and form.is_in_use(slot.within)))
       }
     }
 
@@ -187,11 +194,13 @@ pub spec fn Layout.start_of(self, owner: Int?) -> Size? {
   if owner is some(number) { @homes.get(number)?.start } else { 0 }
 }
 
-// Whether the slots that have places are exactly those in the body and in these blanks' defaults.
+// Whether the slots that have places are exactly those in the body and in these blanks' defaults,
+// apart from those in unused fallbacks.
 pub spec fn Layout.has_just(self, form: Form, numbers: [Int]) -> Bool {
   every at: Address {
     if form.snippet.slot_at(at) is some(slot) {
-      @has(form, slot) == if at.owner is some(number) { numbers.has(number) } else { true }
+      @has(form, slot)
+        == (form.is_in_use(slot.within) and if at.owner is some(number) { numbers.has(number) })
     }
   }
 }
@@ -225,6 +234,7 @@ pub proof fn home_shows_default(layout: Layout, form: Form, done: [Int], number:
   require form.snippet.is_linked() and layout.is_right() and layout.follows(form)
   require layout.has_just(form, done)
   require form.snippet.blanks.get(number) is some(blank)
+    and form.is_in_use(blank.within)
     and if blank.parent is some(parent) { done.has(parent) }
   claim layout.homes.get(number) is some(home)
     and (form.entered.has(number)

@@ -5,7 +5,9 @@
 import scan { Scanner }
 import ./errors { invalid }
 import ./lines { Line, line_from, margin_at, margin_bytes }
-import ./syntax { Address, Blank, Piece, Rank, Slot, Snippet, Variable, Within }
+import ./syntax {
+  Address, Blank, Piece, Rank, Slot, Snippet, Variable, Within, are_in_source_order,
+}
 import ./tokens { read_token }
 
 type Parser {
@@ -82,7 +84,7 @@ fn Parser.within(self) -> Within {
 }
 
 fn Parser.add_text(edit self, take piece: Piece) {
-  proved require @is_right(@input.offset()) and piece is not :slot(_)
+  proved require @is_right(@input.offset()) and piece is not :slot(_) | :variable(_)
   claim @is_right(@input.offset()) and identical(@input, old @input)
 
   @snippet.add(@owner(), piece)
@@ -140,6 +142,7 @@ fn Parser.add_slot(edit self, take slot: Slot, lacks_default: Bool) {
     }
 
     prove every other: Address { identical(@snippet.slot_at(other), before.slot_at(other)) }
+    prove every other: Address { @snippet.variable_at(other) == before.variable_at(other) }
   }
 
   @snippet.add(@owner(), :slot(slot))
@@ -152,6 +155,7 @@ fn Parser.add_slot(edit self, take slot: Slot, lacks_default: Bool) {
   prove @snippet.has_distinct_offsets()
   prove @snippet.blanks_have_homes()
   prove @snippet.slots_have_blanks()
+  prove @snippet.has_variables_of(@input.text)
   prove @snippet.has_margins_of(@input.text)
 }
 
@@ -180,6 +184,12 @@ fn Parser.open_default(edit self, take slot: Slot) {
 }
 
 fn Parser.add_variable(edit self, take variable: Variable) {
+  proved require @is_right(variable.offset) and variable.offset < @input.offset()
+  proved require variable.margin == @line.margin and variable.within == @within()
+  proved require variable.margin == margin_at(@input.text, variable.offset)
+  claim @is_right(@input.offset()) and identical(@input, old @input)
+
+  spec before = @snippet
   index = @snippet.variables.size
   if variable.notation == :with_fallback {
     @fallbacks.push(OpenFallback {
@@ -191,11 +201,21 @@ fn Parser.add_variable(edit self, take variable: Variable) {
 
   @snippet.variables.push(variable)
   @snippet.add(@owner(), :variable(index))
+  prove every at: Address { identical(@snippet.slot_at(at), before.slot_at(at)) }
+  prove @snippet.is_linked()
+  prove @snippet.has_margins_of(@input.text)
+  prove @snippet.has_variables_of(@input.text)
 }
 
 fn Parser.close_fallback(edit self) {
+  proved require @is_right(@input.offset()) and not @fallbacks.is_empty()
+  claim @is_right(@input.offset()) and identical(@input, old @input)
+
+  spec before = @snippet
   OpenFallback { variable, margin, .. } = @fallbacks.pop() else panic("a fallback is open")
   @snippet.variables[variable].fallback_margin = margin
+  prove every at: Address { identical(@snippet.slot_at(at), before.slot_at(at)) }
+  prove every at: Address { @snippet.variable_at(at) == before.variable_at(at) }
 
   // As with defaults, it and the fallback around it share the shorter of their margins.
   if edit @fallbacks.last() is some(outer) and margin.size < outer.margin.size {
@@ -220,11 +240,12 @@ fn Parser.close_default(edit self) {
   if margin.size < @snippet.blanks[parent].margin.size { @snippet.set_margin(parent, margin) }
   prove @snippet.margin_in(parent).is_prefix_of(margin)
   prove @snippet.is_linked()
+  prove @snippet.has_variables_of(@input.text)
   prove @snippet.has_margins_of(@input.text)
   prove @snippet.has_nested_margins(@open.map(open => open.number))
 }
 
-// What holds between tokens, when all the slots so far are before the offset.
+// What holds between tokens, when all the slots and variables so far are before the offset.
 spec fn Parser.is_right(self, offset: Int) -> Bool {
   @is_right_but_for_line(offset)
     and @line.is_in(@input.text)
@@ -244,6 +265,10 @@ spec fn Parser.is_right_but_for_line(self, offset: Int) -> Bool {
           }
       }
     })
+    and @snippet.has_variables_of(@input.text)
+    and are_in_source_order(@snippet.variables)
+    and (every variable in @snippet.variables { variable.offset < offset })
+    and (every fallback in @fallbacks { fallback.variable < @snippet.variables.size })
     and (every number, _ in @home_ranks { @snippet.blanks.has(number) })
     and (every number, blank in @snippet.blanks {
       @has_default(number) or blank.default.is_empty()

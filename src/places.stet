@@ -1,7 +1,7 @@
 // Where a blank or a copy is in the text, and what it takes for that to be right.
 import ./form { Form }
 import ./indenting { with_indentation }
-import ./syntax { Address }
+import ./syntax { Address, Snippet }
 import ./transforms { Transform, under }
 
 // Where a blank or a copy is. `text[start..end]`, in bytes, is the blank's value under the
@@ -36,7 +36,8 @@ pub spec fn Place.matches(self, text: [u8], values: Map<Int, Text>) -> Bool {
 }
 
 // Whether this place has the number, the transforms and the indentation of the slot at an address,
-// and begins right after what's written before that slot. Its owner's text begins at `owner_start`.
+// which is in no unused fallback, and begins right after what's written before that slot. Its
+// owner's text begins at `owner_start`.
 internal spec fn Place.is_for(
   self,
   at: Address,
@@ -46,7 +47,8 @@ internal spec fn Place.is_for(
 ) -> Bool {
   slot = form.snippet.slot_at(at) else return false
   before = form.filled_up_to(at.owner, at.index, values)
-  @number == slot.number
+  form.is_in_use(slot.within)
+    and @number == slot.number
     and @transforms == slot.transforms
     and @indentation == form.indentation + form.due_margin(slot)
     and @start
@@ -97,6 +99,7 @@ pub spec fn are_all_copies(
     and every at: Address {
       if form.snippet.slot_at(at) is some(slot)
           and not form.snippet.is_home(slot)
+          and form.is_in_use(slot.within)
           and is_in_text(at.owner, form, homes) {
         copies.any(entry => entry.offset == slot.offset)
       }
@@ -112,4 +115,39 @@ pub spec fn are_in_written_order(copies: [Appearance]) -> Bool {
 spec fn is_in_text(owner: Int?, form: Form, homes: Map<Int, Place>) -> Bool {
   number = owner else return true
   not form.entered.has(number) and homes.has(number)
+}
+
+// Whether a blank is written somewhere that isn't the fallback of a variable that has a value to
+// show.
+pub spec fn is_outside_hidden_fallbacks(
+  number: Int,
+  snippet: Snippet,
+  supplied: Map<Text, Text>,
+) -> Bool {
+  any at: Address {
+    snippet.slot_at(at) is some(slot)
+      and slot.number == number
+      and if slot.within is some(index) {
+        snippet.variables.get(index) is some(variable)
+          and if supplied.get(variable.name) is some(value) {
+            under(value, variable.transforms).size == 0
+          }
+      }
+  }
+}
+
+pub proof fn places_are_outside_hidden_fallbacks(
+  form: Form,
+  homes: Map<Int, Place>,
+  copies: [Appearance],
+  values: Map<Int, Text>,
+) {
+  require are_homes(homes, form, values) and are_all_copies(copies, form, homes, values)
+  claim every _, home in homes {
+    is_outside_hidden_fallbacks(home.number, form.snippet, form.supplied)
+  }
+
+  claim every entry in copies {
+    is_outside_hidden_fallbacks(entry.place.number, form.snippet, form.supplied)
+  }
 }

@@ -80,6 +80,17 @@ pub fn Snippet.add(edit self, owner: Int?, take piece: Piece) {
     )
   }
 
+  claim every at: Address {
+    @variable_at(at)
+      == if at.owner == owner
+          and at.index == (old self).pieces_of(owner).size
+          and piece is :variable(index) {
+            some(index)
+          } else {
+            (old self).variable_at(at)
+          }
+  }
+
   if owner is some(number) { @blanks[number].default.push(piece) } else { @body.push(piece) }
 }
 
@@ -97,6 +108,7 @@ pub fn Snippet.set_margin(edit self, number: Int, margin: Str) {
 
   proved require @blanks.has(number)
   claim every at: Address { identical(@slot_at(at), (old self).slot_at(at)) }
+  claim every at: Address { @variable_at(at) == (old self).variable_at(at) }
 
   @blanks[number].margin = margin
 }
@@ -118,6 +130,10 @@ pub spec data Address { owner: Int?, index: Int }
 
 pub spec fn Snippet.slot_at(self, at: Address) -> Slot? {
   if @pieces_of(at.owner).get(at.index) is some(:slot(slot)) { slot } else { none }
+}
+
+pub spec fn Snippet.variable_at(self, at: Address) -> Size? {
+  if @pieces_of(at.owner).get(at.index) is some(:variable(index)) { index } else { none }
 }
 
 pub spec fn Snippet.is_home(self, slot: Slot) -> Bool {
@@ -181,8 +197,32 @@ pub spec fn Snippet.has_nested_margins(self, apart_from: [Int]) -> Bool {
   }
 }
 
+// Whether every variable is in the list, with the margin of its line in the source. That begins
+// with the margin of the default that it's in.
+pub spec fn Snippet.has_variables_of(self, source: [u8]) -> Bool {
+  every at: Address {
+    if @variable_at(at) is some(index) {
+      @variables.get(index) is some(variable)
+        and variable.margin == margin_at(source, variable.offset)
+        and @margin_in(at.owner).is_prefix_of(variable.margin)
+    }
+  }
+}
+
+// Whether they're in the order of the source, and each comes after the one whose fallback it's in.
+pub spec fn are_in_source_order(variables: [Variable]) -> Bool {
+  every j, variable in variables {
+    (if variable.within is some(outer) { outer < j })
+      and every i in 0..j { variables[i].offset < variable.offset }
+  }
+}
+
 pub spec fn Snippet.is_well_formed(self, source: [u8]) -> Bool {
-  @is_linked() and @has_margins_of(source) and @has_nested_margins([])
+  @is_linked()
+    and @has_margins_of(source)
+    and @has_nested_margins([])
+    and @has_variables_of(source)
+    and are_in_source_order(@variables)
 }
 
 // Whether the numbers are those of blanks, and each comes after its parent.

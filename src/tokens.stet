@@ -21,6 +21,7 @@ pub fn read_token(edit input: Scanner) -> Token {
   }
 
   claim if succeeds and result is :open(slot) { slot.transforms.is_empty() }
+  claim if succeeds and result is :variable(variable) { variable.offset == old input.offset() }
 
   offset = input.offset()
   if input.eat(`\`) { return :text(read_escape(edit input)) }
@@ -50,6 +51,7 @@ fn read_braced(edit input: Scanner, offset: Size) -> Token {
   claim has_moved_on(input, old input)
   claim if succeeds and result is :slot(slot) | :open(slot) { slot.offset == offset }
   claim if succeeds and result is :open(slot) { slot.transforms.is_empty() }
+  claim if succeeds and result is :variable(variable) { variable.offset == offset }
 
   if read_name(edit input) is some(name) {
     return :variable(read_variable(edit input, name, offset))
@@ -71,6 +73,9 @@ fn read_name(edit input: Scanner) -> Str? {
 
 // Reads what follows the "${NAME" at the given offset.
 fn read_variable(edit input: Scanner, name: Str, offset: Size) -> Variable {
+  claim has_moved_on(input, old input)
+  claim if succeeds { result.offset == offset }
+
   if input.eat(":") { return Variable { name, notation: :with_fallback, offset } }
 
   transforms = read_chain(edit input, offset)

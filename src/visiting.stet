@@ -1,46 +1,43 @@
 // Decides which blanks are visited, where, and in what order.
 import ./dependencies { is_dependency_order, parents_come_later }
+import ./form { Form }
 import ./places { Appearance, Place, are_in_written_order }
-import ./syntax { Blank, Rank, Snippet }
+import ./syntax { Blank, Rank }
 import ./variables { Choices }
 
 // Returns the blanks whose homes haven't gone with an overwritten default or an unused fallback,
 // each after its parent.
-pub fn blanks_at_home(
-  snippet: Snippet,
-  choices: Choices,
-  numbers: [Int],
-  entered: Map<Int, Text>,
-) -> List<Int> {
-  proved require snippet.is_linked() and is_dependency_order(snippet.blanks, numbers)
-  claim every number in result { snippet.blanks.has(number) }
-  claim every number, blank in snippet.blanks {
-    result.has(number) == is_reached(blank, result, entered)
+pub fn blanks_at_home(form: Form, choices: Choices, numbers: [Int]) -> List<Int> {
+  proved require choices.are_right(form)
+  proved require form.snippet.is_linked() and is_dependency_order(form.snippet.blanks, numbers)
+  claim every number in result { form.snippet.blanks.has(number) }
+  claim every number, blank in form.snippet.blanks {
+    result.has(number) == is_reached(blank, result, form)
   }
 
   claim result.all_distinct(number => number)
-  claim snippet.has_parents_first(result)
+  claim form.snippet.has_parents_first(result)
 
   var is_at_home = Map<Int, Bool>(), at_home = List<Int>()
 
   // A default mentions the blanks nested in it, so going backwards reaches a parent first.
-  proof parents_come_later(snippet, numbers)
+  proof parents_come_later(form.snippet, numbers)
   for index, number in reverse numbers {
-    invariant every done, _ in is_at_home { snippet.blanks.has(done) }
+    invariant every done, _ in is_at_home { form.snippet.blanks.has(done) }
     invariant every i in 0..numbers.size { is_at_home.has(numbers[i]) == (i >= index) }
     invariant every done in at_home { is_at_home.has(done) }
     invariant every done, answer in is_at_home { answer == at_home.has(done) }
     invariant every done, answer in is_at_home {
-      answer == is_reached(snippet.blanks[done], at_home, entered)
-        and if snippet.blanks[done].parent is some(parent) { is_at_home.has(parent) }
+      answer == is_reached(form.snippet.blanks[done], at_home, form)
+        and if form.snippet.blanks[done].parent is some(parent) { is_at_home.has(parent) }
     }
 
     invariant at_home.all_distinct(done => done)
-    invariant snippet.has_parents_first(at_home)
+    invariant form.snippet.has_parents_first(at_home)
 
-    blank = snippet.blanks[number]
+    blank = form.snippet.blanks[number]
     is_at_home[number] = choices.is_in_use(blank.within) and match blank.parent {
-      some(parent) => is_at_home[parent] and not entered.has(parent)
+      some(parent) => is_at_home[parent] and not form.entered.has(parent)
       none => true
     }
 
@@ -50,9 +47,11 @@ pub fn blanks_at_home(
   at_home
 }
 
-// Whether a blank's home is in no default, or in one that's reached and hasn't been overwritten.
-pub spec fn is_reached(blank: Blank, at_home: [Int], entered: Map<Int, Text>) -> Bool {
-  if blank.parent is some(parent) { at_home.has(parent) and not entered.has(parent) } else { true }
+// Whether a blank's home is in no unused fallback, and either in no default or in one that's
+// reached and hasn't been overwritten.
+pub spec fn is_reached(blank: Blank, at_home: [Int], form: Form) -> Bool {
+  form.is_in_use(blank.within)
+    and if blank.parent is some(parent) { at_home.has(parent) and not form.entered.has(parent) }
 }
 
 // Sorts the places in the text into those that are visited, in order, and the rest.
