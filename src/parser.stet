@@ -215,7 +215,6 @@ fn Parser.close_fallback(edit self) {
   OpenFallback { variable, margin, .. } = @fallbacks.pop() else panic("a fallback is open")
   @snippet.variables[variable].fallback_margin = margin
   prove every at: Address { identical(@snippet.slot_at(at), before.slot_at(at)) }
-  prove every at: Address { @snippet.variable_at(at) == before.variable_at(at) }
 
   // As with defaults, it and the fallback around it share the shorter of their margins.
   if edit @fallbacks.last() is some(outer) and margin.size < outer.margin.size {

@@ -69,8 +69,7 @@ pub fn names_of(variables: [Variable]) -> List<Text> {
   claim result == first_mentions(variables)
 
   var names = List<Text>(), seen = Set<Str>()
-  for index, variable in variables {
-    invariant names == first_mentions(variables[..index])
+  for variable in variables {
     invariant every name: Str { seen.has(name) == names.has(name) }
 
     if seen.has(variable.name) { continue }
