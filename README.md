@@ -1,6 +1,6 @@
 # snippets
 
-A Stet package that expands text snippets with numbered blanks, nested defaults and transformed copies. Give it a snippet, the indentation at the insertion point and the values entered so far. It returns the text, where every blank and copy is, and the order for visiting the blanks.
+A Stet package that expands text snippets with numbered blanks, nested defaults, transformed copies and named variables. Give it a snippet, the indentation at the insertion point, the values entered so far and any variables that you already know. It returns the text, where every blank and copy is, and the order for visiting the blanks.
 
 Add it to your project with `stet add PATH_TO_THIS_FOLDER local/snippets`.
 
@@ -33,6 +33,9 @@ Nothing is kept between calls, so call `expand` again whenever a value changes. 
 | `${1:text}` | Blank 1 with a default, which can hold other blanks and copies |
 | `${1\|trim\|upper}` | A copy, with transformations that apply from left to right |
 | `$0` | The blank that's visited last. The others are visited by rising number |
+| `${NAME}`, `${NAME\|trim\|upper}` | A variable that the caller has to supply, transformed as a copy would be |
+| `${NAME:text}`, `${NAME\|first_word:text}` | A variable with a fallback, which shows if it wasn't supplied or is empty once it's transformed |
+| `$NAME` | A variable if it was supplied, and otherwise plain text, so a shell's `$HOME` still works |
 | `\$`, `\}`, `\\` | A plain `$`, `}` or `\`. A price has to be written `\$5` |
 
 | Transformation | Turns | Into |
@@ -56,6 +59,43 @@ A line break in the text to find, written as `\n` or as itself, matches one whol
 
 After each line break in a value comes the indentation that you passed, and then the spaces and tabs that begin the snippet's line where the blank or copy is written. A default that's still showing comes out as it was written, even if some of its lines are less indented than its first.
 
+## Variables
+
+Pass what you already know as `variables`, by name. The package supplies none itself. A value is never read as a snippet, so it can hold `$` and `}`. A variable is never visited and has no place.
+
+`variable_names` says which ones a snippet mentions, each once and in the order first written, so that you only look up those. It refuses an invalid snippet just as `expand` does. This reply greets a customer:
+
+```stet
+reply = `Hi ${NAME|first_word:${1:dear customer}}, $0`
+Console.print("{snippets.variable_names(reply)}")  // ["NAME"]
+
+known = snippets.expand(reply, variables: Map.of_pairs([("NAME", "Zoë Lee")]))
+Console.print("{known.text}{known.order()}")  // Hi Zoë, [0]
+
+unknown = snippets.expand(reply)
+Console.print("{unknown.text}{unknown.order()}")  // Hi dear customer, [1, 0]
+```
+
+A value is indented as an entered one would be. So to wrap selected lines, first remove their own indentation, and pass that as the insertion point's:
+
+```stet
+wrap = "try \{\n  $\{SELECTION:$1}\n}$0"
+selected = "    if ready:\n      send()"
+
+indentation = "    "
+selection = selected.split('\n').map(line => line.trim_prefix(indentation)).join("\n")
+wrapped = snippets.expand(wrap, indentation, variables: Map.of_pairs([("SELECTION", selection)]))
+Console.print(indentation + wrapped.text)
+//     try {
+//       if ready:
+//         send()
+//     }
+```
+
+A name is an ASCII letter or `_`, and then any ASCII letters, digits and `_`. Case matters. Variables can be written in the body, in defaults and in fallbacks, and it's fine to supply one that the snippet doesn't mention.
+
+A fallback is written and indented like a default, and is never transformed. It may be empty, and can hold blanks, copies and variables. One that isn't used takes its blanks away just as an overwritten default does. They still have values, can be entered, and show in copies elsewhere. A default depends on every blank in its fallbacks, used or not, so a circle is refused whatever you supply.
+
 ## What `expand` returns
 
 | Field | What it holds |
@@ -70,30 +110,35 @@ A `Place` has the blank's `number`, its `start` and `end` in bytes, its `transfo
 | It fails with | When |
 |-|-|
 | `InvalidSnippet` | The snippet is malformed, gives a blank two different defaults, or has defaults that depend on each other in a circle. It says what's wrong, and at which line and column |
+| `MissingVariable` | A variable in braces has no fallback and wasn't supplied, and the body or any default needs it, even a default that's overwritten or gone. An empty value counts as supplied, and what only an unused fallback needs may be missing. It gives the `name`, `line` and `column` of the first that's written |
 | `UnknownBlank` | A value is for a number that the snippet doesn't have |
-| `TooLarge` | The text, and the copies made on the way to it, come to more than `max_size` bytes. Each appearance of a blank makes a copy of its value and its indentation, so `${1:hello}` needs 10. There's no limit unless you pass one. Do so for snippets that you don't trust, since a short one can expand to gigabytes |
+| `TooLarge` | The text, and the copies made on the way to it, come to more than `max_size` bytes. Each appearance of a blank makes a copy of its value and its indentation, so `${1:hello}` needs 10. A variable copies the value that it shows, and an empty line in a fallback copies its indentation. There's no limit unless you pass one. Do so for snippets that you don't trust, since a short one can expand to gigabytes |
 
-`max_size` doesn't limit the memory for reading a snippet, so limit an untrusted source's length too. A 4 MB source took 389 MB with `max_size` at 1,000.
+`max_size` doesn't limit the memory for reading a snippet, so limit an untrusted source's length too. A 4 MB source took 389 MB with `max_size` at 1,000, and others of that size take nearly 500 MB.
 
 ## What's proved
 
-The proofs start from the snippet as it was read: its plain text, its blanks and copies, where each is in the source and how deeply it's nested, their transformations and defaults, which copies repeat a default, and which appearance is each blank's own. That the reader gets those right is only tested.
+The proofs start from the snippet as it was read: its plain text, its blanks, copies and variables, where each is in the source and how deeply it's nested, their transformations, defaults and fallbacks, which copies repeat a default, and which appearance is each blank's own. That the reader gets those right is only tested.
 
 Whenever `expand` returns an expansion:
 - `text` is the whole snippet, filled in and indented, and is no larger than `max_size`.
 - A value that was entered is the blank's value. Any other blank's value is its default, filled in with the other blanks' current values.
+- A variable shows exactly what was supplied, transformed and indented for its line. It shows its fallback instead exactly when it has one and wasn't supplied or is empty once it's transformed. A bare name that wasn't supplied stays as it was written. No variable that's needed is missing.
 - Every reported position is inside the text. What's there is exactly that blank's current value, under that place's transformations and with that place's indentation.
 - Every place is for a blank or a copy that the snippet has there. It begins right after what's written before it, and has the transformations that are written on it.
 - A place's indentation is the one that you passed, and then the spaces and tabs that begin its line in the source. A blank's own appearance, if it hasn't been overwritten, may get only the first part of those, and how much is only tested.
-- Every blank and copy in the text is reported once, and the copies in the order in which they're written. What's inside a copy, a repeat or an overwritten default isn't reported.
+- Every blank and copy in the text is reported once, and the copies in the order in which they're written. What's inside a copy, a repeat, an overwritten default or an unused fallback isn't reported, and so is never visited.
 - A blank is visited at its own appearance if that's in the text. If not, it's visited at the best of its copies that can be: untransformed, then least deeply nested, then first. It leaves the order only if none can be, so a blank with no default is visited whenever a copy of it is reported.
 - Blanks are visited once each, by rising number, with 0 last.
 
 Of refusals:
 - A snippet that the reader refuses fails with `InvalidSnippet`.
-- A snippet whose notation can be read fails with `InvalidSnippet` exactly when its defaults depend on each other in a circle, whatever has been entered. The circle that's reported is a real one.
+- A snippet whose notation can be read fails with `InvalidSnippet` exactly when its defaults depend on each other in a circle, whatever has been entered or supplied. The circle that's reported is a real one.
+- `MissingVariable` gives the name and offset of the first variable that's needed and missing. A valid snippet that has one fails that way whatever has been entered, except that it may fail with `TooLarge` if some variable has both transformations and a fallback.
 - `UnknownBlank` names a number that was entered and that the snippet doesn't have.
 - `expand` always ends and never panics, given enough memory. So any other snippet that can be read is expanded, unless it's refused with `TooLarge`. Indenting a text counts as exactly the size of its result, and a chain that ends in a replacement as at least that, but the total is only tested.
+
+`variable_names` returns each name that was read once, in the order first written, and refuses just the snippets that `expand` calls invalid.
 
 Of transformations, with Stet's `unicode` package saying what a letter, a space and a capital are:
 - `upper`, `lower`, `trim` and `first_word` give just what the library's function for that job gives, and so does `replace` if the text to find has no line break.
@@ -107,9 +152,10 @@ No rule is left to a check at run time.
 
 - Reading the notation: that a well-written snippet is accepted and a malformed one isn't, escapes, repeated defaults, and the positions and wording of refusals.
 - Which of a blank's appearances is its own, the one that's visited unless it has gone.
-- How much leading space a default's lines share, and that a default comes out as it was written.
+- How much leading space the lines of a default or a fallback share, and that it comes out as it was written.
+- That a snippet with no variables supplied expands as it did before there were any, and that `variable_names` words a refusal as `expand` does.
 - That the order in which copies are written is also their order in the text.
 - Splitting a name into words, and the capitals that are spelled out.
 - That `max_size` also limits the copies made on the way to the text, and that a snippet which fits isn't refused.
 
-Besides examples, the tests compare 5,000 random snippets with a separate model, and try damaged ones. The random ones have repeated defaults, lines that are less indented than their default's first, and all eleven transformations, which have a model of their own. Another 200, crowded with copies, are tried with every choice of defaults overwritten. Capitalizing and splitting are also tried with every letter that has a capital.
+Besides examples, the tests compare 5,000 random snippets with a separate model, and try damaged ones. The random ones have repeated defaults, lines that are less indented than their default's first, and all eleven transformations, which have a model of their own. Another 40,000 have variables and fallbacks too. 400 more, crowded with copies and half of them with fallbacks, are tried with every choice of defaults overwritten. Capitalizing and splitting are also tried with every letter that has a capital.

@@ -237,3 +237,10 @@ test "a snippet can mention any number of names" {
   names = List.filled_by(200_000, n => "N{n}")
   expect variable_names("$" + (names + names).join("$")) == names
 }
+
+test "selected lines keep their shape if their own indentation is removed first, as in README.md" {
+  selection =
+    "    if ready:\n      send()".split('\n').map(line => line.trim_prefix("    ")).join("\n")
+  expect filled("try \{\n  $\{SELECTION:$1}\n}$0", [("SELECTION", selection)], [], "    ").text
+    == "try \{\n      if ready:\n        send()\n    }"
+}
