@@ -11,8 +11,13 @@ test "a source is either refused at a position in it, or has positions in its te
 ) {
   choices = fragments.split('~').list() + [noise[..]]
   source = picks.map(pick => choices[Int(pick) % choices.size]).join("")
-  expansion = expand(source, indentation) catch InvalidSnippet(refusal) {
-    expect source.is_boundary(refusal.offset)
+  expansion = expand(source, indentation) catch e {
+    match e {
+      InvalidSnippet(refusal) => expect source.is_boundary(refusal.offset)
+      MissingVariable(refusal) => expect source[refusal.offset..].starts_with("$\{{refusal.name}")
+      else => fail e
+    }
+
     return
   }
 

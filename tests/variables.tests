@@ -54,6 +54,7 @@ test "a name has ASCII letters, digits and underscores, and begins with no digit
 }
 
 expect filled(`$name $NAME \\$NAME $$NAME`, [("NAME", "x")]).text == `$name x \x $x`
+expect filled(`${title}`) fails MissingVariable { name: "title", offset: 0, .. }
 expect filled(`<$A${A}>`, [("A", "")]).text == "<>"
 expect filled(`${A | trim | upper } ${A }`, [("A", " a")]).text == "A  a"
 
