@@ -1,5 +1,8 @@
 # Notes
 
+## Open question
+- Should `trim_line_ends` also trim inside a value? It was asked to trim every line, but rules 1, 3, 6 and 8 say that a blank, a copy or a variable shows exactly its value, with every line indented. The rules win, so a linter can still complain of a space that ends a value's line, or of the indentation on a value's empty line. Trimming just that indentation would take an exception to rules 6 and 8, and a place's `indentation` would no longer follow each of its line breaks.
+
 ## Rules that must always hold
 1. Every copy shows its blank's current value, under that copy's transformations.
 2. A blank's value is what I entered, even if that's empty, and otherwise its default with the blanks and variables in it filled in.
@@ -10,6 +13,7 @@
 7. Replacing a line break never leaves its CR behind, and `max_size` pays for all that a replacement makes.
 8. A variable shows exactly what was supplied, transformed and indented, or else its fallback. If one that's needed is missing, I get no text at all, and typing never changes that.
 9. A snippet whose only variables are bare ones that weren't supplied expands as if they were plain text, with the same `max_size`.
+10. Unless I ask for `trim_line_ends`, nothing is trimmed. If I do, the text loses nothing but spaces and tabs at the ends of lines, I visit the same blanks in the same order, and the same snippets are refused.
 
 ## Other rules
 - Blanks, defaults and variables are written as in TextMate and the Language Server Protocol, but those editors' regular expressions and choices are refused. So is a numbered blank with both transformations and a default.
@@ -25,7 +29,7 @@
 - If several defaults or fallbacks are never closed, the innermost is reported. Of several circles, any one may be.
 - A `$` with no digit, name or `{` after it, a `}` with nothing to close, and a backslash that escapes nothing are plain text.
 - A line break inside a repeated default or a chain of transformations begins a line of the snippet, like any other.
-- Only LF ends a line, so CR LF works and a lone CR doesn't. Line endings are never converted, except in a replacement. Empty lines are indented too.
+- Only LF ends a line, so CR LF works and a lone CR doesn't. Line endings are never converted, except in a replacement. Empty lines are indented too, before any trimming.
 - A text to find that has a line break never matches half of a CR LF, even if it ends with a lone CR. One with no line break is found byte for byte, so it can match that CR.
 - A multi-line default comes out as written. The leading space that all its non-empty lines share, counting the line that it begins on, isn't part of its value, and is the blank's indentation until the default is overwritten. Its empty lines get that indentation too.
 - A fallback that isn't used has gone just as an overwritten default has. Used or not, it's one level of nesting, and its lines are among those of the default around it.
@@ -38,3 +42,6 @@
 - `capitalize` and `title` leave a word that begins with a digit alone. `snake`, `kebab`, `camel` and `pascal` drop all but letters, digits and their accents.
 - In a name, a letter and its accents count as one letter. So `café's` is one word however it's encoded, and `ś` makes no plural.
 - The words on the two sides of an apostrophe are found first and then joined, so `O'NeilSmith` has `oneil` and `smith`.
+- Trimming takes a value's own spaces and tabs for text, so those before them stay too. Those before a value that begins with a line break go.
+- A fallback is trimmed like the rest of the snippet, unless it's in a default, where it's part of a value.
+- Line ends are found once, before trimming, so a lone CR keeps the spaces before it even if it ends up next to an LF. A CR with an empty blank or copy between it and the LF is a lone one.
