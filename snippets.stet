@@ -21,6 +21,7 @@ import ./src/places {
   places_are_outside_hidden_fallbacks,
 }
 import ./src/transforms
+import ./src/trimming { spans_of, trim }
 import ./src/variables {
   choose_fallbacks, first_mentions, has_chain_and_fallback, is_first_missing, names_of,
 }
@@ -56,12 +57,16 @@ pub fn Expansion.order(self) -> List<Int> { @blanks.map(blank => blank.number) }
 //
 // `variables` has the texts that you already know, by name. They're never read as snippets, and the
 // snippet needn't mention them all.
+//
+// `trim_line_ends` removes the spaces and tabs that end each line but the last. It leaves values as
+// they are, and takes an empty blank or copy for text. `max_size` is counted before that.
 pub fn expand(
   source: Str,
   indentation: Str = "",
   entered: Map<Int, Text> = Map(),
   max_size: Size = system.default_decode_limit,
   variables: Map<Text, Text> = Map(),
+  trim_line_ends: Bool = false,
 ) -> Expansion fails InvalidSnippet | MissingVariable | UnknownBlank | TooLarge {
   // Every blank and copy is where it's said to be, and shows its blank's current value.
   claim if succeeds {
@@ -210,7 +215,15 @@ pub fn expand(
     is_outside_hidden_fallbacks(blank.number, snippet, variables)
   }
 
-  Expansion { text: layout.text, blanks, copies, values: layout.values }
+  whole = Expansion { text: layout.text, blanks, copies, values: layout.values }
+  if trim_line_ends { whole.trimmed() } else { whole }
+}
+
+fn Expansion.trimmed(take self) -> Expansion {
+  trimmed = trim(@text, spans_of(@blanks) + spans_of(@copies))
+  blanks = @blanks.map(place => trimmed.moved(place))
+  copies = @copies.map(place => trimmed.moved(place))
+  Expansion { text: trimmed.text, blanks, copies, values: @values }
 }
 
 // Returns the names of the variables that a snippet mentions, so that you only look up those. Each
