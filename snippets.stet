@@ -21,7 +21,7 @@ import ./src/places {
   places_are_outside_hidden_fallbacks,
 }
 import ./src/transforms
-import ./src/trimming { spans_of, trim }
+import ./src/trimming { Span, spans_of, trim, variable_spans }
 import ./src/variables {
   choose_fallbacks, first_mentions, has_chain_and_fallback, is_first_missing, names_of,
 }
@@ -206,6 +206,7 @@ pub fn expand(
     layout.homes.has(number) == is_reached(blank, layout.homes.keys(), form)
   }
 
+  shown_variables = if trim_line_ends { variable_spans(form, filled.body) } else { [] }
   spec laid_out = layout
   in_order = layout.copies.sorted_by(entry => entry.offset)
   proof layout_is_reported(laid_out, form, showing_default, in_order)
@@ -216,11 +217,11 @@ pub fn expand(
   }
 
   whole = Expansion { text: layout.text, blanks, copies, values: layout.values }
-  if trim_line_ends { whole.trimmed() } else { whole }
+  if trim_line_ends { whole.trimmed(shown_variables) } else { whole }
 }
 
-fn Expansion.trimmed(take self) -> Expansion {
-  trimmed = trim(@text, spans_of(@blanks) + spans_of(@copies))
+fn Expansion.trimmed(take self, shown_variables: [Span]) -> Expansion {
+  trimmed = trim(@text, spans_of(@blanks) + spans_of(@copies) + shown_variables)
   blanks = @blanks.map(place => trimmed.moved(place))
   copies = @copies.map(place => trimmed.moved(place))
   Expansion { text: trimmed.text, blanks, copies, values: @values }

@@ -1,4 +1,6 @@
 // Removes the spaces and tabs at the ends of lines, and finds where the places are afterwards.
+import ./form { Form }
+import ./indenting { indented_size }
 import ./places { Place }
 
 // A part of the text that shows a value, and so is never trimmed. Even an empty one counts as text.
@@ -11,6 +13,19 @@ pub data Cut { end: Size, removed: Size }
 
 pub fn spans_of(places: [Place]) -> List<Span> {
   places.map(place => Span { start: place.start, end: place.end })
+}
+
+// Finds the variables that show something in the body, whose pieces' texts are `parts`. Any that
+// are in a default are inside a place already.
+pub fn variable_spans(form: Form, parts: [Text]) -> List<Span> {
+  var spans = List<Span>(), start = 0
+  for index, piece in form.snippet.body {
+    end = start + indented_size(parts[index], form.indentation)
+    if piece is :variable(_) and start < end { spans.push(Span { start, end }) }
+    start = end
+  }
+
+  spans
 }
 
 pub fn trim(text: Str, spans: [Span]) -> Trimmed {

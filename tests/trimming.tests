@@ -85,3 +85,14 @@ test "a blank that isn't in the text keeps no spaces" {
   expect trimmed("a $\{A:$1}\n", supplied: [("A", "\n")]).text == "a\n\n"
   expect trimmed("a $\{1:$2}\n", [(1, "\n")]).text == "a\n\n"
 }
+
+test "a variable still shows exactly what was supplied, with every line indented" {
+  source = each("$A \n$1", "$\{A} \n$1", "$\{A:x} \n$1", "$\{B:$A }\n$1", "$\{2:$A} \n$1")
+  expect trimmed(source, supplied: [("A", "-- ")]).text == "-- \n"
+  expect trimmed(" \n" + source, [], "> ", [("A", "a \n\nb")]).text == "\n> a \n> \n> b\n> "
+}
+
+test "a fallback is trimmed, unless it's part of a default" {
+  expect trimmed("$\{A:a \n\nb }\n", [], "> ").text == "a\n>\n> b\n> "
+  expect trimmed("$\{1:$\{A:a }}\n").text == "a \n"
+}
