@@ -109,3 +109,44 @@ test "any text can be supplied, and comes out unchanged" (text: Text) {
   source = each("$A", `${A}`, `${A:}`, `${1:${B:$A}}`)
   expect expand(source, variables: Map.of_pairs([("A", text)])).text == text
 }
+
+fn without_trailing_spaces(text: Str) -> Text {
+  lines = text.split_inclusive('\n').map(line => {
+    ending = if line.ends_with("\r\n") { "\r\n" } else { "\n" }
+    content = line.strip_suffix(ending) else return "{line}"
+    content.trim_end_chars(ascii_set(" \t")) + ending
+  })
+
+  lines.join("")
+}
+
+const spaces = " ~ ~\t~\n~\n~\r~\r\n~é~\u{a0}"
+
+fn spaced(picks: [u8], others: [Str] = []) -> Text {
+  choices = spaces.split('~').list() + others
+  picks.map(pick => choices[Int(pick) % choices.size]).join("")
+}
+
+test "plain text is trimmed line by line, whatever the indentation" (
+  picks: List<u8>,
+  margin: List<u8>,
+) {
+  source = spaced(picks)
+  indentation = spaced(margin)
+  expect expand(source, indentation, trim_line_ends: true).text
+    == without_trailing_spaces(expand(source, indentation).text)
+}
+
+test "trimming changes nothing in a blank or a copy, whatever spaces are in and around it" (
+  picks: List<u8>,
+  value: List<u8>,
+  margin: List<u8>,
+) {
+  source = "$1" + spaced(picks, ["$1", "$2", `${1|trim}`, "$\{3: $2\n$1 }"])
+  entered: Map<Int, Text> = Map.of_pairs([(1, spaced(value))])
+  whole = expand(source, spaced(margin), entered)
+  trimmed = expand(source, spaced(margin), entered, trim_line_ends: true)
+  expect trimmed.order() == whole.order()
+  expect (trimmed.blanks + trimmed.copies).map(place => trimmed.text[place.start..place.end])
+    == (whole.blanks + whole.copies).map(place => whole.text[place.start..place.end])
+}

@@ -203,7 +203,8 @@ type Model {
   indentation: Text = "",
   left_out: Text = "",
   text: Text = "",
-  shown: List<(Mark, Place)> = [],  // In the order of the text.
+  shown: List<(Mark, Place)> = [],     // In the order of the text.
+  supplied_at: List<(Int, Int)> = [],  // Where each variable's value starts and ends.
 }
 
 fn Model.home(self, number: Int) -> Mark {
@@ -314,10 +315,13 @@ fn Model.write_variable(edit self, variable: Variable) {
   if @used_fallback(variable) is some(nodes) {
     @write(nodes, margin_between(@source, variable.offset, variable.closed_at))
   } else if @supplied.get(variable.name) is some(value) {
+    start = @text.size
     @write_value(
       all_changed(value, variable.transforms),
       @indented(margin_at(@source, variable.offset)),
     )
+
+    @supplied_at.push((start, @text.size))
   } else {
     @text.add("${variable.name}")
   }
@@ -350,6 +354,44 @@ fn Model.write_mark(edit self, mark: Mark) {
   }
 
   @shown.insert(index, (mark, place))
+}
+
+fn Model.has_empty_place_at(self, position: Int) -> Bool {
+  @shown.any(((_, place)) => place.start == position and place.end == position)
+}
+
+fn Model.is_in_value(self, at: Int) -> Bool {
+  @shown.any(((_, place)) => place.start <= at < place.end)
+    or @supplied_at.any(((start, end)) => start <= at < end)
+}
+
+// Goes back from each line break until it meets something that counts as text.
+fn Model.trailing_spaces(self) -> List<Int> {
+  var spaces = List<Int>()
+  for line_feed, byte in @text.bytes {
+    if byte != '\n' { continue }
+    var end = line_feed
+    if @text.get(end - 1) == '\r' and not @has_empty_place_at(end) { end -= 1 }
+    while @text.get(end - 1) is some(' ' | '\t')
+        and not @has_empty_place_at(end)
+        and not @is_in_value(end - 1) {
+      end -= 1
+      spaces.push(end)
+    }
+  }
+
+  spaces
+}
+
+fn Model.trim(edit self) {
+  spaces = @trailing_spaces().sorted()
+  for at in reverse spaces {
+    @text = @text[..at] + @text[at + 1..]
+    for edit entry in @shown {
+      if entry.1.start > at { entry.1.start -= 1 }
+      if entry.1.end > at { entry.1.end -= 1 }
+    }
+  }
 }
 
 // The text, with each mark's or variable's value as it is after each of its transformations and its
@@ -393,6 +435,9 @@ type Feature =
   | repeat_with_margin
   | lines_in_repeat
   | lines_in_chain
+  | trimmed
+  | space_kept_for_empty_place
+  | space_kept_in_value
   | missing
   | missing_but_unneeded
   | emptied_by_chain
@@ -421,6 +466,13 @@ fn Model.features(self, count_of_blanks: Int) -> List<Feature> {
       is_kept = not @entered.has(home.number)
       features.push(if is_kept { :outdented_default_kept } else { :outdented_default_overwritten })
     }
+  }
+
+  if not @trailing_spaces().is_empty() { features.push(:trimmed) }
+  for at, byte in @text.bytes {
+    if byte is not ' ' | '\t' or @text.get(at + 1) != '\n' { continue }
+    if @has_empty_place_at(at + 1) { features.push(:space_kept_for_empty_place) }
+    if @is_in_value(at) { features.push(:space_kept_in_value) }
   }
 
   for mark in @marks.filter(mark => mark.default is none) {
@@ -506,11 +558,18 @@ fn compare(seed: Int, has_variables: Bool) -> List<Feature> {
     expand(sample.source, indentation, entered, model.ample_size(sample.variables), supplied)
   expect limited == expansion
   tight = sample.rng.below(2 * expansion.text.size + 1)
-  if within(tight, model) is some(fitting) {
-    expect fitting == expansion and fitting.text.size <= tight
-  }
+  fitting = within(tight, model)
+  if fitting is some(whole) { expect whole == expansion and whole.text.size <= tight }
+  features = model.features(numbers.size)
+    + sample.variables.flat_map(variable => model.features_of(variable))
 
-  model.features(numbers.size) + sample.variables.flat_map(variable => model.features_of(variable))
+  model.trim()
+  trimmed = expand(sample.source, indentation, entered, variables: supplied, trim_line_ends: true)
+  expect (sample.source, trimmed.text) == (sample.source, model.text)
+  expect_places(trimmed, model)
+  expect trimmed.values == expansion.values
+  expect within(tight, model, trim_line_ends: true) == fitting.map(_ => trimmed)
+  features
 }
 
 fn expect_places(expansion: Expansion, model: Model) {
@@ -521,9 +580,9 @@ fn expect_places(expansion: Expansion, model: Model) {
   expect expansion.copies == model.places(are_visited: false)
 }
 
-fn within(max_size: Size, model: Model) -> Expansion? {
+fn within(max_size: Size, model: Model, trim_line_ends: Bool = false) -> Expansion? {
   expand(
-    model.source, model.indentation, model.entered, max_size, model.supplied,
+    model.source, model.indentation, model.entered, max_size, model.supplied, trim_line_ends,
   ) catch TooLarge(refusal) {
     expect refusal.max_size == max_size
     return none
