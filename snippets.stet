@@ -21,7 +21,10 @@ import ./src/places {
   places_are_outside_hidden_fallbacks,
 }
 import ./src/transforms
-import ./src/trimming { Span, spans_of, trim, variable_spans }
+import ./src/trimming {
+  Span, are_inside, are_variables_before, is_moved, kept_before, only_spaces_go, span_is_kept,
+  span_of, trim, variable_spans, without_spaces,
+}
 import ./src/variables {
   choose_fallbacks, first_mentions, has_chain_and_fallback, is_first_missing, names_of,
 }
@@ -77,23 +80,27 @@ pub fn expand(
     every place in result.copies { place.matches(result.text, result.values) }
   }
 
-  // Each of those is for a slot that the snippet has there, and has its transforms and the
-  // indentation that's due on its line. No slot in the text is left out, or reported twice. A blank
-  // is visited at its home, unless an overwritten default or an unused fallback has taken that
-  // away, and then at the best copy that can stand in for it.
+  // The text is the whole snippet, filled in and indented, with a place for each slot. If trimming
+  // is asked for, it's what trimming leaves of that.
   claim if succeeds and parser.parse(source) returns parsed {
     form = Form { source, snippet: parsed, indentation, entered, supplied: variables }
-    any homes: Map<Int, Place> {
-      are_homes(homes, form, result.values)
-        and (every number, blank in parsed.blanks {
-          homes.has(number) == is_reached(blank, homes.keys(), form)
-        })
-        and any copies: List<Appearance> {
-          are_all_copies(copies, form, homes, result.values)
-            and are_visited(result.blanks, homes, copies)
-            and result.copies == unvisited(homes, copies)
+    if trim_line_ends {
+      any whole: Expansion {
+        whole.is_laid_out(form) and any shown: List<Span> {
+          are_variables_before(shown, form, whole.values, parsed.body.size)
+            and result.is_trimmed_from(whole, shown)
         }
+      }
+    } else {
+      result.is_laid_out(form)
     }
+  }
+
+  // Trimming loses nothing but spaces and tabs.
+  claim if succeeds and parser.parse(source) returns parsed {
+    form = Form { source, snippet: parsed, indentation, entered, supplied: variables }
+    without_spaces(result.text)
+      == without_spaces(with_indentation(form.filled_in(none, result.values), indentation))
   }
 
   // Nothing that was entered is lost or changed.
@@ -101,15 +108,13 @@ pub fn expand(
     every number, value in entered { result.values.get(number) == value }
   }
 
-  // Any other blank's value is its default, filled in with the current values, and the text is the
-  // whole snippet, filled in and indented.
+  // Any other blank's value is its default, filled in with the current values.
   claim if succeeds and parser.parse(source) returns parsed {
     form = Form { source, snippet: parsed, indentation, entered, supplied: variables }
     (every number: Int { result.values.has(number) == parsed.blanks.has(number) })
       and (every number, value in result.values {
         entered.has(number) or value == form.filled_in(number, result.values)
       })
-      and result.text == with_indentation(form.filled_in(none, result.values), indentation)
   }
 
   // Only the snippet's blanks are visited. One with no default is never left showing and unvisited.
@@ -206,7 +211,12 @@ pub fn expand(
     layout.homes.has(number) == is_reached(blank, layout.homes.keys(), form)
   }
 
-  shown_variables = if trim_line_ends { variable_spans(form, filled.body) } else { [] }
+  shown_variables = if trim_line_ends {
+    variable_spans(form, filled.body, proof_only(filled.values))
+  } else {
+    []
+  }
+
   spec laid_out = layout
   in_order = layout.copies.sorted_by(entry => entry.offset)
   proof layout_is_reported(laid_out, form, showing_default, in_order)
@@ -216,15 +226,74 @@ pub fn expand(
     is_outside_hidden_fallbacks(blank.number, snippet, variables)
   }
 
-  whole = Expansion { text: layout.text, blanks, copies, values: layout.values }
-  if trim_line_ends { whole.trimmed(shown_variables) } else { whole }
+  expansion = Expansion { text: layout.text, blanks, copies, values: layout.values }
+  prove expansion.is_laid_out(form)
+  prove expansion.places_match()
+  if trim_line_ends { expansion.trimmed(shown_variables) } else { expansion }
 }
 
 fn Expansion.trimmed(take self, shown_variables: [Span]) -> Expansion {
-  trimmed = trim(@text, spans_of(@blanks) + spans_of(@copies) + shown_variables)
+  proved require @places_match() and are_inside(shown_variables, @text.size)
+  claim result.is_trimmed_from(old self, shown_variables) and result.places_match()
+  claim result.order() == (old self).order()
+  claim result.copies.map(place => place.number) == (old @copies).map(place => place.number)
+  claim result.text.size <= (old @text).size
+  claim without_spaces(result.text) == without_spaces(old @text)
+
+  spans = @blanks.map(span_of) + @copies.map(span_of) + shown_variables
+  prove are_inside(spans, @text.size)
+  prove every place in @blanks { spans.has(span_of(place)) }
+  prove every place in @copies { spans.has(span_of(place)) }
+  trimmed = trim(@text, spans)
+  proof only_spaces_go(@text, spans, @text.size)
   blanks = @blanks.map(place => trimmed.moved(place))
   copies = @copies.map(place => trimmed.moved(place))
+  prove every i, place in blanks { place.matches(trimmed.text, @values) } by {
+    span_is_kept(@text, spans, span_of(@blanks[i]))
+  }
+
+  prove every i, place in copies { place.matches(trimmed.text, @values) } by {
+    span_is_kept(@text, spans, span_of(@copies[i]))
+  }
+
   Expansion { text: trimmed.text, blanks, copies, values: @values }
+}
+
+spec fn Expansion.places_match(self) -> Bool {
+  (every place in @blanks { place.matches(@text, @values) })
+    and every place in @copies { place.matches(@text, @values) }
+}
+
+// Whether the text is the whole snippet, filled in and indented. Each place is for a slot that the
+// snippet has there, and has its transforms and the indentation that's due on its line. No slot in
+// the text is left out, or reported twice. A blank is visited at its home, unless an overwritten
+// default or an unused fallback has taken that away, and then at the best copy that can stand in
+// for it.
+spec fn Expansion.is_laid_out(self, form: Form) -> Bool {
+  @text == with_indentation(form.filled_in(none, @values), form.indentation)
+    and any homes: Map<Int, Place> {
+      are_homes(homes, form, @values)
+        and (every number, blank in form.snippet.blanks {
+          homes.has(number) == is_reached(blank, homes.keys(), form)
+        })
+        and any copies: List<Appearance> {
+          are_all_copies(copies, form, homes, @values)
+            and are_visited(@blanks, homes, copies)
+            and @copies == unvisited(homes, copies)
+        }
+    }
+}
+
+// Whether this has the same values and places as `whole`, in the same order, with its text trimmed
+// around those places and the variables.
+spec fn Expansion.is_trimmed_from(self, whole: Expansion, variables: [Span]) -> Bool {
+  spans = whole.blanks.map(span_of) + whole.copies.map(span_of) + variables
+  @text == kept_before(whole.text, spans, whole.text.size)
+    and identical(@values, whole.values)
+    and @blanks.size == whole.blanks.size
+    and @copies.size == whole.copies.size
+    and (every i, place in @blanks { is_moved(place, whole.blanks[i], whole.text, spans) })
+    and every i, place in @copies { is_moved(place, whole.copies[i], whole.text, spans) }
 }
 
 // Returns the names of the variables that a snippet mentions, so that you only look up those. Each

@@ -219,7 +219,7 @@ pub spec fn Layout.is_right(self) -> Bool {
 }
 
 // If some parts are in a text, then each is right after those before it.
-proof fn part_appears(text: [u8], parts: [Text], index: Int, indentation: [u8], start: Int) {
+pub proof fn part_appears(text: [u8], parts: [Text], index: Int, indentation: [u8], start: Int) {
   require 0 <= index < parts.size
   require appears_at(text, with_indentation(parts.join(""), indentation), start)
 
