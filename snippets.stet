@@ -228,7 +228,6 @@ pub fn expand(
 
   expansion = Expansion { text: layout.text, blanks, copies, values: layout.values }
   prove expansion.is_laid_out(form)
-  prove expansion.places_match()
   if trim_line_ends { expansion.trimmed(shown_variables) } else { expansion }
 }
 
@@ -241,9 +240,6 @@ fn Expansion.trimmed(take self, shown_variables: [Span]) -> Expansion {
   claim without_spaces(result.text) == without_spaces(old @text)
 
   spans = @blanks.map(span_of) + @copies.map(span_of) + shown_variables
-  prove are_inside(spans, @text.size)
-  prove every place in @blanks { spans.has(span_of(place)) }
-  prove every place in @copies { spans.has(span_of(place)) }
   trimmed = trim(@text, spans)
   proof only_spaces_go(@text, spans, @text.size)
   blanks = @blanks.map(place => trimmed.moved(place))

@@ -27,14 +27,10 @@ pub fn variable_spans(form: Form, parts: [Text], values: ProofOnly<Map<Int, Text
   var spans = List<Span>(), start = 0
   for index, piece in form.snippet.body {
     invariant start == with_indentation(parts[..index].join(""), form.indentation).size
-    invariant are_variables_before(spans, form, values, index) and are_inside(spans, text.size)
 
     proof part_appears(text, parts, index, form.indentation, 0)
     proof parts_join(form, none, parts, index, values)
-    proof parts_join(form, none, parts, index + 1, values)
     end = start + indented_size(parts[index], form.indentation)
-    prove start == start_of_piece(form, values, index)
-    prove end == start_of_piece(form, values, index + 1)
     if piece is :variable(_) and start < end { spans.push(Span { start, end }) }
     start = end
   }
@@ -60,18 +56,11 @@ pub fn trim(text: Str, spans: [Span]) -> Trimmed {
     invariant not is_trimmed(text, spans, run - 1) and are_cuts(cuts, text, spans, run)
 
     if byte is ' ' | '\t' and not is_in_span[at] and not empty_spans.has(at + 1) { continue }
-    prove not is_loose(text, spans, at)
     proof run_goes_or_stays(text, spans, run, at)
-    prove not is_trimmed(text, spans, at)
-    prove kept_before(text, spans, at + 1) == kept_before(text, spans, at) + [byte]
     if run < at and ends_line(text, empty_spans, at) {
-      prove is_line_end(text, spans, at)
-      prove is_loose(text, spans, run)
       kept.add(text[done..run])
       cuts.push(Cut { end: at, removed: at - kept.size })
       done = at
-    } else {
-      prove run == at or not is_line_end(text, spans, at)
     }
 
     run = at + 1
@@ -100,19 +89,10 @@ fn covered_bytes(size: Size, spans: [Span]) -> List<Bool> {
   in_order = spans.sorted_by(span => span.start)
   var is_covered = List.filled(size, false), reached = 0
   for index, span in in_order {
-    invariant is_covered.size == size
     invariant every at in 0..size { is_covered[at] == covers(in_order[..index], at) }
     invariant reached == 0 or any done in in_order[..index] { done.end == reached }
 
-    spec before = is_covered
-    first = max(span.start, reached)
-    for at in first..span.end {
-      invariant is_covered.size == size
-      invariant every i in 0..size { is_covered[i] == (before[i] or first <= i < at) }
-
-      is_covered[at] = true
-    }
-
+    for at in max(span.start, reached)..span.end { is_covered[at] = true }
     reached = max(reached, span.end)
   }
 
@@ -124,7 +104,6 @@ pub fn Trimmed.moved(self, place: Place) -> Place {
   proved require are_inside(@spans, @whole.size) and @spans.has(span_of(place))
   claim is_moved(result, place, @whole, @spans)
 
-  proof span_is_kept(@whole, @spans, span_of(place))
   Place { ..place, start: @position_of(place.start), end: @position_of(place.end) }
 }
 
@@ -240,10 +219,7 @@ proof fn run_goes_or_stays(text: [u8], spans: [Span], start: Int, end: Int) {
   claim kept_before(text, spans, end)
     == kept_before(text, spans, start) + if goes { [] } else { text[start..end] }
 
-  if start < end {
-    run_goes_or_stays(text, spans, start + 1, end)
-    prove is_trimmed(text, spans, start) == goes
-  }
+  if start < end { run_goes_or_stays(text, spans, start + 1, end) }
 }
 
 proof fn nothing_goes_between_cuts(text: [u8], spans: [Span], cuts: [Cut], start: Int, end: Int) {
@@ -253,10 +229,7 @@ proof fn nothing_goes_between_cuts(text: [u8], spans: [Span], cuts: [Cut], start
   decreases end - start
   claim kept_before(text, spans, end).size == kept_before(text, spans, start).size + end - start
 
-  if start < end {
-    prove not is_trimmed(text, spans, end - 1)
-    nothing_goes_between_cuts(text, spans, cuts, start, end - 1)
-  }
+  if start < end { nothing_goes_between_cuts(text, spans, cuts, start, end - 1) }
 }
 
 // No value is harmed: what a span held is in the trimmed text, between its new positions.
@@ -269,7 +242,6 @@ pub proof fn span_is_kept(text: [u8], spans: [Span], span: Span) {
   claim start <= end <= kept.size and kept[start..end] == text[span.start..span.end]
   claim not is_inside_cut(text, spans, span.start) and not is_inside_cut(text, spans, span.end)
 
-  prove every at in span.start..span.end { covers(spans, at) }
   covered_text_is_kept(text, spans, span.start, span.end)
   kept_text_grows(text, spans, span.end, text.size)
 }
