@@ -96,6 +96,24 @@ A name is an ASCII letter or `_`, and then any ASCII letters, digits and `_`. Ca
 
 A fallback is written and indented like a default, and is never transformed. It may be empty, and can hold blanks, copies and variables. One that isn't used takes its blanks away just as an overwritten default does. They still have values, can be entered, and show in copies elsewhere. A default depends on every blank in its fallbacks, used or not, so a circle is refused whatever you supply.
 
+## Trimming the ends of lines
+
+Pass `trim_line_ends: true` to remove the spaces and tabs that end each line, whether they're written in the snippet or come from the indentation. It's off unless you ask.
+
+```stet
+letter = "Thanks,\n\nAnn $\{TITLE:}\nSales"
+plain = snippets.expand(letter, "> ")
+trimmed = snippets.expand(letter, "> ", trim_line_ends: true)
+Console.print(plain.text.replace("\n", "|"))    // Thanks,|> |> Ann |> Sales
+Console.print(trimmed.text.replace("\n", "|"))  // Thanks,|>|> Ann|> Sales
+```
+
+- A line ends at LF or CR LF, which is kept as it is. A lone CR ends no line, and other kinds of space stay.
+- The last line is left alone, since your document's own line goes on after it.
+- An empty blank or copy counts as text, so the spaces and tabs before it stay. A variable that shows nothing doesn't.
+- **A value is never trimmed,** whether it's entered, a default or supplied for a variable. So `${1:Ann }` keeps its space at the end of a line, and an empty line inside a value keeps its indentation.
+- Positions are counted in the trimmed text. `max_size` is counted before trimming, so the option never changes whether a snippet is refused.
+
 ## What `expand` returns
 
 | Field | What it holds |
@@ -120,7 +138,7 @@ A `Place` has the blank's `number`, its `start` and `end` in bytes, its `transfo
 
 The proofs start from the snippet as it was read: its plain text, its blanks, copies and variables, where each is in the source and how deeply it's nested, their transformations, defaults and fallbacks, which copies repeat a default, and which appearance is each blank's own. That the reader gets those right is only tested.
 
-Whenever `expand` returns an expansion:
+Whenever `expand` returns an expansion, before any trimming:
 - `text` is the whole snippet, filled in and indented, and is no larger than `max_size`.
 - A value that was entered is the blank's value. Any other blank's value is its default, filled in with the other blanks' current values.
 - A variable shows exactly what was supplied, transformed and indented for its line. It shows its fallback instead exactly when it has one and wasn't supplied or is empty once it's transformed. A bare name that wasn't supplied stays as it was written. No variable that's needed is missing.
@@ -131,7 +149,12 @@ Whenever `expand` returns an expansion:
 - A blank is visited at its own appearance if that's in the text. If not, it's visited at the best of its copies that can be: untransformed, then least deeply nested, then first. It leaves the order only if none can be, so a blank with no default is visited whenever a copy of it is reported.
 - Blanks are visited once each, by rising number, with 0 last.
 
-Of refusals:
+With `trim_line_ends`:
+- The text loses exactly the spaces and tabs that end each line but the last, back to the nearest value or empty place, and nothing else.
+- The values are the same, and so are the blanks and the copies, in the same order. Only their positions change, by what was removed before them.
+- What's at each position is still exactly that blank's value, transformed and indented, and a variable loses nothing of the value that it shows.
+
+Of refusals, with or without trimming:
 - A snippet that the reader refuses fails with `InvalidSnippet`.
 - A snippet whose notation can be read fails with `InvalidSnippet` exactly when its defaults depend on each other in a circle, whatever has been entered or supplied. The circle that's reported is a real one.
 - `MissingVariable` gives the name and offset of the first variable that's needed and missing. A valid snippet that has one fails that way whatever has been entered, except that it may fail with `TooLarge` if some variable has both transformations and a fallback.
@@ -154,8 +177,9 @@ No rule is left to a check at run time.
 - Which of a blank's appearances is its own, the one that's visited unless it has gone.
 - How much leading space the lines of a default or a fallback share, and that it comes out as it was written.
 - That a snippet with no variables supplied expands as it did before there were any, and that `variable_names` words a refusal as `expand` does.
+- That trimming never changes whether a snippet is refused with `TooLarge` or `UnknownBlank`, or which of several refusals is given.
 - That the order in which copies are written is also their order in the text.
 - Splitting a name into words, and the capitals that are spelled out.
 - That `max_size` also limits the copies made on the way to the text, and that a snippet which fits isn't refused.
 
-Besides examples, the tests compare 5,000 random snippets with a separate model, and try damaged ones. The random ones have repeated defaults, lines that are less indented than their default's first, and all eleven transformations, which have a model of their own. Another 40,000 have variables and fallbacks too. 400 more, crowded with copies and half of them with fallbacks, are tried with every choice of defaults overwritten. Capitalizing and splitting are also tried with every letter that has a capital.
+Besides examples, the tests compare 5,000 random snippets with a separate model, and try damaged ones. The random ones have repeated defaults, lines that are less indented than their default's first, and all eleven transformations, which have a model of their own. Another 40,000 have variables and fallbacks too. Each that expands is also tried with trimming. 400 more, crowded with copies and half of them with fallbacks, are tried with every choice of defaults overwritten. Capitalizing and splitting are also tried with every letter that has a capital.

@@ -96,3 +96,9 @@ test "a fallback is trimmed, unless it's part of a default" {
   expect trimmed("$\{A:a \n\nb }\n", [], "> ").text == "a\n>\n> b\n> "
   expect trimmed("$\{1:$\{A:a }}\n").text == "a \n"
 }
+
+test "the README's letter" {
+  letter = "Thanks,\n\nAnn $\{TITLE:}\nSales"
+  expect expand(letter, "> ").text == "Thanks,\n> \n> Ann \n> Sales"
+  expect trimmed(letter, [], "> ").text == "Thanks,\n>\n> Ann\n> Sales"
+}
