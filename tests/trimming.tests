@@ -1,4 +1,6 @@
-import snippets { Expansion, Place, TooLarge, expand }
+import snippets {
+  Expansion, InvalidSnippet, MissingVariable, Place, TooLarge, UnknownBlank, expand,
+}
 
 fn trimmed(
   source: Str,
@@ -58,6 +60,22 @@ test "a variable that shows nothing doesn't count as text" {
 test "the size limit is counted before trimming" {
   expect expand("a   \nb", max_size: 6, trim_line_ends: true).text == "a\nb"
   expect expand("a   \nb", max_size: 5, trim_line_ends: true) fails TooLarge { max_size: 5 }
+}
+
+test "the other refusals are the same, in the same order" {
+  trims = each(false, true)
+  entered: Map<Int, Text> = Map.of_pairs([(2, "x")])
+  expect expand("a \n$\{A} $\{1", "", entered, 0, Map(), trims) fails InvalidSnippet {
+    offset: 8,
+    ..,
+  }
+
+  expect expand("a \n$\{A} $1", "", entered, 0, Map(), trims) fails MissingVariable {
+    offset: 3,
+    ..,
+  }
+
+  expect expand("a \n$1", "", entered, 0, Map(), trims) fails UnknownBlank { number: 2 }
 }
 
 test "a blank and its copies still show the whole value" {
