@@ -136,7 +136,7 @@ A `Place` has the blank's `number`, its `start` and `end` in bytes, its `transfo
 
 ## What's proved
 
-The proofs start from the snippet as it was read: its plain text, its blanks, copies and variables, where each is in the source and how deeply it's nested, their transformations, defaults and fallbacks, which copies repeat a default, and which appearance is each blank's own. That the reader gets those right is only tested.
+`expand` first reads the snippet's notation, and then fills it in. **The reading is only tested,** and every rule below takes it on trust. It decides what's text, a blank, a variable or a transformation, what's nested in what, and which copies repeat a default. It also decides how much leading space the lines of a default or a fallback share, and which appearance is a blank's own: the one with the default, if there is one.
 
 Whenever `expand` returns an expansion, before any trimming:
 - `text` is the whole snippet, filled in and indented, and is no larger than `max_size`.
@@ -144,36 +144,38 @@ Whenever `expand` returns an expansion, before any trimming:
 - A variable shows exactly what was supplied, transformed and indented for its line. It shows its fallback instead exactly when it has one and wasn't supplied or is empty once it's transformed. A bare name that wasn't supplied stays as it was written. No variable that's needed is missing.
 - Every reported position is inside the text. What's there is exactly that blank's current value, under that place's transformations and with that place's indentation.
 - Every place is for a blank or a copy that the snippet has there. It begins right after what's written before it, and has the transformations that are written on it.
-- A place's indentation is the one that you passed, and then the spaces and tabs that begin its line in the source. A blank's own appearance, if it hasn't been overwritten, may get only the first part of those, and how much is only tested.
+- A place's indentation is the one that you passed, and then the spaces and tabs that begin its line in the source. Until a value is entered, a blank's own appearance may get only the first part of those, since its default's lines can share less.
 - Every blank and copy in the text is reported once, and the copies in the order in which they're written. What's inside a copy, a repeat, an overwritten default or an unused fallback isn't reported, and so is never visited.
-- A blank is visited at its own appearance if that's in the text. If not, it's visited at the best of its copies that can be: untransformed, then least deeply nested, then first. It leaves the order only if none can be, so a blank with no default is visited whenever a copy of it is reported.
+- A blank is visited at its own appearance if that's in the text. If that has gone, a blank with no default is visited at one of its reported copies, and one with a default only at a repeat of it. If there's no such copy, the blank isn't visited.
+- Of several such copies, an untransformed one is preferred, then the least deeply nested, then the first.
 - Blanks are visited once each, by rising number, with 0 last.
 
 With `trim_line_ends`:
-- The text loses exactly the spaces and tabs that end each line but the last, back to the nearest value or empty place, and nothing else.
+- Every line but the last loses the spaces and tabs at its end, and nothing else. An empty blank or copy counts as text, and so do the spaces and tabs inside a default, an entered value or a variable's value. So a line can still end with a space.
 - The values are the same, and so are the blanks and the copies, in the same order. Only their positions change, by what was removed before them.
 - What's at each position is still exactly that blank's value, transformed and indented, and a variable loses nothing of the value that it shows.
 
 Of refusals, with or without trimming:
-- A snippet that the reader refuses fails with `InvalidSnippet`.
-- A snippet whose notation can be read fails with `InvalidSnippet` exactly when its defaults depend on each other in a circle, whatever has been entered or supplied. The circle that's reported is a real one.
+- A snippet fails with `InvalidSnippet` exactly when its notation can't be read or its defaults depend on each other in a circle, whatever has been entered or supplied. The circle that's reported is a real one.
 - `MissingVariable` gives the name and offset of the first variable that's needed and missing. A valid snippet that has one fails that way whatever has been entered, except that it may fail with `TooLarge` if some variable has both transformations and a fallback.
 - `UnknownBlank` names a number that was entered and that the snippet doesn't have.
-- `expand` always ends and never panics, given enough memory. So any other snippet that can be read is expanded, unless it's refused with `TooLarge`. Indenting a text counts as exactly the size of its result, and a chain that ends in a replacement as at least that, but the total is only tested.
+- Any other snippet is expanded, or refused with `TooLarge`. Which of the two it gets is only tested, except that the text is never larger than `max_size`.
+- Towards `max_size`, indenting a text counts as exactly the size of its result, and a chain of transformations that ends in `replace` as at least the size of its result. Adding those up is only tested.
+- `expand` always ends and never panics, given enough memory.
 
 `variable_names` returns each name that was read once, in the order first written, and refuses just the snippets that `expand` calls invalid.
 
 Of transformations, with Stet's `unicode` package saying what a letter, a space and a capital are:
 - `upper`, `lower`, `trim` and `first_word` give just what the library's function for that job gives, and so does `replace` if the text to find has no line break.
 - If it has one, `replace` finds every match from left to right, with each line break matching a whole LF or CR LF, and writes the replacement's like the first in the match. Joining lines with `replace('\n', ', ')` leaves nothing of their line breaks.
-- `capitalize` and `title` change the first letter or digit, of the value or of each word, to its capital, and nothing else. The capital of a letter that has to be spelled out, such as `ß` or the ligature `ﬁ`, is only tested.
+- `capitalize` and `title` change the first letter or digit, of the value or of each word, to its capital, and nothing else. For `title`, words are separated by whitespace or `-`, so `ann/bob` is one. The capital of a letter that has to be spelled out, such as `ß` or the ligature `ﬁ`, is only tested.
 - `snake`, `kebab`, `camel` and `pascal` join a name's words in their own ways. Splitting it into lowercase words is only tested.
 
 No rule is left to a check at run time.
 
 ## What's only tested
 
-- Reading the notation: that a well-written snippet is accepted and a malformed one isn't, escapes, repeated defaults, and the positions and wording of refusals.
+- Reading the notation: that a well-written snippet is accepted and a malformed one isn't, escapes, repeated defaults, and the wording, lines and columns of refusals.
 - Which of a blank's appearances is its own, the one that's visited unless it has gone.
 - How much leading space the lines of a default or a fallback share, and that it comes out as it was written.
 - That a snippet with no variables supplied expands as it did before there were any, and that `variable_names` words a refusal as `expand` does.
