@@ -1,6 +1,9 @@
 #!/bin/sh
-# Releases a program that uses the package as README.md says, and checks what it prints.
-# Run it from the package's folder.
+# Releases programs that use the package as README.md says, and checks what they print. Run it from
+# the package's folder.
+#
+# A release proves the claims of whatever the program calls, without our proofs/found/. So each
+# public function is tried alone, as well as every example in README.md.
 set -eu
 
 package=$PWD
@@ -30,4 +33,25 @@ release() {
   sed -n 's|.*// ||p' src/main.stet | diff - "$work/printed"
 }
 
+# Makes a program of the statements on standard input.
+program() {
+  printf 'import local/snippets\n\nfn main() {\n'
+  sed 's/^./  &/'
+  echo '}'
+}
+
+program <<'END' | release
+Console.print("{snippets.variable_names(`$B ${A:$B}`)}")  // ["B", "A"]
+END
+
+program <<'END' | release
+variables: Map<Text, Text> = Map.of_pairs([("A", "a")])
+expansion = snippets.expand("$A \nb", variables: variables, trim_line_ends: true)
+Console.print(expansion.text.replace("\n", "|"))  // a|b
+END
+
+# Only the first example is a whole program.
 example 1 | release
+for n in $(seq 2 "$(grep -c '^```stet' "$package/README.md")"); do
+  example "$n" | program | release
+done
