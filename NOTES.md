@@ -14,6 +14,7 @@
 8. A variable shows exactly what was supplied, transformed and indented, or else its fallback. If one that's needed is missing, I get no text at all, and typing never changes that.
 9. A snippet whose only variables are bare ones that weren't supplied expands as if they were plain text, with the same `max_size`.
 10. Unless I ask for `trim_line_ends`, nothing is trimmed. If I do, the text loses nothing but spaces and tabs at the ends of lines, I visit the same blanks in the same order, and the same snippets are refused.
+11. A program that uses the package as README.md says can be released.
 
 ## Other rules
 - Blanks, defaults and variables are written as in TextMate and the Language Server Protocol, but those editors' regular expressions and choices are refused. So is a numbered blank with both transformations and a default.

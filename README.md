@@ -185,3 +185,5 @@ No rule is left to a check at run time.
 - That `max_size` also limits the copies made on the way to the text, and that a snippet which fits isn't refused.
 
 Besides examples, the tests compare 5,000 random snippets with a separate model, and try damaged ones. The random ones have repeated defaults, lines that are less indented than their default's first, and all eleven transformations, which have a model of their own. Another 40,000 have variables and fallbacks too. Each that expands is also tried with trimming. 400 more, crowded with copies and half of them with fallbacks, are tried with every choice of defaults overwritten. Capitalizing and splitting are also tried with every letter that has a capital.
+
+That a program which imports the package can be released is tested by slow/release_callers.sh, on each example above. A program's first release takes about a minute, since it proves the package's claims again.

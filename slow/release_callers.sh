@@ -25,12 +25,14 @@ example() {
     "$package/README.md"
 }
 
-# Releases the program on standard input. Its comments say what it prints.
+# Releases the program on standard input. Its comments say what it prints, apart from a space at the
+# end of a line, which a comment can't show.
 release() {
   cat > src/main.stet
   stet release
-  out/caller > "$work/printed"
-  sed -n 's|.*// ||p' src/main.stet | diff - "$work/printed"
+  out/main > "$work/printed"
+  sed -n 's|.*// ||p' src/main.stet > "$work/expected"
+  sed 's/ $//' "$work/printed" | diff "$work/expected" -
 }
 
 # Makes a program of the statements on standard input.

@@ -120,7 +120,8 @@ fn read_transform(edit input: Scanner, opened_at: Size) -> Transform {
 fn read_quoted(edit input: Scanner, opened_at: Size) -> Text {
   claim has_moved_on(input, old input)
 
-  quote = ["'", `"`].first_where(mark => input.eat_token(mark)) else fail stuck(input, opened_at)
+  quote = if input.skip_to_token() == '"' { `"` } else { "'" }
+  expect_mark(edit input, quote, opened_at)
   var text = ""
   while not input.eat(quote) {
     c = input.next() else fail stuck(input, opened_at)

@@ -82,8 +82,8 @@ fn styled(text: Str, style: Style) -> Text {
     :first_word => unicode.words(text).first() else ""
     :snake => name_words(text).join("_")
     :kebab => name_words(text).join("-")
-    :camel => camel_case(name_words(text))
-    :pascal => name_words(text).map(word => capitalized(word)).join("")
+    :camel => joined(name_words(text), capitals_from: 1)
+    :pascal => joined(name_words(text), capitals_from: 0)
   }
 }
 
@@ -146,12 +146,12 @@ fn capital(c: Char) -> Text {
   spelled
 }
 
-fn camel_case(words: [Text]) -> Text {
-  claim result == run_together(words, capitals_from: 1)
+fn joined(words: [Text], capitals_from: Size) -> Text {
+  claim result == run_together(words, capitals_from)
 
   var result = ""
   for index, word in words {
-    result.add(if index == 0 { word } else { capitalized(word) })
+    result.add(if index < capitals_from { word } else { capitalized(word) })
   }
 
   result
@@ -245,7 +245,9 @@ spec fn is_before_word(chars: [Char]) -> Bool {
 spec fn run_together(words: [Text], capitals_from: Int) -> [u8] {
   last = words.last() else return []
   before = run_together(words[..words.size - 1], capitals_from)
-  if words.size > capitals_from {
+
+  // As in `under`, only a proof's text can be too long.
+  if words.size > capitals_from and last.size <= Size.max_items() {
     before + with_capital(last.chars.remaining())
   } else {
     before + last
@@ -260,6 +262,7 @@ spec fn encoded(chars: [Char]) -> [u8] {
 }
 
 proof fn encoding_undoes_decoding(text: Str) {
+  require text.size <= Size.max_items()
   decreases text.size
   claim encoded(text.char_list()) == text
 
