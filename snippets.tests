@@ -346,6 +346,28 @@ test "a repeated default is indented like any other copy" {
   expect filled("$\{1:a}\n\t$\{1:a}", [(1, "x\ny")]).text == "x\ny\n\tx\n\ty"
 }
 
+test "a value's later lines get the spaces that are written just inside a default" {
+  source = "if a:\n$\{1:    $\{2:pass}}"
+  expansion = filled(source, [(2, "a()\nb()")])
+  expect expansion.text == "if a:\n    a()\n    b()"
+  expect spans(expansion.blanks) == [(1, 6, 21), (2, 10, 21)]
+  expect expansion.blanks.map(blank => blank.indentation) == ["", "    "]
+  expect expansion.values[1] == "    a()\n    b()"
+  expect filled(source, [(1, "a()\nb()")]).text == "if a:\na()\nb()"
+}
+
+test "a margin stops at text, and at a default that's closed" {
+  expect filled(`x${1:  $2}`, [(2, "p\nq")]).text == "x  p\nq"
+  expect filled(`${1: ${3: } ${4: $2}}`, [(2, "p\nq")]).text == "    p\n q"
+}
+
+test "a default begins with the spaces that are just inside the one around it" {
+  expansion = filled("$\{1:  $\{2:a\n  b}}\n$2")
+  expect expansion.text == "  a\n  b\na\nb" and expansion.values[2] == "a\nb"
+  expect spans(expansion.blanks) == [(1, 0, 7), (2, 2, 7)]
+  expect spans(expansion.copies) == [(2, 8, 11)]
+}
+
 test "a line that begins inside a repeated default or a chain has its own margin" {
   value: [(Int, Str)] = [(2, "x\ny")]
   expect filled("$\{1:a\n\tb}\n$\{1:a\n\tb} $2", value).text == "a\n\tb\na\n\tb x\n\ty"

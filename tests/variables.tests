@@ -66,6 +66,16 @@ test "a variable is indented as an entered value would be there" {
     == filled(source.replace("@", blank), [], [(1, value)], "> ").text
 }
 
+test "a margin goes on through the opening of each default and fallback that it's inside" {
+  expansion = filled("\t$\{A: $\{1: f($B)}} $2", [("B", "x\ny")], [(2, "p\nq")], "> ")
+  expect outline(expansion) == "\t  f(x\n> \t  y) p\n> \tq [(1, 2, 14), (2, 15, 21)] []"
+  expect expansion.blanks.map(blank => blank.indentation) == ["> \t ", "> \t"]
+}
+
+test "so does the margin of a line that begins inside an opening" {
+  expect filled("\t$\{A\n\t| trim :  $1}", [], [(1, "a\nb")]).text == "\t  a\n\t  b"
+}
+
 test "the first missing variable is reported, whatever has been entered" {
   source = "$C $\{1:é\n é$\{2:$\{B|upper}}} $\{A} $\{B}"
   entered: [(Int, Str)] = [(each(1, 2, 3), each("x", "x".repeat(100)))]
