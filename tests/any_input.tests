@@ -99,6 +99,24 @@ test "untouched defaults and used fallbacks come out as they were written, whate
   expect expand(source + `}`.repeat(depth), ">").text == written
 }
 
+test "a value that has only spaces, tabs and openings before it on its line stays lined up" (
+  picks: List<u8>,
+) {
+  var source = "", closing = ""
+  for index, pick in picks {
+    part = [" ", "\t", "\n", "a\n", "$\{{index + 1}:", `${A:`, `${A | trim :`][Int(pick) % 7]
+    source.add(part)
+    if part.ends_with(":") { closing.add(`}`) }
+  }
+
+  mark = each("$0", "$B", `${0|lower}`)
+  entered: Map<Int, Text> = Map.of_pairs([(0, "x\ny")])
+  variables: Map<Text, Text> = Map.of_pairs([("B", "x\ny")])
+  text = expand("$0\n{source}{mark}{closing}", ">", entered, variables: variables).text
+  lines = text.lines().last_items(2)
+  expect lines[1] == lines[0].replace("x", "y")
+}
+
 test "any text can be escaped, and then comes out unchanged" (text: Text) {
   escaped = text.replace(`\`, `\\`).replace("$", `\$`).replace(`}`, `\}`)
   expect expand(escaped).text == text

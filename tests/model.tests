@@ -30,6 +30,9 @@ data Variable {
   closed_at: Int = 0,
 }
 
+// The "${1:" or "${A|trim:" of a default or a fallback, and where its closing brace is.
+data Opening { start: Int, end: Int, closed_at: Int }
+
 const names: List<Text> = ["A", "a", "_b2"]
 const highest_number = 6
 const values: List<Text> = ["", "a", "ß a", "a\n b\n", "\r\n\n", `$1}`, " aB-cD\nE a "]
@@ -41,6 +44,7 @@ type Sample {
   source: Text = "",
   marks: List<Mark> = [],
   variables: List<Variable> = [],
+  openings: List<Opening> = [],
   defaulted: Set<Int> = Set(),
 }
 
@@ -60,8 +64,8 @@ fn Sample.add_nodes(edit self, depth: Int) -> List<Node> {
         nodes.push(:line(@source.size))
         @source.add(@next_margin())
       }
-      5 | 6 if @has_variables => nodes.push(:variable(@add_variable(depth)))
-      else => nodes.push(:mark(@add_mark(depth)))
+      5 | 6 if @has_variables => nodes.extend([:variable(@add_variable(depth)), @add_spaces()])
+      else => nodes.extend([:mark(@add_mark(depth)), @add_spaces()])
     }
   }
 
@@ -71,6 +75,19 @@ fn Sample.add_nodes(edit self, depth: Int) -> List<Node> {
 fn Sample.add_text(edit self, text: Str) -> Node {
   @source.add(text)
   :text(text)
+}
+
+fn Sample.add_spaces(edit self) -> Node { @add_text(["", "", " ", "\t "][@rng.below(4)]) }
+
+// Adds what's inside the default or the fallback that begins at `start`, from its colon on.
+fn Sample.add_inside(edit self, start: Int, depth: Int, has_empty_line: Bool) -> List<Node> {
+  @source.add(":")
+  end = @source.size
+  var nodes: List<Node> = [@add_spaces()]
+  if has_empty_line { nodes.extend(@add_empty_line()) }
+  nodes.extend(@add_nodes(depth + 1))
+  @openings.push(Opening { start, end, closed_at: @source.size })
+  nodes
 }
 
 // A new line is indented more than the last one, or less, or the same, or in another way.
@@ -91,8 +108,7 @@ fn Sample.add_mark(edit self, depth: Int) -> Mark {
   @source.add("$\{{number}")
   if @rng.below(2) == 0 and not @defaulted.has(number) {
     @defaulted.add(number)
-    @source.add(":")
-    mark.default = @add_nodes(depth + 1)
+    mark.default = @add_inside(mark.offset, depth, has_empty_line: false)
   } else {
     mark.transforms = @add_chain()
   }
@@ -112,9 +128,8 @@ fn Sample.add_variable(edit self, depth: Int) -> Variable {
     @source.add("$\{{variable.name}")
     variable.transforms = @add_chain()
     if @rng.below(4) > 0 {
-      @source.add(":")
-      variable.fallback =
-        (if @rng.below(4) == 0 { @add_empty_line() } else { [] }) + @add_nodes(depth + 1)
+      has_empty_line = @rng.below(4) == 0
+      variable.fallback = @add_inside(variable.offset, depth, has_empty_line)
     }
 
     variable.closed_at = @source.size
@@ -177,27 +192,12 @@ fn is_empty_line(source: Str, start: Int) -> Bool {
   source[start..].starts_with("\n") or source[start..].starts_with("\r\n")
 }
 
-fn shared_margin(source: Str, mark: Mark) -> Text {
-  margin_between(source, mark.offset, mark.closed_at)
-}
-
-// The leading space that the non-empty lines of a default or a fallback share, counting the line
-// that it begins on.
-fn margin_between(source: Str, offset: Int, closed_at: Int) -> Text {
-  var margin = margin_at(source, offset)
-  for at in offset..closed_at {
-    if source[at] != '\n' or is_empty_line(source, at + 1) { continue }
-    while not source[at + 1..].starts_with(margin) { _ = margin.pop() }
-  }
-
-  margin
-}
-
 // A Model writes out either the whole text, or one blank's value. A value leaves out the margin
 // that its lines share, which is then `left_out`.
 type Model {
   source: Text,
   marks: List<Mark>,
+  openings: List<Opening> = [],
   entered: Map<Int, Text>,
   supplied: Map<Text, Text>,
   indentation: Text = "",
@@ -205,6 +205,35 @@ type Model {
   text: Text = "",
   shown: List<(Mark, Place)> = [],     // In the order of the text.
   supplied_at: List<(Int, Int)> = [],  // Where each variable's value starts and ends.
+}
+
+// The margin of the mark or the variable at an offset. It goes along the line, and steps over the
+// openings that the offset is inside.
+fn Model.margin_of(self, offset: Int) -> Text {
+  around = @openings.filter(opening => opening.end <= offset < opening.closed_at)
+  var margin = "", at = (@source.bytes[..offset].find_last('\n') else -1) + 1
+  loop {
+    if @source[at] is ' ' | '\t' {
+      margin.push_char(Char(@source[at]))
+      at += 1
+    } else {
+      at = around.first_where(opening => opening.start <= at < opening.end)?.end else return margin
+    }
+  }
+}
+
+fn Model.shared_margin(self, mark: Mark) -> Text { @margin_between(mark.offset, mark.closed_at) }
+
+// The leading space that the non-empty lines of a default or a fallback share, counting the margin
+// that it begins with.
+fn Model.margin_between(self, offset: Int, closed_at: Int) -> Text {
+  var margin = @margin_of(offset)
+  for at in offset..closed_at {
+    if @source[at] != '\n' or is_empty_line(@source, at + 1) { continue }
+    while not @source[at + 1..].starts_with(margin) { _ = margin.pop() }
+  }
+
+  margin
 }
 
 fn Model.home(self, number: Int) -> Mark {
@@ -280,10 +309,11 @@ fn Model.has_chain(self, number: Int, length: Int) -> Bool {
 fn Model.value(self, number: Int) -> Text {
   if @entered.get(number) is some(value) { return value }
   home = @home(number)
-  left_out = shared_margin(@source, home)
+  left_out = @shared_margin(home)
   var alone = Model {
     source: @source,
     marks: @marks,
+    openings: @openings,
     entered: @entered,
     supplied: @supplied,
     left_out,
@@ -313,13 +343,10 @@ fn Model.write(edit self, nodes: [Node], shared: Str) {
 
 fn Model.write_variable(edit self, variable: Variable) {
   if @used_fallback(variable) is some(nodes) {
-    @write(nodes, margin_between(@source, variable.offset, variable.closed_at))
+    @write(nodes, @margin_between(variable.offset, variable.closed_at))
   } else if @supplied.get(variable.name) is some(value) {
     start = @text.size
-    @write_value(
-      all_changed(value, variable.transforms),
-      @indented(margin_at(@source, variable.offset)),
-    )
+    @write_value(all_changed(value, variable.transforms), @indented(@margin_of(variable.offset)))
 
     @supplied_at.push((start, @text.size))
   } else {
@@ -337,10 +364,10 @@ fn Model.write_value(edit self, value: Str, indentation: Str) {
 fn Model.write_mark(edit self, mark: Mark) {
   start = @text.size
   index = @shown.size
-  var indentation = @indented(margin_at(@source, mark.offset))
+  var indentation = @indented(@margin_of(mark.offset))
   if mark.default is some(nodes) and not @entered.has(mark.number) {
-    indentation = @indented(shared_margin(@source, mark))
-    @write(nodes, shared_margin(@source, mark))
+    indentation = @indented(@shared_margin(mark))
+    @write(nodes, @shared_margin(mark))
   } else {
     @write_value(all_changed(@value(mark.number), mark.transforms), indentation)
   }
@@ -399,14 +426,14 @@ fn Model.trim(edit self) {
 fn Model.ample_size(self, variables: [Variable]) -> Size {
   var size = @text.size
   for mark in @marks {
-    margin = margin_at(@source, mark.offset)
+    margin = @margin_of(mark.offset)
     size += size_of_copies(@value(mark.number), mark.transforms, margin)
       + margin.size
       + @indentation.size
   }
 
   for variable in variables {
-    margin = margin_at(@source, variable.offset)
+    margin = @margin_of(variable.offset)
     size += size_of_copies(@supplied.get(variable.name) else "", variable.transforms, margin)
     size += (variable.fallback else []).count(node => node is :line(_)) * margin.size
   }
@@ -432,6 +459,7 @@ type Feature =
   | all_visited
   | outdented_default_kept
   | outdented_default_overwritten
+  | margin_inside_opening
   | repeat_with_margin
   | lines_in_repeat
   | lines_in_chain
@@ -462,7 +490,11 @@ fn Model.features(self, count_of_blanks: Int) -> List<Feature> {
 
   for place in blanks {
     home = @home(place.number)
-    if shared_margin(@source, home) != margin_at(@source, home.offset) {
+    if @margin_of(home.offset) != margin_at(@source, home.offset) {
+      features.push(:margin_inside_opening)
+    }
+
+    if @shared_margin(home) != @margin_of(home.offset) {
       is_kept = not @entered.has(home.number)
       features.push(if is_kept { :outdented_default_kept } else { :outdented_default_overwritten })
     }
@@ -502,9 +534,7 @@ fn Model.features_of(self, variable: Variable) -> List<Feature> {
   }
 
   has_empty_line = nodes.any(node => node is :line(start) and is_empty_line(@source, start))
-  if is_used
-      and has_empty_line
-      and margin_between(@source, variable.offset, variable.closed_at) != "" {
+  if is_used and has_empty_line and @margin_between(variable.offset, variable.closed_at) != "" {
     features.push(:empty_line_in_fallback)
   }
 
@@ -528,7 +558,15 @@ fn compare(seed: Int, has_variables: Bool) -> List<Feature> {
     }
   }
 
-  var model = Model { source: sample.source, marks: sample.marks, entered, supplied, indentation }
+  var model = Model {
+    source: sample.source,
+    marks: sample.marks,
+    openings: sample.openings,
+    entered,
+    supplied,
+    indentation,
+  }
+
   if numbers.any(number => model.has_chain(number, numbers.size)) {
     circle = refused_circle(model)
     expect not circle.is_empty()
