@@ -57,7 +57,7 @@ Overwriting a default takes away the blanks in it, unless they still show elsewh
 
 A line break in the text to find, written as `\n` or as itself, matches one whole line break in the value, whether LF or CR LF. The replacement's line breaks are then written like the first one in that match. If the text to find has no line break, the replacement goes in as it's written.
 
-After each line break in a value comes the indentation that you passed, and then the spaces and tabs that begin the snippet's line where the blank or copy is written. A default that's still showing comes out as it was written, even if some of its lines are less indented than its first.
+After each line break in a value comes the indentation that you passed, and then the spaces and tabs that begin the snippet's line where the blank or copy is written. Those go on through the opening, such as `${1:` or `${NAME:`, of each default or fallback that it's inside, and stop at anything else. So on the line `${1:    ${2:pass}}`, blank 2 gets four spaces and blank 1 gets none. A default that's still showing comes out as it was written, even if some of its lines are less indented than its first.
 
 ## Variables
 

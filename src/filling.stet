@@ -91,7 +91,7 @@ fn fill_piece(
 ) -> Text {
   proved require if piece is :slot(slot) { values.has(slot.number) and form.can_place(slot, outer) }
   proved require if piece is :variable(index) { form.can_place_variable(index, outer) }
-  proved require choices.are_right(form)
+  proved require choices.are_right(form) and form.snippet.holds_margins()
   claim budget.left <= old budget.left
   claim if succeeds { shows(form, piece, outer, result, values) }
 
@@ -103,7 +103,7 @@ fn fill_piece(
       // Only an empty line can have less than its fallback's margin, and then it's given that.
       if within is some(index)
           and margin.size < form.snippet.variables[index].fallback_margin.size {
-        shared = form.snippet.variables[index].fallback_margin
+        shared = form.snippet.margins.get(form.snippet.variables[index].fallback_margin)
         budget.spend(shared.size)
         return "\n{shared.trim_prefix(outer)}"
       }
@@ -137,7 +137,7 @@ fn fill_variable(
 
   // Only a bare name can be needed and not supplied.
   value = form.supplied.get(variable.name) else return "${variable.name}"
-  margin = variable.margin[outer.size..]
+  margin = form.snippet.margins.get(variable.margin)[outer.size..]
   if choices.transformed.get(index) is some(shown) { return indented(shown, margin, edit budget) }
   indented(transformed(value, variable.transforms, edit budget), margin, edit budget)
 }

@@ -1,6 +1,7 @@
 // A snippet with all that its caller supplied, and what its pieces are then meant to show.
 import ./indenting { with_indentation, without_margin }
-import ./lines { margin_at }
+import ./lines { are_spaces }
+import ./margins { margin_at }
 import ./syntax { Address, Piece, Slot, Snippet, Variable, Within }
 import ./transforms { under }
 
@@ -12,7 +13,7 @@ pub data Form {
   supplied: read Map<Text, Text>,
 }
 
-// The margin that goes before each line of what a slot shows, but the first. That's its line's,
+// The margin that goes before each line of what a slot shows, but the first. That's its own,
 // except that a default gets back just what its value left out, and so comes out as it was written.
 //
 // It leaves out `outer`, the margin of the default that the slot is in. That's cut off by its size,
@@ -24,25 +25,28 @@ pub fn Form.margin_of(self, slot: Slot, outer: Str) -> Str {
   blank = @snippet.blanks[slot.number]
   shows_default = blank.home == slot.offset and not @entered.has(slot.number)
   margin = if shows_default { blank.margin } else { slot.margin }
-  margin[outer.size..]
+  @snippet.margins.get(margin)[outer.size..]
 }
 
-// Whether a slot has a blank and its line's margin, which begins with `outer` and has no line
-// break.
+// Whether a slot has a blank and the margin that's written, which begins with `outer` and has no
+// line break.
 pub spec fn Form.can_place(self, slot: Slot, outer: [u8]) -> Bool {
   @snippet.blanks.has(slot.number)
-    and slot.margin == margin_at(@source, slot.offset)
+    and @snippet.holds_margins()
+    and @snippet.margins.has(slot.margin)
+    and @snippet.margins.bytes_of(slot.margin) == margin_at(@source, slot.offset, slot.openings)
     and outer.is_prefix_of(@due_margin(slot))
-    and every byte in @due_margin(slot) { byte is ' ' | '\t' }
+    and are_spaces(@due_margin(slot))
 }
 
 // The same for a variable, which also has to come after the one whose fallback it's in.
 pub spec fn Form.can_place_variable(self, index: Int, outer: [u8]) -> Bool {
-  @snippet.variables.get(index) is some(variable)
-    and variable.margin == margin_at(@source, variable.offset)
+  variable = @snippet.variables.get(index) else return false
+  margin = margin_at(@source, variable.offset, variable.openings)
+  @snippet.margins.has(variable.margin)
+    and @snippet.margins.bytes_of(variable.margin) == margin
     and (if variable.within is some(around) { around < index })
-    and outer.is_prefix_of(variable.margin)
-    and every byte in variable.margin { byte is ' ' | '\t' }
+    and outer.is_prefix_of(margin)
 }
 
 // A slot's whole margin, for claims, which take it from the source and not from the parser.
@@ -50,7 +54,7 @@ pub spec fn Form.due_margin(self, slot: Slot) -> [u8] {
   if @snippet.is_home(slot) and not @entered.has(slot.number) {
     @snippet.margin_in(slot.number)
   } else {
-    margin_at(@source, slot.offset)
+    margin_at(@source, slot.offset, slot.openings)
   }
 }
 
@@ -115,7 +119,8 @@ pub spec fn Form.lacks_any(self) -> Bool {
 spec fn Form.line_margin(self, written: [u8], within: Within) -> [u8] {
   index = within else return written
   variable = @snippet.variables.get(index) else return written
-  if written.size < variable.fallback_margin.size { variable.fallback_margin } else { written }
+  shared = @snippet.margins.bytes_of(variable.fallback_margin)
+  if written.size < shared.size { shared } else { written }
 }
 
 // What a variable's own piece shows. A fallback that's used is shown by the pieces that follow.
@@ -123,7 +128,7 @@ pub spec fn Form.shown_for(self, index: Int, outer: [u8]) -> [u8] {
   variable = @snippet.variables.get(index) else return []
   if not @is_in_use(variable.within) or @falls_back(variable) { return [] }
   if @supplied.get(variable.name) is some(value) {
-    margin = without_margin(margin_at(@source, variable.offset), outer)
+    margin = without_margin(margin_at(@source, variable.offset, variable.openings), outer)
     with_indentation(under(value, variable.transforms), margin)
   } else if variable.notation == :bare {
     "$" + variable.name

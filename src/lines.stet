@@ -9,9 +9,16 @@ pub fn line_from(source: Str, start: Size) -> Line {
   proved require start <= source.size and line_start(source, start) == start
   claim result.start == start and result.is_in(source)
 
+  end = start + source[start..].bytes.find_or_end('\n')
+  Line { start, end, margin: leading_spaces(source, start) }
+}
+
+pub fn leading_spaces(source: Str, start: Size) -> Str {
+  proved require source.is_boundary(start)
+  claim result == spaces_at(source, start)
+
   rest = source[start..]
-  margin = rest[..rest.bytes.skip(0, margin_bytes)]
-  Line { start, end: start + rest.bytes.find_or_end('\n'), margin }
+  rest[..rest.bytes.skip(0, margin_bytes)]
 }
 
 pub fn Line.is_empty(self, source: Str) -> Bool {
@@ -20,12 +27,17 @@ pub fn Line.is_empty(self, source: Str) -> Bool {
   source.bytes[@start..@end] is [] | ['\r']
 }
 
-// The spaces and tabs that begin the line which has this offset.
-pub spec fn margin_at(source: [u8], offset: Int) -> [u8] {
-  claim every byte in result { byte is ' ' | '\t' }
+// The spaces and tabs that come next at an offset.
+pub spec fn spaces_at(source: [u8], offset: Int) -> [u8] {
+  claim are_spaces(result)
 
-  line = source[line_start(source, offset)..]
-  line[..line.find_where(byte => byte is not ' ' | '\t') else line.size]
+  if not (0 <= offset <= source.size) { return [] }
+  rest = source[offset..]
+  rest[..rest.find_where(byte => byte is not ' ' | '\t') else rest.size]
+}
+
+pub spec fn are_spaces(text: [u8]) -> Bool {
+  every byte in text { byte is ' ' | '\t' }
 }
 
 pub spec fn line_start(source: [u8], offset: Int) -> Int {
@@ -39,5 +51,6 @@ pub spec fn line_start(source: [u8], offset: Int) -> Int {
 pub spec fn Line.is_in(self, source: [u8]) -> Bool {
   @start <= @end <= source.size
     and (@end == source.size or source[@end] == '\n')
-    and every offset in @start..=@end { margin_at(source, offset) == @margin }
+    and @margin == spaces_at(source, @start)
+    and every offset in @start..=@end { line_start(source, offset) == @start }
 }

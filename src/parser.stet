@@ -4,7 +4,8 @@
 // depth.
 import scan { Scanner }
 import ./errors { invalid }
-import ./lines { Line, line_from, margin_at, margin_bytes }
+import ./lines { Line, line_from, line_start, margin_bytes }
+import ./margins { Lead, Margin, Margins, Opening }
 import ./syntax {
   Address, Blank, Piece, Rank, Slot, Snippet, Variable, Within, are_in_source_order,
 }
@@ -12,7 +13,8 @@ import ./tokens { read_token }
 
 type Parser {
   input: Scanner,
-  line: Line,  // The line of the latest slot, variable or brace.
+  line: Line,       // The line of the latest slot, variable or brace.
+  line_lead: Lead,  // Its lead outside any opening.
   snippet: Snippet,
   open: List<OpenDefault> = [],
   fallbacks: List<OpenFallback> = [],
@@ -21,18 +23,21 @@ type Parser {
 }
 
 // A default whose closing brace is still to come. Its source begins at `start`. Until it's closed,
-// its blank's margin is what its own lines so far have in common.
-type OpenDefault { number: Int, start: Size }
+// its blank's margin is what its own lines so far have in common. The lead is the one inside its
+// opening, which only counts on that line.
+type OpenDefault { number: Int, start: Size, lead: Lead }
 
 // The same for a fallback, whose margin is what its lines so far have in common.
-type OpenFallback { variable: Size, defaults_around: Size, margin: Str }
+type OpenFallback { variable: Size, owner: Int?, margin: Margin, lead: Lead }
 
 pub fn parse(source: Str) -> Snippet {
   claim if succeeds { result.is_well_formed(source) }
 
-  var input = scan.new(source)
-  snippet = Snippet { body: [:text(input.eat_while(margin_bytes), none)], blanks: Map() }
-  var parser = Parser { input, line: line_from(source, 0), snippet }
+  var input = scan.new(source), margins = Margins.new()
+  line = line_from(source, 0)
+  line_lead = margins.lead_of(source, line)
+  snippet = Snippet { body: [:text(input.eat_while(margin_bytes), none)], blanks: Map(), margins }
+  var parser = Parser { input, line, line_lead, snippet }
   while not parser.input.is_at_end() {
     decreases parser.input.remaining()
     invariant parser.input.text == source and parser.is_right(parser.input.offset())
@@ -63,13 +68,13 @@ fn Parser.read_next(edit self) {
   if token is :slot(_) | :open(_) | :variable(_) | :close { @move_to_line_of(offset) }
   within = @within()
   depth = @open.size + @fallbacks.size
+  Lead { margin, openings, .. } = @lead()
   match take token {
     :text(text) => @add_text(:text(text, within))
     :line_break => @add_text(:line_break(@input.eat_while(margin_bytes), within))
-    :slot(slot) =>
-      @add_slot(Slot { ..slot, margin: @line.margin, within, depth }, lacks_default: true)
-    :open(slot) => @open_default(Slot { ..slot, margin: @line.margin, within, depth })
-    :variable(variable) => @add_variable(Variable { ..variable, margin: @line.margin, within })
+    :slot(slot) => @add_slot(Slot { ..slot, margin, openings, within, depth }, lacks_default: true)
+    :open(slot) => @open_default(Slot { ..slot, margin, openings, within, depth })
+    :variable(variable) => @add_variable(Variable { ..variable, margin, openings, within })
     :close => if within is none { @close_default() } else { @close_fallback() }
   }
 }
@@ -80,7 +85,24 @@ fn Parser.owner(self) -> Int? { @open.last()?.number }
 // The variable whose fallback is being read, unless a default is open inside that.
 fn Parser.within(self) -> Within {
   fallback = try @fallbacks.last()
-  if fallback.defaults_around == @open.size { fallback.variable } else { none }
+  if fallback.owner == @owner() { fallback.variable } else { none }
+}
+
+// The lead of what's being read, which is inside the innermost opening if that ends on this line.
+fn Parser.lead(self) -> Lead {
+  if @fallbacks.last() is some(fallback)
+      and fallback.owner == @owner()
+      and fallback.lead.line_start == @line.start {
+    return fallback.lead
+  }
+
+  if @open.last() is some(open) and open.lead.line_start == @line.start { return open.lead }
+  @line_lead
+}
+
+// The lead inside the opening that has just been read, which began at `start`.
+fn Parser.lead_inside(edit self, start: Size) -> Lead {
+  @snippet.margins.lead_inside(@input.text, @lead(), Opening { start, end: @input.offset() })
 }
 
 fn Parser.add_text(edit self, take piece: Piece) {
@@ -94,9 +116,10 @@ fn Parser.add_text(edit self, take piece: Piece) {
 // default or a chain of transforms.
 fn Parser.move_to_line_of(edit self, offset: Size) {
   proved require @is_right(offset) and offset <= @input.text.size
-  claim @is_right(offset) and @line.margin == margin_at(@input.text, offset)
+  claim @is_right(offset) and @line.start == line_start(@input.text, offset)
   claim identical(@input, old @input)
 
+  if offset <= @line.end { return }
   while @line.end < offset {
     invariant @is_right_but_for_line(offset) and identical(@input, old @input)
     invariant @line.is_in(@input.text) and @line.start <= offset
@@ -107,12 +130,14 @@ fn Parser.move_to_line_of(edit self, offset: Size) {
     // Editors strip the margin from an empty line, so that says nothing about the default's.
     if @line.end < offset and @line.is_empty(@input.text) { continue }
     if edit @fallbacks.last() is some(fallback) {
-      fallback.margin = fallback.margin.common_prefix(@line.margin)
+      fallback.margin = @snippet.margins.shared(fallback.margin, @line)
     }
 
     number = @owner() else continue
-    @snippet.set_margin(number, @snippet.blanks[number].margin.common_prefix(@line.margin))
+    @snippet.set_margin(number, @snippet.margins.shared(@snippet.blanks[number].margin, @line))
   }
+
+  @line_lead = @snippet.margins.lead_of(@input.text, @line)
 }
 
 // A blank's home is the slot that has its default, or else the first with the lowest rank.
@@ -123,7 +148,7 @@ fn Parser.add_slot(edit self, take slot: Slot, lacks_default: Bool) {
   claim if not lacks_default {
     @has_default(slot.number)
       and @snippet.blanks[slot.number].parent == @owner()
-      and @snippet.blanks[slot.number].margin == @line.margin
+      and @snippet.blanks[slot.number].margin == @lead().margin
   }
 
   spec before = @snippet
@@ -137,7 +162,7 @@ fn Parser.add_slot(edit self, take slot: Slot, lacks_default: Bool) {
       home: slot.offset,
       parent: @owner(),
       within: slot.within,
-      margin: @line.margin,
+      margin: slot.margin,
       has_default: not lacks_default,
     }
 
@@ -172,8 +197,10 @@ fn Parser.open_default(edit self, take slot: Slot) {
 
   number = slot.number
   if not @has_default(number) {
+    offset = slot.offset
     @add_slot(slot, lacks_default: false)
-    @open.push(OpenDefault { number, start: @input.offset() })
+    lead = @lead_inside(offset)
+    @open.push(OpenDefault { number, start: @input.offset(), lead })
   } else if @written_defaults.get(number) is some(written) and @input.eat(written) {
     // Editors' snippets often repeat a default word for word.
     @add_slot(Slot { ..slot, is_repeat: true }, lacks_default: true)
@@ -185,26 +212,34 @@ fn Parser.open_default(edit self, take slot: Slot) {
 
 fn Parser.add_variable(edit self, take variable: Variable) {
   proved require @is_right(variable.offset) and variable.offset < @input.offset()
-  proved require variable.margin == @line.margin and variable.within == @within()
-  proved require variable.margin == margin_at(@input.text, variable.offset)
+  proved require variable.margin == @lead().margin and variable.openings == @lead().openings
+  proved require variable.within == @within() and variable.fallback_margin == Margin {}
+  proved require @line.start == line_start(@input.text, variable.offset)
   claim @is_right(@input.offset()) and identical(@input, old @input)
 
   spec before = @snippet
   index = @snippet.variables.size
-  if variable.notation == :with_fallback {
-    @fallbacks.push(OpenFallback {
-      variable: index,
-      defaults_around: @open.size,
-      margin: @line.margin,
-    })
-  }
-
+  has_fallback = variable.notation == :with_fallback
   @snippet.variables.push(variable)
   @snippet.add(@owner(), :variable(index))
   prove every at: Address { identical(@snippet.slot_at(at), before.slot_at(at)) }
   prove @snippet.is_linked()
   prove @snippet.has_margins_of(@input.text)
   prove @snippet.has_variables_of(@input.text)
+  if has_fallback { @open_fallback(index) }
+}
+
+fn Parser.open_fallback(edit self, variable: Size) {
+  proved require @is_right(@input.offset()) and variable < @snippet.variables.size
+  claim @is_right(@input.offset()) and identical(@input, old @input)
+
+  Variable { offset, margin, .. } = @snippet.variables[variable]
+  @fallbacks.push(OpenFallback { variable, owner: @owner(), margin, lead: @lead() })
+
+  // A chain of transforms can take the opening on to later lines, which are the fallback's too.
+  @move_to_line_of(@input.offset())
+  lead = @lead_inside(offset)
+  @fallbacks[@fallbacks.size - 1].lead = lead
 }
 
 fn Parser.close_fallback(edit self) {
@@ -227,17 +262,14 @@ fn Parser.close_default(edit self) {
   proved require @is_right(@input.offset())
   claim @is_right(@input.offset()) and identical(@input, old @input)
 
-  OpenDefault { number, start } = @open.pop() else return @add_text(:text(`}`, none))
+  OpenDefault { number, start, .. } = @open.pop() else return @add_text(:text(`}`, none))
   @written_defaults[number] = @input.text_since(start)
 
-  // Both margins are part of that of the line where this default began, so they share the shorter.
+  // Both margins are part of that of this default's slot, so they share the shorter.
   parent = @owner() else return
   margin = @snippet.blanks[number].margin
-  spec line_margin = margin_at(@input.text, @snippet.blanks[number].home)
-  prove margin.bytes.is_prefix_of(line_margin)
-    and @snippet.margin_in(parent).is_prefix_of(line_margin)
   if margin.size < @snippet.blanks[parent].margin.size { @snippet.set_margin(parent, margin) }
-  prove @snippet.margin_in(parent).is_prefix_of(margin)
+  prove @snippet.margin_in(parent).is_prefix_of(@snippet.margin_in(number))
   prove @snippet.is_linked()
   prove @snippet.has_variables_of(@input.text)
   prove @snippet.has_margins_of(@input.text)
@@ -280,6 +312,7 @@ spec fn Parser.is_right_but_for_line(self, offset: Int) -> Bool {
 // Whether a slot is the one that has just been read.
 spec fn Parser.is_next(self, slot: Slot) -> Bool {
   slot.offset < @input.offset()
-    and slot.margin == @line.margin
-    and slot.margin == margin_at(@input.text, slot.offset)
+    and @line.start == line_start(@input.text, slot.offset)
+    and slot.margin == @lead().margin
+    and slot.openings == @lead().openings
 }

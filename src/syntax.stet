@@ -1,11 +1,12 @@
 // What a snippet is made of, once it has been read. It borrows the snippet's source.
-import ./lines { margin_at }
+import ./margins { Margin, Margins, Openings, margin_at }
 import ./transforms { Transform }
 
 pub data Snippet {
   body: List<Piece>,
   blanks: Map<Int, Blank>,
   variables: List<Variable> = [],  // In the order in which they're written.
+  margins: Margins,
 }
 
 // A line break comes with the next line's margin, which is the spaces and tabs that it begins with.
@@ -18,12 +19,12 @@ pub type Piece = text(Str, Within) | line_break(Str, Within) | slot(Slot) | vari
 pub type Within = Size?
 
 // One appearance of a blank. The offset is where its $ is in the source, and so identifies it.
-// The margin is that of the line where it's written.
 pub data Slot {
   number: Int,
   offset: Size,
   transforms: List<Transform> = [],
-  margin: Str = "",
+  margin: Margin = Margin {},
+  openings: Openings = proof_only([]),
   within: Within = none,
   depth: Size = 0,          // How many defaults and fallbacks it's written in.
   is_repeat: Bool = false,  // Whether it repeats its blank's default.
@@ -35,9 +36,10 @@ pub data Variable {
   notation: Notation,
   offset: Size,
   transforms: List<Transform> = [],
-  margin: Str = "",
+  margin: Margin = Margin {},
+  openings: Openings = proof_only([]),
   within: Within = none,
-  fallback_margin: Str = "",  // What the fallback's lines share, as for a default.
+  fallback_margin: Margin = Margin {},  // What the fallback's lines share, as for a default.
 }
 
 // As in $NAME, ${NAME} and ${NAME:fallback}.
@@ -53,13 +55,13 @@ pub fn Rank.new(transforms: [Transform], depth: Size) -> Rank {
   Rank { is_transformed: not transforms.is_empty(), depth }
 }
 
-// The margin is what the default's lines share, counting the one that it begins on. The blank's
+// The margin is what the default's lines share, counting that of the slot that has it. The blank's
 // value leaves that out, so that it has no indentation but its own, and suits a copy on any line.
 pub data Blank {
   home: Size,  // The offset of the slot that's visited, if it's in the text. The rest are copies.
   parent: Int?,  // The blank in whose default the home is written.
   within: Within,  // That of the home.
-  margin: Str,
+  margin: Margin,
   has_default: Bool,  // Even an empty one.
   default: List<Piece> = [],
 }
@@ -96,16 +98,14 @@ pub fn Snippet.add(edit self, owner: Int?, take piece: Piece) {
 
 // An owner's pieces and its margin.
 pub fn Snippet.contents_of(self, owner: Int?) -> ([Piece], Str) {
-  proved require if owner is some(number) { @blanks.has(number) }
+  proved require @holds_margins() and if owner is some(number) { @blanks.has(number) }
 
   number = owner else return (@body, "")
   blank = @blanks[number]
-  (blank.default, blank.margin)
+  (blank.default, @margins.get(blank.margin))
 }
 
-pub fn Snippet.set_margin(edit self, number: Int, margin: Str) {
-  from margin
-
+pub fn Snippet.set_margin(edit self, number: Int, margin: Margin) {
   proved require @blanks.has(number)
   claim every at: Address { identical(@slot_at(at), (old self).slot_at(at)) }
   claim every at: Address { @variable_at(at) == (old self).variable_at(at) }
@@ -122,7 +122,7 @@ pub spec fn Snippet.pieces_of(self, owner: Int?) -> [Piece] {
 pub spec fn Snippet.margin_in(self, owner: Int?) -> [u8] {
   number = owner else return []
   blank = @blanks.get(number) else return []
-  blank.margin
+  @margins.bytes_of(blank.margin)
 }
 
 // Where a piece is in a snippet.
@@ -176,16 +176,23 @@ pub spec fn Snippet.has_distinct_offsets(self) -> Bool {
   }
 }
 
-// Whether every slot has the margin of its line in the source. That begins with the margin of the
-// default that it's in, and with that of its own default.
+// Whether every blank's and variable's margins can be looked up.
+pub spec fn Snippet.holds_margins(self) -> Bool {
+  (every _, blank in @blanks { @margins.has(blank.margin) }) and every variable in @variables {
+    @margins.has(variable.margin) and @margins.has(variable.fallback_margin)
+  }
+}
+
+// Whether every slot has the margin that's written in the source. That begins with the margin of
+// the default that it's in, and with that of its own default.
 pub spec fn Snippet.has_margins_of(self, source: [u8]) -> Bool {
   every at: Address {
     if @slot_at(at) is some(slot) {
-      slot.margin == margin_at(source, slot.offset)
-        and @margin_in(at.owner).is_prefix_of(slot.margin)
-        and if @blanks.get(slot.number) is some(blank) and blank.home == slot.offset {
-          blank.margin.bytes.is_prefix_of(slot.margin)
-        }
+      margin = margin_at(source, slot.offset, slot.openings)
+      @margins.has(slot.margin)
+        and @margins.bytes_of(slot.margin) == margin
+        and @margin_in(at.owner).is_prefix_of(margin)
+        and if @is_home(slot) { @margin_in(slot.number).is_prefix_of(margin) }
     }
   }
 }
@@ -193,18 +200,19 @@ pub spec fn Snippet.has_margins_of(self, source: [u8]) -> Bool {
 // Whether every default's margin begins with that of the default around it, apart from some.
 pub spec fn Snippet.has_nested_margins(self, apart_from: [Int]) -> Bool {
   every number, blank in @blanks {
-    apart_from.has(number) or @margin_in(blank.parent).is_prefix_of(blank.margin)
+    apart_from.has(number) or @margin_in(blank.parent).is_prefix_of(@margin_in(number))
   }
 }
 
-// Whether every variable is in the list, with the margin of its line in the source. That begins
+// Whether every variable is in the list, with the margin that's written in the source. That begins
 // with the margin of the default that it's in.
 pub spec fn Snippet.has_variables_of(self, source: [u8]) -> Bool {
   every at: Address {
     if @variable_at(at) is some(index) {
       @variables.get(index) is some(variable)
-        and variable.margin == margin_at(source, variable.offset)
-        and @margin_in(at.owner).is_prefix_of(variable.margin)
+        and @margins.bytes_of(variable.margin)
+          == margin_at(source, variable.offset, variable.openings)
+        and @margin_in(at.owner).is_prefix_of(@margins.bytes_of(variable.margin))
     }
   }
 }
@@ -219,6 +227,7 @@ pub spec fn are_in_source_order(variables: [Variable]) -> Bool {
 
 pub spec fn Snippet.is_well_formed(self, source: [u8]) -> Bool {
   @is_linked()
+    and @holds_margins()
     and @has_margins_of(source)
     and @has_nested_margins([])
     and @has_variables_of(source)

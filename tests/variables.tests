@@ -222,6 +222,9 @@ test "a long margin isn't compared or copied without limit for fallbacks and var
     "{margin}$\{B:" + "\n".repeat(200_000) + "{margin}}",
     "{margin}$\{1:\n{margin}" + "$A".repeat(200_000) + `}`,
     margin + `${B:`.repeat(200_000) + "\n{margin}" + `}`.repeat(200_000),
+    margin + `${B: `.repeat(200_000) + `}`.repeat(200_000),
+    margin + `${B: $A}`.repeat(200_000),
+    `${B:` + margin + "$A".repeat(200_000) + `}`,
   )
 
   expect filled(source, [("A", "\n")]) fails TooLarge { .. }
