@@ -380,6 +380,20 @@ test "an empty line doesn't take away a default's margin" {
   expect filled("\t$\{1:a{eol}{eol}\tb}").values[1] == "a{eol}{eol}b"
 }
 
+test "nor does a line of spaces, which is empty unless it has all of that margin" {
+  stray = filled("    $\{1:a\n \n    b}\n    $1")
+  expect stray.text == "    a\n    \n    b\n    a\n    \n    b" and stray.values[1] == "a\n\nb"
+  expect spans(stray.blanks) == [(1, 4, 16)] and spans(stray.copies) == [(1, 21, 33)]
+
+  mixed = filled("  $\{1:a\r\n\t\r\n   \r\n  b}")
+  expect mixed.text == "  a\r\n  \r\n   \r\n  b" and spans(mixed.blanks) == [(1, 2, 17)]
+  expect mixed.values[1] == "a\r\n\r\n \r\nb"
+}
+
+test "a line that holds a closing brace has its say in the margin" {
+  expect filled("  $\{1:a\n }").text == "  a\n "
+}
+
 test "a line that begins with a lone CR isn't empty" {
   expect filled("\t$\{1:a\n\rb\n\tc}").text == "\ta\n\rb\n\tc"
 }
