@@ -117,6 +117,23 @@ test "a value that has only spaces, tabs and openings before it on its line stay
   expect lines[1] == lines[0].replace("x", "y")
 }
 
+test "spaces and tabs on blank lines change no other line, in a default, a fallback or a copy" (
+  picks: List<u8>,
+) {
+  var source = `  ${0:`, closing = ""
+  for index, pick in picks {
+    part = ["\n@\n  a", "\r\n@\r\n    b", "\n  \tc", "$\{{index + 1}:", `${A:`][Int(pick) % 5]
+    source.add(part)
+    if part.ends_with(":") { closing.add(`}`) }
+  }
+
+  source.add(closing + "}\n\t$0")
+  stray = expand(source.replace("@", each(" ", "\t", "  ", " \t", "   ", "     "))).text
+  clean = expand(source.replace("@", "")).text
+  expect stray.lines().map(line => if line.is_blank() { "" } else { line })
+    == clean.lines().map(line => if line.is_blank() { "" } else { line })
+}
+
 test "any text can be escaped, and then comes out unchanged" (text: Text) {
   escaped = text.replace(`\`, `\\`).replace("$", `\$`).replace(`}`, `\}`)
   expect expand(escaped).text == text

@@ -80,11 +80,11 @@ fn Sample.add_text(edit self, text: Str) -> Node {
 fn Sample.add_spaces(edit self) -> Node { @add_text(["", "", " ", "\t "][@rng.below(4)]) }
 
 // Adds what's inside the default or the fallback that begins at `start`, from its colon on.
-fn Sample.add_inside(edit self, start: Int, depth: Int, has_empty_line: Bool) -> List<Node> {
+fn Sample.add_inside(edit self, start: Int, depth: Int) -> List<Node> {
   @source.add(":")
   end = @source.size
   var nodes: List<Node> = [@add_spaces()]
-  if has_empty_line { nodes.extend(@add_empty_line()) }
+  if @rng.below(4) == 0 { nodes.extend(@add_blank_line()) }
   nodes.extend(@add_nodes(depth + 1))
   @openings.push(Opening { start, end, closed_at: @source.size })
   nodes
@@ -108,7 +108,7 @@ fn Sample.add_mark(edit self, depth: Int) -> Mark {
   @source.add("$\{{number}")
   if @rng.below(2) == 0 and not @defaulted.has(number) {
     @defaulted.add(number)
-    mark.default = @add_inside(mark.offset, depth, has_empty_line: false)
+    mark.default = @add_inside(mark.offset, depth)
   } else {
     mark.transforms = @add_chain()
   }
@@ -127,10 +127,7 @@ fn Sample.add_variable(edit self, depth: Int) -> Variable {
   } else {
     @source.add("$\{{variable.name}")
     variable.transforms = @add_chain()
-    if @rng.below(4) > 0 {
-      has_empty_line = @rng.below(4) == 0
-      variable.fallback = @add_inside(variable.offset, depth, has_empty_line)
-    }
+    if @rng.below(4) > 0 { variable.fallback = @add_inside(variable.offset, depth) }
 
     variable.closed_at = @source.size
     @source.add(`}`)
@@ -141,10 +138,11 @@ fn Sample.add_variable(edit self, depth: Int) -> Variable {
 }
 
 // The line after it has the margin of the line before it, so that there's a margin to share.
-fn Sample.add_empty_line(edit self) -> List<Node> {
+fn Sample.add_blank_line(edit self) -> List<Node> {
   start = @source.size + 1
-  @source.add("\n\n" + margin_at(@source, @source.size))
-  [:line(start), :line(start + 1)]
+  spaces = ["", "", " ", "\t"][@rng.below(4)]
+  @source.add("\n{spaces}\n" + margin_at(@source, @source.size))
+  [:line(start), :line(start + spaces.size + 1)]
 }
 
 fn Sample.add_chain(edit self) -> List<Transform> {
@@ -188,8 +186,10 @@ fn margin_at(source: Str, offset: Int) -> Text {
   line[..line.bytes.find_where(byte => byte is not ' ' | '\t') else line.size]
 }
 
-fn is_empty_line(source: Str, start: Int) -> Bool {
-  source[start..].starts_with("\n") or source[start..].starts_with("\r\n")
+// Whether the line that starts here holds nothing but spaces and tabs.
+fn is_blank_line(source: Str, start: Int) -> Bool {
+  rest = source[start + margin_at(source, start).size..]
+  rest.starts_with("\n") or rest.starts_with("\r\n")
 }
 
 // A Model writes out either the whole text, or one blank's value. A value leaves out the margin
@@ -224,12 +224,12 @@ fn Model.margin_of(self, offset: Int) -> Text {
 
 fn Model.shared_margin(self, mark: Mark) -> Text { @margin_between(mark.offset, mark.closed_at) }
 
-// The leading space that the non-empty lines of a default or a fallback share, counting the margin
-// that it begins with.
+// The leading space that the lines of a default or a fallback share, apart from blank ones. It
+// counts the margin that it begins with.
 fn Model.margin_between(self, offset: Int, closed_at: Int) -> Text {
   var margin = @margin_of(offset)
   for at in offset..closed_at {
-    if @source[at] != '\n' or is_empty_line(@source, at + 1) { continue }
+    if @source[at] != '\n' or is_blank_line(@source, at + 1) { continue }
     while not @source[at + 1..].starts_with(margin) { _ = margin.pop() }
   }
 
@@ -327,13 +327,18 @@ fn Model.indented(self, margin: Str) -> Text {
   @indentation + (margin.strip_prefix(@left_out) else panic("every line has what's left out"))
 }
 
-// An empty line gets `shared`, which is the margin of the default or fallback that the nodes are
-// in.
+// Whether a line is blank, and doesn't begin with all of a margin.
+fn Model.is_short(self, start: Int, shared: Str) -> Bool {
+  is_blank_line(@source, start) and not @source[start..].starts_with(shared)
+}
+
+// A blank line that lacks it gets `shared`, which is the margin of the default or fallback that the
+// nodes are in.
 fn Model.write(edit self, nodes: [Node], shared: Str) {
   for node in nodes {
     match node {
       :text(text) => @text.add(text)
-      :line(start) if is_empty_line(@source, start) => @text.add("\n" + @indented(shared))
+      :line(start) if @is_short(start, shared) => @text.add("\n" + @indented(shared))
       :line(start) => @text.add("\n" + @indented(margin_at(@source, start)))
       :mark(mark) => @write_mark(mark)
       :variable(variable) => @write_variable(variable)
@@ -460,6 +465,7 @@ type Feature =
   | outdented_default_kept
   | outdented_default_overwritten
   | margin_inside_opening
+  | stray_space_in_default
   | repeat_with_margin
   | lines_in_repeat
   | lines_in_chain
@@ -472,6 +478,7 @@ type Feature =
   | blank_in_used_fallback
   | blank_in_unused_fallback
   | empty_line_in_fallback
+  | stray_space_in_fallback
 
 const variable_features: List<Feature> = [
   :missing,
@@ -480,6 +487,7 @@ const variable_features: List<Feature> = [
   :blank_in_used_fallback,
   :blank_in_unused_fallback,
   :empty_line_in_fallback,
+  :stray_space_in_fallback,
 ]
 
 fn Model.features(self, count_of_blanks: Int) -> List<Feature> {
@@ -505,6 +513,16 @@ fn Model.features(self, count_of_blanks: Int) -> List<Feature> {
     if byte is not ' ' | '\t' or @text.get(at + 1) != '\n' { continue }
     if @has_empty_place_at(at + 1) { features.push(:space_kept_for_empty_place) }
     if @is_in_value(at) { features.push(:space_kept_in_value) }
+  }
+
+  for mark in @marks {
+    for node in mark.default else [] {
+      if node is :line(start)
+          and @is_short(start, @shared_margin(mark))
+          and margin_at(@source, start) != "" {
+        features.push(:stray_space_in_default)
+      }
+    }
   }
 
   for mark in @marks.filter(mark => mark.default is none) {
@@ -533,9 +551,12 @@ fn Model.features_of(self, variable: Variable) -> List<Feature> {
     features.push(if is_used { :blank_in_used_fallback } else { :blank_in_unused_fallback })
   }
 
-  has_empty_line = nodes.any(node => node is :line(start) and is_empty_line(@source, start))
-  if is_used and has_empty_line and @margin_between(variable.offset, variable.closed_at) != "" {
-    features.push(:empty_line_in_fallback)
+  shared = @margin_between(variable.offset, variable.closed_at)
+  for node in nodes {
+    if is_used and node is :line(start) and @is_short(start, shared) {
+      is_empty = margin_at(@source, start) == ""
+      features.push(if is_empty { :empty_line_in_fallback } else { :stray_space_in_fallback })
+    }
   }
 
   features
