@@ -9,7 +9,7 @@
 3. The text at a reported position is that blank or copy, and nothing else.
 4. I'm never sent into a default that I overwrote, or a fallback that isn't showing. I'm sent once to every blank that still shows an appearance that can be visited, and each place is reported just once.
 5. A snippet whose defaults depend on each other in a circle is refused, whatever has been entered or supplied. A default depends on every blank in its fallbacks, used or not.
-6. Every line of a multi-line value gets the indentation at the insertion point, and that of the snippet's line where its blank, copy or variable is written, which goes on through the openings of the defaults and fallbacks that it's inside. The one exception is a default or a fallback that has a line less indented than its first, which comes out as written.
+6. Every line of a multi-line value gets the indentation at the insertion point, and that of the snippet's line where its blank, copy or variable is written, which goes on through the openings of the defaults and fallbacks that it's inside. The one exception is a default or a fallback that has a line less indented than its first, which comes out as written. A line of just spaces and tabs doesn't count as one.
 7. Replacing a line break never leaves its CR behind, and `max_size` pays for all that a replacement makes.
 8. A variable shows exactly what was supplied, transformed and indented, or else its fallback. If one that's needed is missing, I get no text at all, and typing never changes that.
 9. A snippet whose only variables are bare ones that weren't supplied expands as if they were plain text, with the same `max_size`.
@@ -32,7 +32,7 @@
 - A line break inside a repeated default or a chain of transformations begins a line of the snippet, like any other. If that's in a fallback's opening, the line's indentation goes on through the rest of the opening.
 - Only LF ends a line, so CR LF works and a lone CR doesn't. Line endings are never converted, except in a replacement. Empty lines are indented too, before any trimming.
 - A text to find that has a line break never matches half of a CR LF, even if it ends with a lone CR. One with no line break is found byte for byte, so it can match that CR.
-- A multi-line default comes out as written. The leading space that all its non-empty lines share, counting its blank's own indentation for the first, isn't part of its value, and is the blank's indentation until the default is overwritten. On its later lines, that space stops at any opening. Its empty lines get that indentation too.
+- A multi-line default comes out as written, apart from its blank lines. The leading space that all its other lines share, counting its blank's own indentation for the first, isn't part of its value, and is the blank's indentation until the default is overwritten. On its later lines, that space stops at any opening.
 - A fallback that isn't used has gone just as an overwritten default has. Used or not, it's one level of nesting, and its lines are among those of the default around it.
 - A fallback is indented like a default. Its lines are counted from the one that has its variable's `$`.
 - A space can come before a fallback's colon only at the end of a chain of transformations. `${A :x}` is refused, as `${1 :x}` is.

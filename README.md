@@ -59,6 +59,8 @@ A line break in the text to find, written as `\n` or as itself, matches one whol
 
 After each line break in a value comes the indentation that you passed, and then the spaces and tabs that begin the snippet's line where the blank or copy is written. Those go on through the opening, such as `${1:` or `${NAME:`, of each default or fallback that it's inside, and stop at anything else. So on the line `${1:    ${2:pass}}`, blank 2 gets four spaces and blank 1 gets none. A default that's still showing comes out as it was written, even if some of its lines are less indented than its first.
 
+The leading space that a default's lines share isn't part of its value, so each copy fits its own line. A line of just spaces and tabs has no say in that space. If it doesn't begin with all of it, it's taken as an empty line, and is indented like the others. A line with a closing brace on it isn't blank.
+
 ## Variables
 
 Pass what you already know as `variables`, by name. The package supplies none itself. A value is never read as a snippet, so it can hold `$` and `}`. A variable is never visited and has no place.

@@ -398,7 +398,7 @@ test "a line that begins with a lone CR isn't empty" {
   expect filled("\t$\{1:a\n\rb\n\tc}").text == "\ta\n\rb\n\tc"
 }
 
-expect filled("\t\t$\{1:a\n\t\n\t\tb}").text == "\t\ta\n\t\n\t\tb"
+expect filled("\t\t$\{1:a\n\t\n\t\tb}").text == "\t\ta\n\t\t\n\t\tb"
 
 expect filled("\t$\{1:a \\\n\tb}").values[1] == "a \\\nb"
 

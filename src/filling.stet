@@ -100,15 +100,18 @@ fn fill_piece(
     :line_break(margin, within) => {
       if not choices.is_in_use(within) { return "" }
 
-      // Only an empty line can have less than its fallback's margin, and then it's given that.
-      if within is some(index)
-          and margin.size < form.snippet.variables[index].fallback_margin.size {
+      // Only a blank line can lack its fallback's or its default's margin. It's then taken as
+      // empty, and is given a fallback's here, and a default's when the value is indented.
+      var whole = margin
+      if within is some(index) {
         shared = form.snippet.margins.get(form.snippet.variables[index].fallback_margin)
-        budget.spend(shared.size)
-        return "\n{shared.trim_prefix(outer)}"
+        if not margin.starts_with(shared) {
+          budget.spend(shared.size)
+          whole = shared
+        }
       }
 
-      "\n{margin.trim_prefix(outer)}"
+      if whole.strip_prefix(outer) is some(rest) { "\n{rest}" } else { "\n" }
     }
     :slot(slot) => {
       if not choices.is_in_use(slot.within) { return "" }

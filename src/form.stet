@@ -115,12 +115,12 @@ pub spec fn Form.lacks_any(self) -> Bool {
   any variable in @snippet.variables { @lacks(variable) }
 }
 
-// A fallback's empty lines get the margin that its other lines share.
+// A fallback's blank lines get the margin that its other lines share, unless they begin with it.
 spec fn Form.line_margin(self, written: [u8], within: Within) -> [u8] {
   index = within else return written
   variable = @snippet.variables.get(index) else return written
   shared = @snippet.margins.bytes_of(variable.fallback_margin)
-  if written.size < shared.size { shared } else { written }
+  if shared.is_prefix_of(written) { written } else { shared }
 }
 
 // What a variable's own piece shows. A fallback that's used is shown by the pieces that follow.

@@ -21,10 +21,11 @@ pub fn leading_spaces(source: Str, start: Size) -> Str {
   rest[..rest.bytes.skip(0, margin_bytes)]
 }
 
-pub fn Line.is_empty(self, source: Str) -> Bool {
+// Whether it holds nothing but spaces and tabs.
+pub fn Line.is_blank(self, source: Str) -> Bool {
   proved require @is_in(source)
 
-  source.bytes[@start..@end] is [] | ['\r']
+  source.bytes[@start + @margin.size..@end] is [] | ['\r']
 }
 
 // The spaces and tabs that come next at an offset.

@@ -127,8 +127,8 @@ fn Parser.move_to_line_of(edit self, offset: Size) {
 
     @line = line_from(@input.text, @line.end + 1)
 
-    // Editors strip the margin from an empty line, so that says nothing about the default's.
-    if @line.end < offset and @line.is_empty(@input.text) { continue }
+    // Nobody sees the spaces on a blank line, so they say nothing about the default's margin.
+    if @line.end < offset and @line.is_blank(@input.text) { continue }
     if edit @fallbacks.last() is some(fallback) {
       fallback.margin = @snippet.margins.shared(fallback.margin, @line)
     }

@@ -69,34 +69,40 @@ test "the same holds with variables, and asking for their names refuses the same
 
 type Step = open | open_fallback | close | word | line | tab_line | spaced_line
 
-test "untouched defaults and used fallbacks come out as they were written, whatever their margins" (
+test "untouched defaults and used fallbacks come out as they were written, but for blank lines" (
   steps: List<Step>,
 ) {
-  var source = "", written = "", depth = 0
-  for number, step in steps {
-    text = match step {
-      :open | :open_fallback | :close => ""
-      :word => "a"
-      :line => "\nb"
-      :tab_line => "\n\t"
-      :spaced_line => "\n\t  "
-    }
+  var source = "", written: List<Text> = [""], opened_on = List<Size>()
+  for number, step in steps + List.filled(steps.size, Step.close) {
+    match step {
+      :open | :open_fallback => {
+        source.add(if step == :open { "$\{{number}:" } else { `${A:` })
+        opened_on.push(written.size - 1)
+      }
+      :close => if opened_on.pop() is some(first) {
+        source.add(`}`)
 
-    source.add(text)
-    written.add(text.replace("\n", "\n>"))
-    if step == :open {
-      source.add("$\{{number}:")
-      depth += 1
-    } else if step == :open_fallback {
-      source.add(`${A:`)
-      depth += 1
-    } else if step == :close and depth > 0 {
-      source.add(`}`)
-      depth -= 1
+        // A line of just a tab gets the longer margin if all the others have that.
+        lines = source.lines()
+        if lines[first..].all(line => line == "\t" or line.starts_with("\t  ")) {
+          for at in first..lines.size {
+            if lines[at] == "\t" { written[at] = "\t  " }
+          }
+        }
+      }
+      :word => {
+        source.add("a")
+        written[written.size - 1].add("a")
+      }
+      :line | :tab_line | :spaced_line => {
+        line = if step == :line { "b" } else if step == :tab_line { "\t" } else { "\t  " }
+        source.add("\n{line}")
+        written.push(line)
+      }
     }
   }
 
-  expect expand(source + `}`.repeat(depth), ">").text == written
+  expect expand(source, ">").text == written.join("\n>")
 }
 
 test "a value that has only spaces, tabs and openings before it on its line stays lined up" (
