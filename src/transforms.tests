@@ -16,6 +16,22 @@ test "a letter with no capital of its own is spelled out" {
   expect styled("new \u{fb01}le", :camel) == "newFile"
 }
 
+test "a numeral that's a letter number counts as a letter, and other signs don't" {
+  expect styled("二〇二四年", :pascal) == "二〇二四年"
+  expect styled("Henry Ⅷ x²", :snake) == "henry_ⅷ_x"
+  expect styled("ⅷ henry", :capitalize) == "Ⅷ henry"
+  expect styled("〇a ½a", :title) == "〇a ½A"
+  expect styled("Ⅷ's IDs〇", :kebab) == "ⅷs-i-ds〇"
+}
+
+test "an iota subscript stays one under a word's first capital" {
+  style: Style = each(:capitalize, :title, :pascal)
+  expect styled("\u{1ff4}", style) == "\u{38f}\u{345}"
+  expect styled("\u{1fb7}", style) == "\u{391}\u{342}\u{345}"
+  expect styled("a \u{1ff4}", :camel) == "a\u{38f}\u{345}"
+  expect styled("\u{1ff4}", :upper) == "\u{38f}\u{399}"
+}
+
 test "a title has a capital after each space and hyphen" {
   expect styled("jean-luc's  (3rd) mcDonald\n\"élan\"", :title)
     == "Jean-Luc's  (3rd) McDonald\n\"Élan\""
