@@ -254,7 +254,9 @@ spec fn run_together(words: [Text], capitals_from: Int) -> [u8] {
   }
 }
 
-spec fn is_alphanumeric(c: Char) -> Bool { unicode.is_letter(c) or unicode.is_digit(c) }
+spec fn is_alphanumeric(c: Char) -> Bool {
+  unicode.is_letter(c) or unicode.is_digit(c) or unicode.category(c) == :letter_number
+}
 
 spec fn encoded(chars: [Char]) -> [u8] {
   first = chars.first() else return []

@@ -90,7 +90,7 @@ fn without_leading_space(chars: [Char]) -> List<Char> {
 fn with_capitals(chars: [Char], ends_word: fn(Char) -> Bool) -> Text {
   List
     .filled_by(chars.size, at => {
-      if not unicode.is_letter(chars[at]) { return "{chars[at]}" }
+      if not is_letter(chars[at]) { return "{chars[at]}" }
       before = chars[..at].last_where(c => is_alphanumeric(c) or ends_word(c)) else ' '
       if is_alphanumeric(before) { "{chars[at]}" } else { capital(chars[at]) }
     })
@@ -134,12 +134,14 @@ fn is_inner_apostrophe(chars: [Char], at: Int) -> Bool {
 fn is_last_letter(chars: [Char]) -> Bool {
   at = chars.find_where(c => not is_accent(c)) else return false
   next = chars.get(at + 1) else return true
-  not unicode.is_letter(next) and not is_accent(next)
+  not is_letter(next) and not is_accent(next)
 }
 
-fn is_alphanumeric(c: Char) -> Bool { unicode.is_letter(c) or unicode.is_digit(c) }
+fn is_letter(c: Char) -> Bool { unicode.is_letter(c) or unicode.category(c).label == "Nl" }
 
-fn is_capital(c: Char) -> Bool { unicode.category(c).label is "Lu" | "Lt" }
+fn is_alphanumeric(c: Char) -> Bool { is_letter(c) or unicode.is_digit(c) }
+
+fn is_capital(c: Char) -> Bool { c is 'Ⅰ'..='Ⅿ' or unicode.category(c).label is "Lu" | "Lt" }
 
 fn is_accent(c: Char) -> Bool { unicode.category(c).label.starts_with("M") }
 
@@ -151,7 +153,7 @@ fn shown(value: Str, transforms: [Transform]) -> Text {
 }
 
 // One or two of each kind of character that some transformation treats in its own way.
-const alphabet = "asBÉßǆǅΣ中3٣ \n\u{a0}-_'’\u{301}\u{93e}\u{20e3}"
+const alphabet = "asBÉßǆǅΣ中3٣〇Ⅷⅷ² \n\u{a0}-_'’\u{301}\u{93e}\u{20e3}"
 
 fn spelled(picks: [u8]) -> Text {
   chars = alphabet.char_list()
@@ -193,11 +195,22 @@ test "every style agrees with the model on longer values" (picks: List<u8>) {
   }
 }
 
+fn all_chars() -> List<Char> {
+  List.filled_by(0x110000, code => u32(code)).filter_map(code => Char.of(code))
+}
+
+test "a name keeps every letter, digit and letter number in Unicode, and no other sign" {
+  set_time_limit(120s)
+  chars = all_chars().filter(c => not is_accent(c) and unicode.category(c).label is not "Cn" | "Co")
+  for some_chars in chars.chunks(500) {
+    name = shown(some_chars.map(c => "{c} ").join(""), [:style(:snake)])
+    expect name == some_chars.filter(is_alphanumeric).map(c => unicode.lower("{c}")).join("_")
+  }
+}
+
 // Every lowercase letter that `upper` changes. Georgian never begins a word with a capital.
 fn letters_with_capitals() -> List<Char> {
-  List
-    .filled_by(0x20000, code => u32(code))
-    .filter_map(code => Char.of(code))
+  all_chars()
     .filter(c => unicode.category(c) == :lowercase_letter and unicode.script(c) != :georgian)
     .filter(c => unicode.upper("{c}") != "{c}")
 }
@@ -211,6 +224,17 @@ test "whatever its first letter, a capitalized word begins with its only capital
       cased = word.char_list().filter(part => unicode.category(part).label is "Lu" | "Lt" | "Ll")
       expect (word, cased.find_last_where(part => not unicode.is_lower(part))) == (word, some(0))
       expect unicode.upper(word) == unicode.upper("{c}x")
+    }
+  }
+}
+
+fn accents(text: Str) -> List<Char> { unicode.nfd(text).char_list().filter(is_accent) }
+
+test "whatever its first letter, a capitalized word has the accents and subscripts that it had" {
+  for c in letters_with_capitals() {
+    for style in [Style.capitalize, Style.title, Style.camel, Style.pascal] {
+      word = shown("{if style == :camel { "a " } else { "" }}{c}x", [:style(style)])
+      expect (word, accents(word)) == (word, accents("{c}"))
     }
   }
 }
