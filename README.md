@@ -53,6 +53,8 @@ Overwriting a default takes away the blanks in it, unless they still show elsewh
 
 `snake`, `kebab`, `camel` and `pascal` drop an apostrophe (`'` or `’`) that has a letter or digit on each side, and keep the word whole, so `user's name` becomes `users_name`. Two or more capitals keep an `s` that follows them, so `userIDs` becomes `user_ids`, but only if no letter comes right after the `s`. Nothing can tell `URLsFor` from `URLIsValid`, so `getIDsByName` becomes `get_i_ds_by_name`.
 
+Numerals that Unicode classes as letter numbers, such as `〇` and `Ⅷ`, count as letters in every transformation. Other signs, such as `²` and `½`, don't. When a word's first letter is made a capital, its iota subscript stays a subscript, though `upper` spells it out.
+
 `replace` changes every occurrence of its literal text, even inside a word. Its texts go in either kind of quotes, and can hold `\n`, `\t`, `\'` and `\"`, as well as the three escapes above. `\r` is no escape.
 
 A line break in the text to find, written as `\n` or as itself, matches one whole line break in the value, whether LF or CR LF. The replacement's line breaks are then written like the first one in that match. If the text to find has no line break, the replacement goes in as it's written.
@@ -167,10 +169,10 @@ Of refusals, with or without trimming:
 
 `variable_names` returns each name that was read once, in the order first written, and refuses just the snippets that `expand` calls invalid.
 
-Of transformations, with Stet's `unicode` package saying what a letter, a space and a capital are:
+Of transformations, with Stet's `unicode` package saying what a letter, a letter number, a space and a capital are:
 - `upper`, `lower`, `trim` and `first_word` give just what the library's function for that job gives, and so does `replace` if the text to find has no line break.
 - If it has one, `replace` finds every match from left to right, with each line break matching a whole LF or CR LF, and writes the replacement's like the first in the match. Joining lines with `replace('\n', ', ')` leaves nothing of their line breaks.
-- `capitalize` and `title` change the first letter or digit, of the value or of each word, to its capital, and nothing else. For `title`, words are separated by whitespace or `-`, so `ann/bob` is one. The capital of a letter that has to be spelled out, such as `ß` or the ligature `ﬁ`, is only tested.
+- `capitalize` and `title` change the first letter, letter number or digit, of the value or of each word, to its capital, and nothing else. For `title`, words are separated by whitespace or `-`, so `ann/bob` is one. The capital of a letter that has to be spelled out, such as `ß`, `ῴ` or the ligature `ﬁ`, is only tested.
 - `snake`, `kebab`, `camel` and `pascal` join a name's words in their own ways. Splitting it into lowercase words is only tested.
 
 No rule is left to a check at run time.
@@ -186,6 +188,6 @@ No rule is left to a check at run time.
 - Splitting a name into words, and the capitals that are spelled out.
 - That `max_size` also limits the copies made on the way to the text, and that a snippet which fits isn't refused.
 
-Besides examples, the tests compare 5,000 random snippets with a separate model, and try damaged ones. The random ones have repeated defaults, lines that are less indented than their default's first, and all eleven transformations, which have a model of their own. Another 40,000 have variables and fallbacks too. Each that expands is also tried with trimming. 400 more, crowded with copies and half of them with fallbacks, are tried with every choice of defaults overwritten. Capitalizing and splitting are also tried with every letter that has a capital.
+Besides examples, the tests compare 5,000 random snippets with a separate model, and try damaged ones. The random ones have repeated defaults, lines that are less indented than their default's first, and all eleven transformations, which have a model of their own. Another 40,000 have variables and fallbacks too. Each that expands is also tried with trimming. 400 more, crowded with copies and half of them with fallbacks, are tried with every choice of defaults overwritten. Capitalizing and splitting are also tried with every letter that has a capital, and `snake` with every letter, numeral and sign.
 
 That a program which imports the package can be released is tested by slow/release_callers.sh, on each example above. A program's first release takes about a minute, since it proves the package's claims again.

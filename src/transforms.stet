@@ -140,10 +140,15 @@ fn capital(c: Char) -> Text {
 
   var spelled = ""
   for part in upper.chars {
-    spelled.push_char(if is_capital(spelled) { unicode.lower_char(part) } else { part })
+    spelled.push_char(if is_capital(spelled) { after_capital(part) } else { part })
   }
 
   spelled
+}
+
+// A capital iota there is how `upper` spells a subscript, which title case keeps as it was.
+fn after_capital(part: Char) -> Char {
+  if part == '\u{399}' { '\u{345}' } else { unicode.lower_char(part) }
 }
 
 fn joined(words: [Text], capitals_from: Size) -> Text {
@@ -195,7 +200,7 @@ fn starts_word(letters: [Str], index: Size) -> Bool {
   if not is_capital(letters[index - 1]) { return true }
   next = letters.get(index + 1) else return false
   if next != "s" { return is_small(next) }
-  letters.get(index + 2) is some(after) and after.chars.first() is some(c) and unicode.is_letter(c)
+  letters.get(index + 2) is some(after) and after.chars.first() is some(c) and is_letter(c)
 }
 
 fn is_capital(letter: Str) -> Bool {
@@ -207,7 +212,12 @@ fn is_small(letter: Str) -> Bool {
   letter.chars.any(c => unicode.is_lower(c) and not is_mark(c))
 }
 
-fn is_letter_or_digit(c: Char) -> Bool { unicode.is_letter(c) or unicode.is_digit(c) }
+// Numerals such as 〇 and Ⅷ count as letters.
+fn is_letter(c: Char) -> Bool {
+  unicode.is_letter(c) or unicode.category(c) == :letter_number
+}
+
+fn is_letter_or_digit(c: Char) -> Bool { is_letter(c) or unicode.is_digit(c) }
 
 fn is_in_name(c: Char) -> Bool { is_letter_or_digit(c) or is_mark(c) or is_apostrophe(c) }
 
