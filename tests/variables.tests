@@ -103,6 +103,14 @@ test "a malformed variable is refused" {
   expect filled(`${1|upper:x}`, a) fails InvalidSnippet { problem: :unexpected(':'), .. }
 }
 
+test "a mistyped blank or variable is refused as either" {
+  unclosed = filled(each(`${A`, `${1:x`)).text catch e { "{e}" }
+  expect unclosed == "line 1, column 1: this blank or variable is never closed"
+
+  unexpected = filled(each(`${A x}`, `${1 x}`)).text catch e { "{e}" }
+  expect unexpected == "line 1, column 5: didn't expect 'x' in a blank or variable"
+}
+
 test "max_size counts a supplied value as it does an entered one" {
   value = "x".repeat(600)
   expect filled(`${A}${A}`, [("A", value)], max_size: 1000) fails TooLarge { max_size: 1000 }
