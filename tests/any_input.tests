@@ -67,6 +67,15 @@ test "the same holds with variables, and asking for their names refuses the same
   }
 }
 
+test "a source that has no blank is never refused as if it had one" (picks: List<u8>) {
+  choices = (fragments + "~" + variable_fragments).split('~')
+    .filter(fragment => not fragment.bytes.any(byte => byte.is_digit()))
+  source = each("", `${A`, `${A:`, `${A|replace(`)
+    + picks.map(pick => choices[Int(pick) % choices.size]).join("")
+  message = "{refusal_of_names(source) else return}"
+  expect not message.contains("blank") or message.contains("variable")
+}
+
 type Step = open | open_fallback | close | word | line | tab_line | spaced_line
 
 test "untouched defaults and used fallbacks come out as they were written, but for blank lines" (
