@@ -63,7 +63,7 @@ test "a malformed blank is refused, with its position" {
 
 test "a refusal gives the line and column" {
   message = filled("a\né $\{1").text catch e { "{e}" }
-  expect message == "line 2, column 3: this blank is never closed"
+  expect message == "line 2, column 3: this blank or variable is never closed"
 }
 
 test "each refusal says what's wrong" {
@@ -75,7 +75,7 @@ test "each refusal says what's wrong" {
     ),
     (`${x}`, "line 1, column 1: the variable x wasn't supplied"),
     ("$99999999999999999999", "line 1, column 2: this blank's number is too large"),
-    (`${1/}`, "line 1, column 4: didn't expect '/' in a blank"),
+    (`${1/}`, "line 1, column 4: didn't expect '/' in a blank or variable"),
     (`${1|uper}`, "line 1, column 5: no transformation is called 'uper'"),
     (`${1|replace('', '')}`, "line 1, column 5: the text to replace is empty"),
     (`${1:a}${1:b}`, "line 1, column 7: blank 1 already has a different default"),

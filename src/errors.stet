@@ -38,8 +38,8 @@ Problem is Shown {
       :expected_number =>
         `expected a blank's number or a variable's name (write \$ for a plain dollar sign)`
       :number_too_large => "this blank's number is too large"
-      :unclosed => "this blank is never closed"
-      :unexpected(found) => "didn't expect '{found}' in a blank"
+      :unclosed => "this blank or variable is never closed"
+      :unexpected(found) => "didn't expect '{found}' in a blank or variable"
       :unknown_transform(name) => "no transformation is called '{name}'"
       :nothing_to_replace => "the text to replace is empty"
       :two_defaults(number) => "blank {number} already has a different default"

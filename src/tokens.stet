@@ -143,7 +143,7 @@ fn expect_mark(edit input: Scanner, mark: Str, opened_at: Size) {
   if not input.eat_token(mark) { fail stuck(input, opened_at) }
 }
 
-// Says why a blank can't go on with what comes next.
+// Says why a blank or a variable can't go on with what comes next.
 fn stuck(input: Scanner, opened_at: Size) -> InvalidSnippet {
   found = input.peek() else return invalid(input.text, opened_at, :unclosed)
   invalid(input.text, input.offset(), :unexpected(found))
