@@ -1,8 +1,5 @@
 # Notes
 
-## Open question
-- Should `trim_line_ends` also trim inside a value? It was asked to trim every line, but rules 1, 3, 6 and 8 say that a blank, a copy or a variable shows exactly its value, with every line indented. The rules win, so a linter can still complain of a space that ends a value's line, or of the indentation on a value's empty line. Trimming just that indentation would take an exception to rules 6 and 8, and a place's `indentation` would no longer follow each of its line breaks.
-
 ## Rules that must always hold
 1. Every copy shows its blank's current value, under that copy's transformations.
 2. A blank's value is what I entered, even if that's empty, and otherwise its default with the blanks and variables in it filled in.
@@ -13,7 +10,7 @@
 7. Replacing a line break never leaves its CR behind, and `max_size` pays for all that a replacement makes.
 8. A variable shows exactly what was supplied, transformed and indented, or else its fallback. If one that's needed is missing, I get no text at all, and typing never changes that.
 9. A snippet whose only variables are bare ones that weren't supplied expands as if they were plain text, with the same `max_size`.
-10. Unless I ask for `trim_line_ends`, nothing is trimmed. If I do, the text loses nothing but spaces and tabs at the ends of lines, I visit the same blanks in the same order, and the same snippets are refused.
+10. Unless I ask for `trim_line_ends`, nothing is trimmed. If I do, the text loses nothing but spaces and tabs at the ends of lines, nothing inside a value is trimmed, I visit the same blanks in the same order, and the same snippets are refused.
 11. A program that uses the package as README.md says can be released.
 
 ## Other rules

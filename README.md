@@ -63,6 +63,13 @@ After each line break in a value comes the indentation that you passed, and then
 
 The leading space that a default's lines share isn't part of its value, so each copy fits its own line. A line of just spaces and tabs has no say in that space. If it doesn't begin with all of it, it's taken as an empty line, and is indented like the others. A line with a closing brace on it isn't blank.
 
+### Limits
+
+- A `}` in a default has to be escaped even after a `{`, so write `${1:{\}}` for a default of `{}`.
+- A backslash just before a blank has to be doubled, so write `C:\Users\\${1:name}`.
+- A value's line endings aren't matched to the snippet's, so an LF stays an LF among CR LFs.
+- `2FA` splits as `2_fa`, since a capital after a digit begins a word.
+
 ## Variables
 
 Pass what you already know as `variables`, by name. The package supplies none itself. A value is never read as a snippet, so it can hold `$` and `}`. A variable is never visited and has no place.

@@ -402,6 +402,15 @@ expect filled("\t\t$\{1:a\n\t\n\t\tb}").text == "\t\ta\n\t\t\n\t\tb"
 
 expect filled("\t$\{1:a \\\n\tb}").values[1] == "a \\\nb"
 
+test "the limits that README.md gives" {
+  expect filled(`${1:{}} end`, [(1, "Q")]).text == `Q} end`
+  expect filled(`${1:{\}} end`, [(1, "Q")]).text == "Q end"
+  expect filled(`C:\Users\${1:name}`).text == `C:\Users${1:name}`
+  expect filled(`C:\Users\\${1:name}`).text == `C:\Users\name`
+  expect filled("a\r\n$1\r\n", [(1, "x\ny")]).text == "a\r\nx\ny\r\n"
+  expect filled(`${1|snake}`, [(1, "2FA")]).text == "2_fa"
+}
+
 test "max_size stops each way in which a short snippet can become huge" {
   doubling = List.filled_by(80, n => "$\{{n + 1}:${n}${n}}").join("")
   source = each(
