@@ -147,7 +147,7 @@ A `Place` has the blank's `number`, its `start` and `end` in bytes, its `transfo
 
 ## What's proved
 
-`expand` first reads the snippet's notation, and then fills it in. **The reading is only tested,** and every rule below takes it on trust. It decides what's text, a blank, a variable or a transformation, what's nested in what, and which copies repeat a default. It also decides how much leading space the lines of a default or a fallback share, and which appearance is a blank's own: the one with the default, if there is one.
+`expand` first reads the snippet's notation, and then fills it in. **The reading is only tested,** and every rule below takes it on trust. It decides what's text, a blank, a variable or a transformation, what's nested in what, which openings on its line something is inside, and which copies repeat a default. It also decides how much leading space the lines of a default or a fallback share, and which appearance is a blank's own: the one with the default, if there is one.
 
 Whenever `expand` returns an expansion, before any trimming:
 - `text` is the whole snippet, filled in and indented, and is no larger than `max_size`.
@@ -155,7 +155,7 @@ Whenever `expand` returns an expansion, before any trimming:
 - A variable shows exactly what was supplied, transformed and indented for its line. It shows its fallback instead exactly when it has one and wasn't supplied or is empty once it's transformed. A bare name that wasn't supplied stays as it was written. No variable that's needed is missing.
 - Every reported position is inside the text. What's there is exactly that blank's current value, under that place's transformations and with that place's indentation.
 - Every place is for a blank or a copy that the snippet has there. It begins right after what's written before it, and has the transformations that are written on it.
-- A place's indentation is the one that you passed, and then the spaces and tabs that begin its line in the source. Until a value is entered, a blank's own appearance may get only the first part of those, since its default's lines can share less.
+- A place's indentation is the one that you passed, and then the spaces and tabs that begin its line in the source, going on through the openings that it's inside and stopping at anything else. Until a value is entered, a blank's own appearance may get only the first part of those, since its default's lines can share less.
 - Every blank and copy in the text is reported once, and the copies in the order in which they're written. What's inside a copy, a repeat, an overwritten default or an unused fallback isn't reported, and so is never visited.
 - A blank is visited at its own appearance if that's in the text. If that has gone, a blank with no default is visited at one of its reported copies, and one with a default only at a repeat of it. If there's no such copy, the blank isn't visited.
 - Of several such copies, an untransformed one is preferred, then the least deeply nested, then the first.
@@ -188,13 +188,13 @@ No rule is left to a check at run time.
 
 - Reading the notation: that a well-written snippet is accepted and a malformed one isn't, escapes, repeated defaults, and the wording, lines and columns of refusals.
 - Which of a blank's appearances is its own, the one that's visited unless it has gone.
-- How much leading space the lines of a default or a fallback share, and that it comes out as it was written.
+- How much leading space the lines of a default or a fallback share, that blank lines have no say in it, and that the other lines come out as they were written.
 - That a snippet with no variables supplied expands as it did before there were any, and that `variable_names` words a refusal as `expand` does.
 - That trimming never changes whether a snippet is refused with `TooLarge` or `UnknownBlank`, or which of several refusals is given.
 - That the order in which copies are written is also their order in the text.
 - Splitting a name into words, and the capitals that are spelled out.
 - That `max_size` also limits the copies made on the way to the text, and that a snippet which fits isn't refused.
 
-Besides examples, the tests compare 5,000 random snippets with a separate model, and try damaged ones. The random ones have repeated defaults, lines that are less indented than their default's first, and all eleven transformations, which have a model of their own. Another 40,000 have variables and fallbacks too. Each that expands is also tried with trimming. 400 more, crowded with copies and half of them with fallbacks, are tried with every choice of defaults overwritten. Capitalizing and splitting are also tried with every letter that has a capital, and `snake` with every letter, numeral and sign.
+Besides examples, the tests compare 5,000 random snippets with a separate model, and try damaged ones. The random ones have repeated defaults, spaces just inside defaults and on blank lines, lines that are less indented than their default's first, and all eleven transformations, which have a model of their own. Another 40,000 have variables and fallbacks too. Each that expands is also tried with trimming. 400 more, crowded with copies and half of them with fallbacks, are tried with every choice of defaults overwritten. Capitalizing and splitting are also tried with every letter that has a capital, and `snake` with every letter, numeral and sign.
 
 That a program which imports the package can be released is tested by slow/release_callers.sh, on each example above. A program's first release takes about a minute, since it proves the package's claims again.

@@ -111,7 +111,7 @@ fn fill_piece(
         }
       }
 
-      if whole.strip_prefix(outer) is some(rest) { "\n{rest}" } else { "\n" }
+      if whole.starts_with(outer) { "\n{whole.trim_prefix(outer)}" } else { "\n" }
     }
     :slot(slot) => {
       if not choices.is_in_use(slot.within) { return "" }

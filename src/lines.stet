@@ -14,11 +14,11 @@ pub fn line_from(source: Str, start: Size) -> Line {
 }
 
 pub fn leading_spaces(source: Str, start: Size) -> Str {
-  proved require source.is_boundary(start)
+  proved require start <= source.size
   claim result == spaces_at(source, start)
 
-  rest = source[start..]
-  rest[..rest.bytes.skip(0, margin_bytes)]
+  end = source.bytes.skip(start, margin_bytes)
+  if end == start { "" } else { source[start..end] }
 }
 
 // Whether it holds nothing but spaces and tabs.

@@ -49,7 +49,7 @@ pub fn Margins.lead_of(edit self, source: Str, line: Line) -> Lead {
 
 // The lead inside an opening, given the one outside it on the line where it ends.
 pub fn Margins.lead_inside(edit self, source: Str, outside: Lead, opening: Opening) -> Lead {
-  proved require outside.is_in(source, self) and source.is_boundary(opening.end)
+  proved require outside.is_in(source, self) and opening.end <= source.size
   claim @keeps(old self) and result.is_in(source, self)
   claim result.line_start == outside.line_start
   claim @bytes_of(outside.margin).is_prefix_of(@bytes_of(result.margin))
@@ -102,6 +102,8 @@ pub spec fn margin_at(source: [u8], offset: Int, openings: [Opening]) -> [u8] {
 }
 
 pub spec fn margin_from(source: [u8], start: Int, openings: [Opening]) -> [u8] {
+  opaque
+
   claim are_spaces(result)
 
   // Being inside a default never takes away any of the line's own indentation.
@@ -115,6 +117,8 @@ pub spec fn margin_from(source: [u8], start: Int, openings: [Opening]) -> [u8] {
 }
 
 pub spec fn margin_end(source: [u8], start: Int, openings: [Opening]) -> Int {
+  opaque
+
   innermost = openings.last() else return start + spaces_at(source, start).size
   end = margin_end(source, start, openings[..openings.size - 1])
   if end >= innermost.start { innermost.end + spaces_at(source, innermost.end).size } else { end }

@@ -8,6 +8,7 @@ import ./lines { Line, line_from, line_start, margin_bytes }
 import ./margins { Lead, Margin, Margins, Opening }
 import ./syntax {
   Address, Blank, Piece, Rank, Slot, Snippet, Variable, Within, are_in_source_order,
+  added_slot_has_margins, added_slot_is_linked, margins_are_comparable, margins_are_kept,
 }
 import ./tokens { read_token }
 
@@ -90,6 +91,12 @@ fn Parser.within(self) -> Within {
 
 // The lead of what's being read, which is inside the innermost opening if that ends on this line.
 fn Parser.lead(self) -> Lead {
+  claim if @is_right(@input.offset()) {
+    @can_use(result, @owner())
+      and result.line_start == @line.start
+      and if @owner() is none and @within() is none { result.openings.is_empty() }
+  }
+
   if @fallbacks.last() is some(fallback)
       and fallback.owner == @owner()
       and fallback.lead.line_start == @line.start {
@@ -102,7 +109,21 @@ fn Parser.lead(self) -> Lead {
 
 // The lead inside the opening that has just been read, which began at `start`.
 fn Parser.lead_inside(edit self, start: Size) -> Lead {
-  @snippet.margins.lead_inside(@input.text, @lead(), Opening { start, end: @input.offset() })
+  proved require @is_right(@input.offset())
+  claim @is_right(@input.offset()) and result.line_start == @line.start
+  claim @can_use(result, @owner())
+  claim @snippet.margins.keeps(old @snippet.margins)
+  claim @snippet.margins.bytes_of((old self).lead().margin)
+    .is_prefix_of(@snippet.margins.bytes_of(result.margin))
+
+  spec before = @snippet
+  opening = Opening { start, end: @input.offset() }
+  lead = @snippet.margins.lead_inside(@input.text, @lead(), opening)
+  proof margins_are_kept(before, @snippet, @input.text)
+  prove @has_leads()
+  prove @has_counted_line()
+  prove @snippet.has_nested_margins(@open.map(open => open.number))
+  lead
 }
 
 fn Parser.add_text(edit self, take piece: Piece) {
@@ -124,6 +145,9 @@ fn Parser.move_to_line_of(edit self, offset: Size) {
     invariant @is_right_but_for_line(offset) and identical(@input, old @input)
     invariant @line.is_in(@input.text) and @line.start <= offset
     invariant @line.end < offset or @snippet.margin_in(@owner()).is_prefix_of(@line.margin)
+    invariant every open in @open { open.lead.line_start <= old @line.start }
+    invariant @line.start > old @line.start or @line.end < offset
+    invariant @line.start >= old @line.start
 
     @line = line_from(@input.text, @line.end + 1)
 
@@ -134,54 +158,70 @@ fn Parser.move_to_line_of(edit self, offset: Size) {
     }
 
     number = @owner() else continue
-    @snippet.set_margin(number, @snippet.margins.shared(@snippet.blanks[number].margin, @line))
+    shared = @snippet.margins.shared(@snippet.blanks[number].margin, @line)
+    @narrow_margin(number, shared, proof_only(offset))
   }
 
+  spec before = @snippet
   @line_lead = @snippet.margins.lead_of(@input.text, @line)
+  proof margins_are_kept(before, @snippet, @input.text)
+}
+
+// Cuts the margin of an open default down to a first part of it.
+fn Parser.narrow_margin(edit self, number: Int, margin: Margin, offset: ProofOnly<Size>) {
+  proved require @is_right_but_for_line(offset) and @open.any(open => open.number == number)
+  proved require @snippet.margins.has(margin)
+  proved require @snippet.margins.bytes_of(margin).is_prefix_of(@snippet.margin_in(number))
+  claim @is_right_but_for_line(offset)
+  claim @snippet.margin_in(number) == @snippet.margins.bytes_of(margin)
+  claim every owner: Int? {
+    owner == number or @snippet.margin_in(owner) == (old @snippet).margin_in(owner)
+  }
+
+  @snippet.set_margin(number, margin)
+  prove @snippet.is_linked()
+  prove @snippet.holds_margins()
+  prove @snippet.has_variables_of(@input.text)
+  prove @snippet.has_margins_of(@input.text)
+  prove @snippet.has_nested_margins(@open.map(open => open.number))
+  prove @has_leads()
 }
 
 // A blank's home is the slot that has its default, or else the first with the lowest rank.
 fn Parser.add_slot(edit self, take slot: Slot, lacks_default: Bool) {
   proved require @is_right(slot.offset) and @is_next(slot)
   proved require lacks_default or (slot.transforms.is_empty() and not @has_default(slot.number))
-  claim @is_right(@input.offset()) and identical(@input, old @input) and @open == old @open
+  claim @is_right(@input.offset()) and identical(@input, old @input)
+  claim identical(@open, old @open)
   claim if not lacks_default {
     @has_default(slot.number)
       and @snippet.blanks[slot.number].parent == @owner()
       and @snippet.blanks[slot.number].margin == @lead().margin
   }
 
-  spec before = @snippet
-  spec at = Address { owner: @owner(), index: @snippet.pieces_of(@owner()).size }
-  spec added = slot
   rank = Rank(slot.transforms, slot.depth)
   is_beaten = lacks_default and @home_ranks.get(slot.number) is some(best) and best <= rank
-  if not is_beaten and not @has_default(slot.number) {
-    @home_ranks[slot.number] = rank
-    @snippet.blanks[slot.number] = Blank {
-      home: slot.offset,
-      parent: @owner(),
-      within: slot.within,
-      margin: slot.margin,
-      has_default: not lacks_default,
+  is_home = not is_beaten and not @has_default(slot.number)
+  if is_home { @home_ranks[slot.number] = rank }
+
+  spec before = @snippet
+  spec added = slot
+  prove before.can_add(@owner(), added, is_home)
+  prove before.has_margin_of(added, @owner(), @input.text)
+  @snippet.add_slot(@owner(), slot, is_home, has_default: not lacks_default)
+  proof added_slot_is_linked(before, @snippet, @owner(), added, is_home)
+  proof added_slot_has_margins(before, @snippet, @owner(), added, is_home, @input.text)
+  prove every number: Int {
+    if (old self).has_default(number) {
+      @has_default(number) and @snippet.margin_in(number) == before.margin_in(number)
     }
-
-    prove every other: Address { identical(@snippet.slot_at(other), before.slot_at(other)) }
-    prove every other: Address { @snippet.variable_at(other) == before.variable_at(other) }
   }
 
-  @snippet.add(@owner(), :slot(slot))
-  prove identical(@snippet.slot_at(at), some(added))
-  prove every other: Address {
-    other == at or identical(@snippet.slot_at(other), before.slot_at(other))
-  }
-
-  prove before.slot_at(at) is none
-  prove @snippet.has_distinct_offsets()
-  prove @snippet.blanks_have_homes()
-  prove @snippet.slots_have_blanks()
-  prove @snippet.has_variables_of(@input.text)
-  prove @snippet.has_margins_of(@input.text)
+  prove @knows_its_blanks()
+  prove @has_slots_before(@input.offset())
+  prove @snippet.has_nested_margins(@open.map(open => open.number))
+  prove @has_leads()
+  prove @has_counted_line()
 }
 
 fn Parser.has_default(self, number: Int) -> Bool {
@@ -262,18 +302,23 @@ fn Parser.close_default(edit self) {
   proved require @is_right(@input.offset())
   claim @is_right(@input.offset()) and identical(@input, old @input)
 
-  OpenDefault { number, start, .. } = @open.pop() else return @add_text(:text(`}`, none))
+  OpenDefault { number, start, .. } = @open.last() else return @add_text(:text(`}`, none))
   @written_defaults[number] = @input.text_since(start)
 
-  // Both margins are part of that of this default's slot, so they share the shorter.
-  parent = @owner() else return
-  margin = @snippet.blanks[number].margin
-  if margin.size < @snippet.blanks[parent].margin.size { @snippet.set_margin(parent, margin) }
+  // Its margin and its parent's are both part of its slot's, so they share the shorter.
+  proof margins_are_comparable(@snippet, @input.text, number)
+  Blank { margin, parent, .. } = @snippet.blanks[number]
+  if parent is some(outer) and margin.size < @snippet.blanks[outer].margin.size {
+    @narrow_margin(outer, margin, proof_only(@input.offset()))
+  }
+
+  prove @is_right_but_for_line(@input.offset())
+  prove @has_counted_line()
   prove @snippet.margin_in(parent).is_prefix_of(@snippet.margin_in(number))
-  prove @snippet.is_linked()
-  prove @snippet.has_variables_of(@input.text)
-  prove @snippet.has_margins_of(@input.text)
+  _ = @open.pop()
   prove @snippet.has_nested_margins(@open.map(open => open.number))
+  prove @has_leads()
+  prove @has_counted_line()
 }
 
 // What holds between tokens, when all the slots and variables so far are before the offset.
@@ -281,28 +326,66 @@ spec fn Parser.is_right(self, offset: Int) -> Bool {
   @is_right_but_for_line(offset)
     and @line.is_in(@input.text)
     and @line.start <= offset
-    and @snippet.margin_in(@owner()).is_prefix_of(@line.margin)
+    and @line_lead.is_in(@input.text, @snippet.margins)
+    and @line_lead.line_start == @line.start
+    and @line_lead.openings.is_empty()
+    and @has_counted_line()
+}
+
+// Whether the line counts in the margin of the innermost default that began on an earlier one.
+spec fn Parser.has_counted_line(self) -> Bool {
+  every i, open in @open {
+    open.lead.line_start == @line.start
+      or (@open.get(i + 1) is some(inner) and inner.lead.line_start != @line.start)
+      or @snippet.margin_in(open.number).is_prefix_of(@line.margin)
+  }
+}
+
+// Whether a lead is that of a line so far, and begins with the margin of the default that it's in.
+spec fn Parser.can_use(self, lead: Lead, owner: Int?) -> Bool {
+  lead.is_in(@input.text, @snippet.margins)
+    and lead.line_start <= @line.start
+    and @snippet.margin_in(owner).is_prefix_of(@snippet.margins.bytes_of(lead.margin))
+}
+
+spec fn Parser.has_leads(self) -> Bool {
+  (every open in @open { @can_use(open.lead, open.number) }) and every fallback in @fallbacks {
+    @can_use(fallback.lead, fallback.owner)
+      and @snippet.margins.has(fallback.margin)
+      and if fallback.owner is some(number) { @has_default(number) }
+  }
 }
 
 spec fn Parser.is_right_but_for_line(self, offset: Int) -> Bool {
   @snippet.is_linked()
+    and @snippet.holds_margins()
+    and @has_leads()
     and @snippet.has_margins_of(@input.text)
     and @snippet.has_nested_margins(@open.map(open => open.number))
-    and (every at: Address {
-      if @snippet.slot_at(at) is some(slot) {
-        slot.offset < offset
-          and if @has_default(slot.number) and @snippet.blanks[slot.number].home == slot.offset {
-            slot.transforms.is_empty()
-          }
-      }
-    })
+    and @has_slots_before(offset)
     and @snippet.has_variables_of(@input.text)
     and are_in_source_order(@snippet.variables)
     and (every variable in @snippet.variables { variable.offset < offset })
     and (every fallback in @fallbacks { fallback.variable < @snippet.variables.size })
-    and (every number, _ in @home_ranks { @snippet.blanks.has(number) })
+    and @knows_its_blanks()
+}
+
+spec fn Parser.has_slots_before(self, offset: Int) -> Bool {
+  every at: Address {
+    if @snippet.slot_at(at) is some(slot) {
+      slot.offset < offset
+        and if @has_default(slot.number) and @snippet.blanks[slot.number].home == slot.offset {
+          slot.transforms.is_empty()
+        }
+    }
+  }
+}
+
+spec fn Parser.knows_its_blanks(self) -> Bool {
+  (every number, _ in @home_ranks { @snippet.blanks.has(number) })
     and (every number, blank in @snippet.blanks {
-      @has_default(number) or blank.default.is_empty()
+      (@has_default(number) or blank.default.is_empty())
+        and if blank.parent is some(parent) { @has_default(parent) }
     })
     and every i, open in @open {
       @has_default(open.number) and @snippet.blanks[open.number].parent == @open.get(i - 1)?.number
@@ -315,4 +398,5 @@ spec fn Parser.is_next(self, slot: Slot) -> Bool {
     and @line.start == line_start(@input.text, slot.offset)
     and slot.margin == @lead().margin
     and slot.openings == @lead().openings
+    and slot.within == @within()
 }

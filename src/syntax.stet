@@ -93,7 +93,32 @@ pub fn Snippet.add(edit self, owner: Int?, take piece: Piece) {
           }
   }
 
+  claim every other: Int? { @margin_in(other) == (old self).margin_in(other) }
+
   if owner is some(number) { @blanks[number].default.push(piece) } else { @body.push(piece) }
+}
+
+// A slot that's a home takes over from any that its blank had, which can't have had a default.
+pub fn Snippet.add_slot(edit self, owner: Int?, take slot: Slot, is_home: Bool, has_default: Bool) {
+  proved require @can_add(owner, slot, is_home)
+  claim @has_added(old self, owner, old slot, is_home)
+  claim if is_home { @blanks[(old slot).number].has_default == has_default }
+
+  spec before = self
+  if is_home {
+    @blanks[slot.number] = Blank {
+      home: slot.offset,
+      parent: owner,
+      within: slot.within,
+      margin: slot.margin,
+      has_default,
+    }
+
+    prove every at: Address { identical(@slot_at(at), before.slot_at(at)) }
+    prove every at: Address { @variable_at(at) == before.variable_at(at) }
+  }
+
+  @add(owner, :slot(slot))
 }
 
 // An owner's pieces and its margin.
@@ -106,9 +131,15 @@ pub fn Snippet.contents_of(self, owner: Int?) -> ([Piece], Str) {
 }
 
 pub fn Snippet.set_margin(edit self, number: Int, margin: Margin) {
-  proved require @blanks.has(number)
+  proved require @blanks.has(number) and @margins.has(margin)
+  proved require @margins.bytes_of(margin).is_prefix_of(@margin_in(number))
   claim every at: Address { identical(@slot_at(at), (old self).slot_at(at)) }
   claim every at: Address { @variable_at(at) == (old self).variable_at(at) }
+  claim @margin_in(number) == @margins.bytes_of(margin)
+  claim every owner: Int? {
+    @margin_in(owner).is_prefix_of((old self).margin_in(owner))
+      and (owner == number or @margin_in(owner) == (old self).margin_in(owner))
+  }
 
   @blanks[number].margin = margin
 }
@@ -188,13 +219,20 @@ pub spec fn Snippet.holds_margins(self) -> Bool {
 pub spec fn Snippet.has_margins_of(self, source: [u8]) -> Bool {
   every at: Address {
     if @slot_at(at) is some(slot) {
-      margin = margin_at(source, slot.offset, slot.openings)
-      @margins.has(slot.margin)
-        and @margins.bytes_of(slot.margin) == margin
-        and @margin_in(at.owner).is_prefix_of(margin)
-        and if @is_home(slot) { @margin_in(slot.number).is_prefix_of(margin) }
+      @has_margin_of(slot, at.owner, source)
+        and if @is_home(slot) {
+          @margin_in(slot.number).is_prefix_of(@margins.bytes_of(slot.margin))
+        }
     }
   }
+}
+
+// A slot that's in no default or fallback has just its line's margin.
+pub spec fn Snippet.has_margin_of(self, slot: Slot, owner: Int?, source: [u8]) -> Bool {
+  @margins.has(slot.margin)
+    and @margins.bytes_of(slot.margin) == margin_at(source, slot.offset, slot.openings)
+    and @margin_in(owner).is_prefix_of(@margins.bytes_of(slot.margin))
+    and if owner is none and slot.within is none { slot.openings.is_empty() }
 }
 
 // Whether every default's margin begins with that of the default around it, apart from some.
@@ -213,6 +251,7 @@ pub spec fn Snippet.has_variables_of(self, source: [u8]) -> Bool {
         and @margins.bytes_of(variable.margin)
           == margin_at(source, variable.offset, variable.openings)
         and @margin_in(at.owner).is_prefix_of(@margins.bytes_of(variable.margin))
+        and if at.owner is none and variable.within is none { variable.openings.is_empty() }
     }
   }
 }
@@ -240,4 +279,115 @@ pub spec fn Snippet.has_parents_first(self, numbers: [Int]) -> Bool {
     @blanks.get(number) is some(blank)
       and if blank.parent is some(parent) { numbers[..i].has(parent) }
   }
+}
+
+pub spec fn Snippet.can_add(self, owner: Int?, slot: Slot, is_home: Bool) -> Bool {
+  (if owner is some(number) { @blanks.has(number) })
+    and if is_home {
+      @pieces_of(slot.number).is_empty() and owner != slot.number
+    } else {
+      @blanks.get(slot.number) is some(blank) and blank.home != slot.offset
+    }
+}
+
+// Whether this is `before` with one more slot, at the end of an owner's pieces.
+pub spec fn Snippet.has_added(
+  self,
+  before: Snippet,
+  owner: Int?,
+  slot: Slot,
+  is_home: Bool,
+) -> Bool {
+  end = Address { owner, index: before.pieces_of(owner).size }
+  identical(@slot_at(end), some(slot))
+    and (every at: Address { at == end or identical(@slot_at(at), before.slot_at(at)) })
+    and (every at: Address { @variable_at(at) == before.variable_at(at) })
+    and identical(@variables, before.variables)
+    and identical(@margins, before.margins)
+    and every number: Int {
+      if is_home and number == slot.number {
+        @blanks.get(number) is some(blank)
+          and blank.home == slot.offset
+          and blank.parent == owner
+          and blank.within == slot.within
+          and blank.margin == slot.margin
+          and blank.default.is_empty()
+      } else if before.blanks.get(number) is some(was) {
+        @blanks.get(number) is some(blank)
+          and identical(blank, Blank { ..was, default: blank.default })
+          and (owner == number or blank.default.size == was.default.size)
+      } else {
+        not @blanks.has(number)
+      }
+    }
+}
+
+pub proof fn added_slot_is_linked(
+  before: Snippet,
+  after: Snippet,
+  owner: Int?,
+  slot: Slot,
+  is_home: Bool,
+) {
+  require before.can_add(owner, slot, is_home) and after.has_added(before, owner, slot, is_home)
+  require before.is_linked()
+  require every at: Address {
+    if before.slot_at(at) is some(other) {
+      other.offset < slot.offset
+        and if before.is_home(other) and owner == other.number { other.transforms.is_empty() }
+    }
+  }
+
+  claim after.is_linked()
+
+  prove before.slot_at(Address { owner, index: before.pieces_of(owner).size }) is none
+  prove after.has_distinct_offsets()
+  prove after.blanks_have_homes()
+  prove after.slots_have_blanks()
+}
+
+pub proof fn added_slot_has_margins(
+  before: Snippet,
+  after: Snippet,
+  owner: Int?,
+  slot: Slot,
+  is_home: Bool,
+  source: [u8],
+) {
+  require before.can_add(owner, slot, is_home) and after.has_added(before, owner, slot, is_home)
+  require before.holds_margins() and before.has_margins_of(source)
+  require before.has_variables_of(source) and before.has_margin_of(slot, owner, source)
+  require every at: Address {
+    if before.slot_at(at) is some(other) { other.offset < slot.offset }
+  }
+
+  claim after.holds_margins() and after.has_margins_of(source) and after.has_variables_of(source)
+
+  prove every other: Int? {
+    (is_home and other == slot.number) or after.margin_in(other) == before.margin_in(other)
+  }
+
+  prove after.holds_margins()
+  prove after.has_variables_of(source)
+}
+
+// Storing more margins changes none of a snippet's.
+pub proof fn margins_are_kept(before: Snippet, after: Snippet, source: [u8]) {
+  require identical(after.body, before.body) and identical(after.blanks, before.blanks)
+  require identical(after.variables, before.variables) and after.margins.keeps(before.margins)
+  require before.holds_margins() and before.has_margins_of(source)
+  require before.has_variables_of(source)
+  claim every at: Address { identical(after.slot_at(at), before.slot_at(at)) }
+  claim every at: Address { after.variable_at(at) == before.variable_at(at) }
+  claim every owner: Int? { after.margin_in(owner) == before.margin_in(owner) }
+  claim after.holds_margins() and after.has_margins_of(source) and after.has_variables_of(source)
+}
+
+// A default's margin and that of the one around it are both part of its slot's.
+pub proof fn margins_are_comparable(snippet: Snippet, source: [u8], number: Int) {
+  require snippet.is_linked() and snippet.has_margins_of(source) and snippet.blanks.has(number)
+
+  spec inner = snippet.margin_in(number)
+  spec outer = snippet.margin_in(snippet.blanks[number].parent)
+  claim if inner.size < outer.size { inner.is_prefix_of(outer) } else { outer.is_prefix_of(inner) }
 }
