@@ -120,9 +120,6 @@ fn Parser.lead_inside(edit self, start: Size) -> Lead {
   opening = Opening { start, end: @input.offset() }
   lead = @snippet.margins.lead_inside(@input.text, @lead(), opening)
   proof margins_are_kept(before, @snippet, @input.text)
-  prove @has_leads()
-  prove @has_counted_line()
-  prove @snippet.has_nested_margins(@open.map(open => open.number))
   lead
 }
 

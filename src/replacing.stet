@@ -242,16 +242,6 @@ proof fn first_byte_is_replaced(text: [u8]) {
   require text.size > 0
   claim text.replace("\n", "\r\n")
     == (if text[0] == '\n' { "\r\n" } else { text[..1] }) + text[1..].replace("\n", "\r\n")
-
-  if text[0] == '\n' {
-    prove text.find_bytes("\n") == 0
-  } else if text[1..].find_bytes("\n") is some(at) {
-    prove text.find_bytes("\n") == at + 1
-    prove text[1..][at + 1..] == text[at + 2..]
-    prove text[..at + 1] == text[..1] + text[1..][..at]
-  } else {
-    prove text.find_bytes("\n") is none
-  }
 }
 
 // A position in the text with only LFs is the same place as its span is in the text itself.

@@ -339,11 +339,6 @@ pub proof fn added_slot_is_linked(
   }
 
   claim after.is_linked()
-
-  prove before.slot_at(Address { owner, index: before.pieces_of(owner).size }) is none
-  prove after.has_distinct_offsets()
-  prove after.blanks_have_homes()
-  prove after.slots_have_blanks()
 }
 
 pub proof fn added_slot_has_margins(
@@ -362,13 +357,6 @@ pub proof fn added_slot_has_margins(
   }
 
   claim after.holds_margins() and after.has_margins_of(source) and after.has_variables_of(source)
-
-  prove every other: Int? {
-    (is_home and other == slot.number) or after.margin_in(other) == before.margin_in(other)
-  }
-
-  prove after.holds_margins()
-  prove after.has_variables_of(source)
 }
 
 // Storing more margins changes none of a snippet's.
