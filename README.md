@@ -197,4 +197,4 @@ No rule is left to a check at run time.
 
 Besides examples, the tests compare 5,000 random snippets with a separate model, and try damaged ones. The random ones have repeated defaults, spaces just inside defaults and on blank lines, lines that are less indented than their default's first, and all eleven transformations, which have a model of their own. Another 40,000 have variables and fallbacks too. Each that expands is also tried with trimming. 400 more, crowded with copies and half of them with fallbacks, are tried with every choice of defaults overwritten. Capitalizing and splitting are also tried with every letter that has a capital, and `snake` with every letter, numeral and sign.
 
-That a program which imports the package can be released is tested by slow/release_callers.sh, on each example above. A program's first release takes about a minute, since it proves the package's claims again.
+That a program which imports the package can be released is tested by test/release_callers.sh, on each example above. A program's first release takes about half a minute, since it proves the package's claims again.

@@ -1,6 +1,5 @@
 #!/bin/sh
-# Releases programs that use the package as README.md says, and checks what they print. Run it from
-# the package's folder.
+# Releases programs that use the package as README.md says, and checks what they print.
 #
 # A release proves the claims of whatever the program calls, without our proofs/found/. So each
 # public function is tried alone, as well as every example in README.md.
