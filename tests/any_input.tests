@@ -187,10 +187,14 @@ test "plain text is trimmed line by line, whatever the indentation" (
     == without_trailing_spaces(expand(source, indentation).text)
 }
 
+// The text grows as its copies times the value's lines times the indentation, so thousands of each
+// would take gigabytes.
+type FewPicks = List<u8> where it.size <= 100
+
 test "trimming changes nothing in a blank or a copy, whatever spaces are in and around it" (
   picks: List<u8>,
-  value: List<u8>,
-  margin: List<u8>,
+  value: FewPicks,
+  margin: FewPicks,
 ) {
   source = "$1" + spaced(picks, ["$1", "$2", `${1|trim}`, "$\{3: $2\n$1 }"])
   entered: Map<Int, Text> = Map.of_pairs([(1, spaced(value))])
@@ -199,4 +203,17 @@ test "trimming changes nothing in a blank or a copy, whatever spaces are in and 
   expect trimmed.order() == whole.order()
   expect (trimmed.blanks + trimmed.copies).map(place => trimmed.text[place.start..place.end])
     == (whole.blanks + whole.copies).map(place => whole.text[place.start..place.end])
+}
+
+test "max_size stops many copies of a long value with a long indentation, trimmed or not" {
+  entered: Map<Int, Text> = Map.of_pairs([(1, "\n".repeat(5491))])
+  trim_line_ends = each(false, true)
+  expect expand(
+    "$1".repeat(200),
+    "é".repeat(5903),
+    entered,
+    10_000_000,
+    Map(),
+    trim_line_ends,
+  ) fails TooLarge { .. }
 }
