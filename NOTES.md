@@ -6,40 +6,22 @@
 3. The text at a reported position is that blank or copy, and nothing else.
 4. I'm never sent into a default that I overwrote, or a fallback that isn't showing. I'm sent once to every blank that still shows an appearance that can be visited, and each place is reported just once.
 5. A snippet whose defaults depend on each other in a circle is refused, whatever has been entered or supplied. A default depends on every blank in its fallbacks, used or not.
-6. Every line of a multi-line value gets the indentation at the insertion point, and that of the snippet's line where its blank, copy or variable is written, which goes on through the openings of the defaults and fallbacks that it's inside. The one exception is a default or a fallback that has a line less indented than its first, which comes out as written. A line of just spaces and tabs doesn't count as one.
+6. Every line of a multi-line value gets the indentation at the insertion point, and that of the snippet's line where its blank, copy or variable is written, which goes on through the openings of the defaults and fallbacks that it's inside. The one exception is a default or a fallback that has a line less indented than its first, which comes out as written. A line of just spaces and tabs doesn't count as one. README.md has the fine points, under "Indentation".
 7. Replacing a line break never leaves its CR behind, and `max_size` pays for all that a replacement makes.
-8. A variable shows exactly what was supplied, transformed and indented, or else its fallback. If one that's needed is missing, I get no text at all, and typing never changes that.
-9. A snippet whose only variables are bare ones that weren't supplied expands as if they were plain text, with the same `max_size`.
-10. Unless I ask for `trim_line_ends`, nothing is trimmed. If I do, the text loses nothing but spaces and tabs at the ends of lines, nothing inside a value is trimmed, I visit the same blanks in the same order, and the same snippets are refused.
-11. A program that uses the package as README.md says can be released.
+8. A variable shows exactly what was supplied, transformed and indented, or else its fallback. If one that's needed is missing, I get no text at all, and typing never changes that. A snippet whose only variables are bare ones that weren't supplied expands as if they were plain text, with the same `max_size`.
+9. Unless I ask for `trim_line_ends`, nothing is trimmed. If I do, the text loses nothing but spaces and tabs at the ends of lines, nothing inside a value is trimmed, I visit the same blanks in the same order, and the same snippets are refused.
+10. A program that uses the package as README.md says can be released.
 
 ## Other rules
-- Blanks, defaults and variables are written as in TextMate and the Language Server Protocol, but those editors' regular expressions and choices are refused. So is a numbered blank with both transformations and a default.
-- A copy goes on showing the value of a blank that has gone with an overwritten default, whether that value was entered or is its default.
-- Of a blank's appearances, the one with the default is visited. If none has one, an untransformed one is preferred, then the least deeply nested, then the first. The others are copies.
-- If that appearance has gone with an overwritten default, one of the blank's reported copies is visited instead, chosen by the same preferences. Any of them can be if the blank has no default, and otherwise only a repeat of the default. An empty default, as in `${2:}`, is still a default. If none can be, the blank leaves the order.
-- A copy that's visited keeps the position and the indentation that it had as a copy.
-- A blank that only appears transformed is still visited, and its place shows the transformed value.
-- A default may be repeated word for word, and the repeat is a copy.
-- Entering a value overwrites the default, even if it's the same text. It's never read as a snippet.
-- The blanks inside a copy or a repeat have no positions of their own, even if it's visited.
-- A snippet without `$0` has no blank 0.
-- If several defaults or fallbacks are never closed, the innermost is reported. Of several circles, any one may be.
+- Blanks, defaults and variables are written as in TextMate and the Language Server Protocol, but those editors' regular expressions and choices are refused. So is a numbered blank with both transformations and a default. So are `${1 :x}` and `${A :x}`, since a space can only come before a colon at the end of a chain of transformations.
 - A `$` with no digit, name or `{` after it, a `}` with nothing to close, and a backslash that escapes nothing are plain text.
-- A line break inside a repeated default or a chain of transformations begins a line of the snippet, like any other. If that's in a fallback's opening, the line's indentation goes on through the rest of the opening.
-- Only LF ends a line, so CR LF works and a lone CR doesn't. Line endings are never converted, except in a replacement. Empty lines are indented too, before any trimming.
+- Entering a value overwrites the default, even if it's the same text. It's never read as a snippet.
+- A snippet without `$0` has no blank 0.
+- A blank's own appearance is the one with the default, even an empty one, as in `${2:}`. If none has one, an untransformed one is preferred, then the least deeply nested, then the first. A fallback is one level of nesting, used or not. So a blank that only appears transformed is still visited, and its place shows the transformed value.
+- Refusals come in this order: an invalid snippet, the first missing variable, an unknown blank, too large. But a needed variable with both transformations and a fallback is transformed before missing ones after it are looked for, and even in an overwritten default. `max_size` pays for that, so it can be refused as too large first.
+- If several defaults or fallbacks are never closed, the innermost is reported. Of several circles, any one may be.
 - A text to find that has a line break never matches half of a CR LF, even if it ends with a lone CR. One with no line break is found byte for byte, so it can match that CR.
-- A multi-line default comes out as written, apart from its blank lines. The leading space that all its other lines share, counting its blank's own indentation for the first, isn't part of its value, and is the blank's indentation until the default is overwritten. On its later lines, that space stops at any opening.
-- A fallback that isn't used has gone just as an overwritten default has. Used or not, it's one level of nesting, and its lines are among those of the default around it.
-- A fallback is indented like a default. Its lines are counted from the one that has its variable's `$`.
-- A space can come before a fallback's colon only at the end of a chain of transformations. `${A :x}` is refused, as `${1 :x}` is.
-- A variable is needed by the body or the default that it's written in, unless it's in an unused fallback there. A default needs its variables even if it's overwritten or has gone.
-- Refusals come in this order: an invalid snippet, the first missing variable, an unknown blank, too large.
-- A needed variable with both transformations and a fallback is transformed before missing ones after it are looked for, and even in an overwritten default. `max_size` pays for that, so it can be refused as too large first.
 - A letter with no capital of its own is spelled out, so `ﬁle` is capitalized as `File`.
-- `capitalize` and `title` leave a word that begins with a digit alone. `snake`, `kebab`, `camel` and `pascal` drop all but letters, digits and their accents.
-- In a name, a letter and its accents count as one letter. So `café's` is one word however it's encoded, and `ś` makes no plural.
-- The words on the two sides of an apostrophe are found first and then joined, so `O'NeilSmith` has `oneil` and `smith`.
-- Trimming takes a value's own spaces and tabs for text, so those before them stay too. Those before a value that begins with a line break go.
-- A fallback is trimmed like the rest of the snippet, unless it's in a default, where it's part of a value.
+- `snake`, `kebab`, `camel` and `pascal` drop all but letters, digits and their accents. A letter and its accents count as one letter, so `café's` is one word however it's encoded, and `ś` makes no plural. The words on the two sides of an apostrophe are found first and then joined, so `O'NeilSmith` has `oneil` and `smith`.
+- Trimming takes a value's own spaces and tabs for text, so those before them stay too. Those before a value that begins with a line break go. A fallback is trimmed like the rest of the snippet, unless it's in a default, where it's part of a value.
 - Line ends are found once, before trimming, so a lone CR keeps the spaces before it even if it ends up next to an LF. A CR with an empty blank or copy between it and the LF is a lone one.

@@ -31,6 +31,7 @@ Nothing is kept between calls, so call `expand` again whenever a value changes. 
 |-|-|
 | `$1` or `${1}` | Blank 1, or a copy of it |
 | `${1:text}` | Blank 1 with a default, which can hold other blanks and copies |
+| `${1:text}` again, word for word | A copy, which is called a repeat |
 | `${1\|trim\|upper}` | A copy, with transformations that apply from left to right |
 | `$0` | The blank that's visited last. The others are visited by rising number |
 | `${NAME}`, `${NAME\|trim\|upper}` | A variable that the caller has to supply, transformed as a copy would be |
@@ -49,7 +50,7 @@ Nothing is kept between calls, so call `expand` again whenever a value changes. 
 | `camel`, `pascal` | `user_id list` | `userIdList`, `UserIdList` |
 | `replace('my', 'your')` | `my order` | `your order` |
 
-Overwriting a default takes away the blanks in it, unless they still show elsewhere. A blank with no default is then visited at one of its copies, and one with a default at a word-for-word repeat of it. So after I overwrite blank 1 in `${1:int ${2:i} = 0}; ${2:i} < n`, I'm still sent to blank 2.
+Overwriting a default takes away the blanks in it, unless they still show elsewhere. A blank with no default is then visited at one of its copies, and one with a default at a word-for-word repeat of it. So after I overwrite blank 1 in `${1:int ${2:i} = 0}; ${2:i} < n`, I'm still sent to blank 2. A copy that's visited keeps its position and its indentation. If a blank has no copy that can be visited, it leaves the order, but its copies go on showing its value.
 
 `snake`, `kebab`, `camel` and `pascal` drop an apostrophe (`'` or `’`) that has a letter or digit on each side, and keep the word whole, so `user's name` becomes `users_name`. Two or more capitals keep an `s` that follows them, so `userIDs` becomes `user_ids`, but only if no letter comes right after the `s`. Nothing can tell `URLsFor` from `URLIsValid`, so `getIDsByName` becomes `get_i_ds_by_name`.
 
@@ -59,15 +60,23 @@ Numerals that Unicode classes as letter numbers, such as `〇` and `Ⅷ`, count 
 
 A line break in the text to find, written as `\n` or as itself, matches one whole line break in the value, whether LF or CR LF. The replacement's line breaks are then written like the first one in that match. If the text to find has no line break, the replacement goes in as it's written.
 
-After each line break in a value comes the indentation that you passed, and then the spaces and tabs that begin the snippet's line where the blank or copy is written. Those go on through the opening, such as `${1:` or `${NAME:`, of each default or fallback that it's inside, and stop at anything else. So on the line `${1:    ${2:pass}}`, blank 2 gets four spaces and blank 1 gets none. A default that's still showing comes out as it was written, even if some of its lines are less indented than its first.
+### Indentation
 
-The leading space that a default's lines share isn't part of its value, so each copy fits its own line. A line of just spaces and tabs has no say in that space. If it doesn't begin with all of it, it's taken as an empty line, and is indented like the others. A line with a closing brace on it isn't blank.
+After each line break in a value comes the indentation that you passed, and then the spaces and tabs that begin the snippet's line where the blank, copy or variable is written. Those go on through the opening, such as `${1:` or `${NAME:`, of each default or fallback that it's inside, and stop at anything else. So on the line `${1:    ${2:pass}}`, blank 2 gets four spaces and blank 1 gets none.
+
+A default that's still showing comes out as it was written, even if some of its lines are less indented than its first. The leading space that its lines share isn't part of its value, so each copy fits its own line. That space is the blank's indentation until the default is overwritten. The first line counts with the blank's own indentation, and on a later line the space stops at any opening.
+
+A line of just spaces and tabs has no say in the shared space. If it doesn't begin with all of it, it's taken as an empty line, and is indented like the others. A line with a closing brace on it does have its say.
+
+A fallback is indented like a default. Its lines are counted from the one that has its variable's `$`. Whether or not it's used, they're among the lines of the default around it.
+
+Only LF ends a line, so CR LF works and a lone CR doesn't. Empty lines are indented too, before any trimming. A line break inside a repeated default or a chain of transformations begins a line of the snippet, like any other. If that's in a fallback's opening, the line's indentation goes on through the rest of the opening.
 
 ### Limits
 
 - A `}` in a default has to be escaped even after a `{`, so write `${1:{\}}` for a default of `{}`.
 - A backslash just before a blank has to be doubled, so write `C:\Users\\${1:name}`.
-- A value's line endings aren't matched to the snippet's, so an LF stays an LF among CR LFs.
+- Line endings are never converted, except in a replacement, so a value's LF stays an LF among the snippet's CR LFs.
 - `2FA` splits as `2_fa`, since a capital after a digit begins a word.
 
 ## Variables
