@@ -1,10 +1,4 @@
-fn filled(source: Str, entered: [(Int, Str)] = [], indentation: Str = "") -> Expansion {
-  expand(source, indentation, Map.of(entered, ((number, value)) => (number, "{value}")))
-}
-
-fn spans(places: [Place]) -> List<(Int, Int, Int)> {
-  places.map(place => (place.number, place.start, place.end))
-}
+import ./tests/helpers { filled, spans }
 
 test "a value typed once appears in every copy" {
   expansion = filled(`Hi $1, bye ${1}!`, [(1, "Ann")])
@@ -446,7 +440,7 @@ test "a text to find that has many lines isn't tried again at each line of a val
   set_time_limit(30s)  // This takes under a second, and would take minutes.
   source = `${1|replace('` + "\n".repeat(200_000) + `x', '-')}`
   value = "\r\n".repeat(600_000) + "x"
-  expect filled(source, [(1, value)]).text == "\r\n".repeat(400_000) + "-"
+  expect expand(source, "", Map.of_pairs([(1, value)])).text == "\r\n".repeat(400_000) + "-"
 }
 
 test "max_size counts a replacement only where it's made" {

@@ -1,6 +1,5 @@
-import snippets {
-  Expansion, InvalidSnippet, MissingVariable, Place, TooLarge, UnknownBlank, expand,
-}
+import snippets { Expansion, InvalidSnippet, MissingVariable, TooLarge, UnknownBlank, expand }
+import ./helpers { filled, outline }
 
 fn trimmed(
   source: Str,
@@ -8,18 +7,7 @@ fn trimmed(
   indentation: Str = "",
   supplied: [(Str, Str)] = [],
 ) -> Expansion {
-  values = Map.of(entered, ((number, value)) => (number, "{value}"))
-  variables = Map.of(supplied, ((name, value)) => ("{name}", "{value}"))
-  expand(source, indentation, values, variables: variables, trim_line_ends: true)
-}
-
-fn spans(places: [Place]) -> List<(Int, Int, Int)> {
-  places.map(place => (place.number, place.start, place.end))
-}
-
-// The text, the blanks and the copies.
-fn outline(expansion: Expansion) -> Text {
-  "{expansion.text} {spans(expansion.blanks)} {spans(expansion.copies)}"
+  filled(source, entered, indentation, supplied, trim_line_ends: true)
 }
 
 test "an empty line stays empty, but only if trimming is asked for" {
