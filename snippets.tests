@@ -1,4 +1,4 @@
-import ./tests/helpers { filled, spans }
+import ./tests/helpers { filled, outline, spans }
 
 test "a value typed once appears in every copy" {
   expansion = filled(`Hi $1, bye ${1}!`, [(1, "Ann")])
@@ -466,4 +466,24 @@ test "text that just fits max_size is accepted at an indented insertion point" {
   expect expand("hello", "    ", max_size: 5).text == "hello"
   expect expand("a\nb", "> ", max_size: 5).text == "a\n> b"
   expect expand("a\nb", "> ", max_size: 4) fails TooLarge { .. }
+}
+
+test "max_size counts a default's value, and the margin of a fallback's empty line" {
+  expect expand(`${1:hello}`, max_size: 10).text == "hello"
+  expect expand(`${1:hello}`, max_size: 9) fails TooLarge { max_size: 9 }
+  expect expand("  $\{A:a\n\n  b}", max_size: 12).text == "  a\n  \n  b"
+  expect expand("  $\{A:a\n\n  b}", max_size: 11) fails TooLarge { max_size: 11 }
+}
+
+test "a blank's number can be as large as an Int, and no larger" {
+  expect filled("$0 $9223372036854775807 $1").order() == [1, 9223372036854775807, 0]
+  message = filled("a $9223372036854775808").text catch e { "{e}" }
+  expect message == "line 1, column 4: this blank's number is too large"
+}
+
+test "a price or a shell's default is read as notation, unless it's escaped" {
+  expect outline(filled("It costs $5.00")) == "It costs .00 [(5, 9, 9)] []"
+  expect filled(`${HOME:-x}`).text == "-x"
+  expect filled(`${HOME:-x}`, supplied: [("HOME", "h")]).text == "h"
+  expect filled(`\${HOME:-x}`).text == `${HOME:-x}`
 }

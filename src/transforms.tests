@@ -37,6 +37,10 @@ test "a title has a capital after each space and hyphen" {
     == "Jean-Luc's  (3rd) McDonald\n\"Élan\""
 }
 
+test "a title has none after a slash or an apostrophe" {
+  expect styled("ann/bob o'neil-smith", :title) == "Ann/bob O'neil-Smith"
+}
+
 test "a name is split into the same words however it's spelled" {
   name = each("parse HTTP reply", "parseHTTPReply", "ParseHttpReply", "_PARSE_HTTP--reply!")
   expect styled(name, :snake) == "parse_http_reply"

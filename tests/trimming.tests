@@ -108,3 +108,16 @@ test "the README's letter" {
   expect expand(letter, "> ").text == "Thanks,\n> \n> Ann \n> Sales"
   expect trimmed(letter, [], "> ").text == "Thanks,\n>\n> Ann\n> Sales"
 }
+
+test "a copy that's visited keeps its indentation in the trimmed text" {
+  expansion = trimmed("$\{A:$1} \n\t$\{1|upper} \n$0", [(1, "x\ny")], "> ", [("A", "a")])
+  expect outline(expansion) == "a\n> \tX\n> \tY\n>  [(1, 5, 11), (0, 14, 14)] []"
+  expect expansion.blanks[0].indentation == "> \t"
+}
+
+test "a line of only spaces is trimmed in a fallback, but not in a default" {
+  (fallback, default) = ("  $\{A:a\n \n  b}", "  $\{1:a\n \n  b}")
+  expect trimmed(fallback).text == "  a\n\n  b"
+  expect outline(trimmed(default)) == "  a\n  \n  b [(1, 2, 10)] []"
+  expect filled(each(fallback, default)).text == "  a\n  \n  b"
+}

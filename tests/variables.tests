@@ -247,3 +247,22 @@ test "selected lines keep their shape if their own indentation is removed first,
   expect filled("try \{\n  $\{SELECTION:$1}\n}$0", [], "    ", [("SELECTION", selection)]).text
     == "try \{\n      if ready:\n        send()\n    }"
 }
+
+test "choosing a fallback can use up max_size before a later variable is found missing" {
+  source = `${A|upper:x} ${B}`
+  expect filled(source, supplied: [("A", "abc")], max_size: 2) fails TooLarge { max_size: 2 }
+  expect filled(source, supplied: [("A", "abc")], max_size: 3) fails MissingVariable {
+    name: "B",
+    line: 1,
+    column: 14,
+    ..,
+  }
+}
+
+test "a default's margin goes through a fallback's opening, and its copy has none of it" {
+  source = "$\{1:\t$\{A|trim: $\{2:a\n\t b}}}\n$2"
+  expect outline(filled(source, supplied: [("A", " ")]))
+    == "\t a\n\t b\na\nb [(1, 0, 7), (2, 2, 7)] [(2, 8, 11)]"
+  expect outline(filled(source, supplied: [("A", " p\nq ")]))
+    == "\tp\n\tq\na\nb [(1, 0, 5)] [(2, 6, 9)]"
+}
