@@ -1,77 +1,90 @@
 // Rules that hold for any source at all, however it's damaged.
 import snippets { InvalidSnippet, MissingVariable, TooLarge, expand, variable_names }
+import system
 
-const fragments =
+const blank_fragments =
   "$~$1~$2~$\{~$\{1:~$\{2:~$\{3:~$\{1|~}~}~\\~|~title~camel~replace(~'é'~,~)~'~é~\n~\n\t~\r\n ~ ~0"
 
-test "a source is either refused at a position in it, or has positions in its text" (
-  picks: List<u8>,
-  noise: Text,
-  indentation: Text,
-) {
-  choices = fragments.split('~').list() + [noise[..]]
-  source = picks.map(pick => choices[Int(pick) % choices.size]).join("")
-  expansion = expand(source, indentation) catch e {
-    match e {
-      InvalidSnippet(refusal) => expect source.is_boundary(refusal.offset)
-      MissingVariable(refusal) => expect source[refusal.offset..].starts_with("$\{{refusal.name}")
-      else => fail e
-    }
-
-    return
-  }
-
-  for place in expansion.blanks + expansion.copies {
-    shown = try expansion.text.slice(place.start, place.end)
-    if place.transforms.is_empty() {
-      expect shown == expansion.values[place.number].replace("\n", "\n" + place.indentation)
-    }
-  }
-}
-
 const variable_fragments = "$A~$B~$\{B}~$\{A~$\{B~$\{A:~$\{B:~|trim:~:~}"
+const all_fragments = "{blank_fragments}~{variable_fragments}"
+
+fn picked(picks: [u8], choices: [Str]) -> Text {
+  picks.map(pick => choices[Int(pick) % choices.size]).join("")
+}
 
 fn refusal_of_names(source: Str) -> InvalidSnippet? {
   _ = variable_names(source) catch refusal { return refusal }
   none
 }
 
-test "the same holds with variables, and asking for their names refuses the same sources" (
-  picks: List<u8>,
-  value: Text,
-) {
-  choices = fragments.split('~').list() + variable_fragments.split('~').list()
-  source = picks.map(pick => choices[Int(pick) % choices.size]).join("")
-  variables: Map<Text, Text> = Map.of_pairs([("A", value)])
-  expansion = expand(source, max_size: each(4, 10_000_000), variables: variables) catch e {
+type Outcome = invalid | missing | too_large | expanded
+
+// Expands a source, and checks that it's refused at a position in it or has positions in its text.
+// Asking for its variables' names has to refuse it too, just when it's invalid.
+fn checked_outcome(
+  source: Str,
+  indentation: Str,
+  variables: Map<Text, Text>,
+  max_size: Size,
+) -> Outcome {
+  expansion = expand(source, indentation, Map(), max_size, variables) catch e {
     match e {
-      InvalidSnippet(refusal) =>
+      InvalidSnippet(refusal) => {
         expect source.is_boundary(refusal.offset) and refusal_of_names(source) == refusal
+        return :invalid
+      }
       MissingVariable(refusal) => {
         expect source[refusal.offset..].starts_with("$\{{refusal.name}")
-        expect refusal.name != "A" and variable_names(source).has(refusal.name)
+        expect not variables.has(refusal.name) and variable_names(source).has(refusal.name)
+        return :missing
       }
-      TooLarge(_) => expect refusal_of_names(source) is none
-      else => expect false
+      TooLarge(_) => {
+        expect refusal_of_names(source) is none
+        return :too_large
+      }
+      else => fail e
     }
-
-    return
   }
 
   expect refusal_of_names(source) is none
   for place in expansion.blanks + expansion.copies {
-    shown = try expansion.text.slice(place.start, place.end)
+    shown = expansion.text.slice(place.start, place.end) else panic("a place is in the text")
     if place.transforms.is_empty() {
       expect shown == expansion.values[place.number].replace("\n", "\n" + place.indentation)
     }
   }
+
+  :expanded
+}
+
+test "a source is either refused at a position in it, or has positions in its text" (
+  picks: List<u8>,
+  noise: Text,
+  indentation: Text,
+  value: Text,
+) {
+  fragments = each(blank_fragments, all_fragments).split('~').list()
+  source = picked(picks, fragments + [noise[..]])
+  _ = checked_outcome(source, indentation, Map.of_pairs([("A", value)]), each(4, 10_000_000))
+}
+
+// Most long random sources are invalid, so this makes sure that each of the checks is reached.
+test "so is every short source, and none is too large unless there's a limit" {
+  fragments = all_fragments.split('~').list()
+  sources = fragments.flat_map(a => fragments.flat_map(b => fragments.map(c => "{a}{b}{c}")))
+  variables: Map<Text, Text> = each(Map(), Map.of_pairs([("A", "a\nb")]))
+
+  limited = sources.map(source => checked_outcome(source, "> ", variables, 4))
+  for outcome in Outcome.all { expect limited.count(each => each == outcome) >= 100 }
+  for source in sources {
+    expect checked_outcome(source, "> ", variables, system.default_decode_limit) != :too_large
+  }
 }
 
 test "a source that has no blank is never refused as if it had one" (picks: List<u8>) {
-  choices = (fragments + "~" + variable_fragments).split('~')
-    .filter(fragment => not fragment.bytes.any(byte => byte.is_digit()))
-  source = each("", `${A`, `${A:`, `${A|replace(`)
-    + picks.map(pick => choices[Int(pick) % choices.size]).join("")
+  choices =
+    all_fragments.split('~').filter(fragment => not fragment.bytes.any(byte => byte.is_digit()))
+  source = each("", `${A`, `${A:`, `${A|replace(`) + picked(picks, choices)
   message = "{refusal_of_names(source) else return}"
   expect not message.contains("blank") or message.contains("variable")
 }
@@ -173,8 +186,7 @@ fn without_trailing_spaces(text: Str) -> Text {
 const spaces = " ~ ~\t~\n~\n~\r~\r\n~é~\u{a0}"
 
 fn spaced(picks: [u8], others: [Str] = []) -> Text {
-  choices = spaces.split('~').list() + others
-  picks.map(pick => choices[Int(pick) % choices.size]).join("")
+  picked(picks, spaces.split('~').list() + others)
 }
 
 test "plain text is trimmed line by line, whatever the indentation" (
