@@ -1,122 +1,11 @@
 // Compares the package with the model, on random snippets.
 import snippets { Expansion, InvalidSnippet, MissingVariable, TooLarge, expand, variable_names }
+import system
 import ./crowded { crowded_sample }
-import ./features {
-  Feature, Outcome, features_of, features_of_variable, outcome_of, variable_features,
-}
+import ./features { Feature, Outcome, features_of, outcome_of, variable_features }
 import ./model { Model }
-import ./varied { names, varied_sample }
-
-const values: List<Text> = ["", "a", "ß a", "a\n b\n", "\r\n\n", `$1}`, " aB-cD\nE a "]
-
-fn compare(seed: Int, has_variables: Bool) -> List<Feature> {
-  var sample = varied_sample(seed, has_variables)
-  numbers = sample.numbers()
-  indentation = ["", "  ", "> "][sample.rng.below(3)]
-  var entered = Map<Int, Text>()
-  for number in numbers {
-    if sample.rng.below(3) == 0 { entered[number] = values[sample.rng.below(values.size)] }
-  }
-
-  var supplied = Map<Text, Text>()
-  for name in names {
-    if has_variables and sample.rng.below(3) > 0 {
-      supplied[name] = sample.rng.choice(values + ["", " \n"]) else panic("there are values")
-    }
-  }
-
-  var model = Model {
-    source: sample.source,
-    marks: sample.marks,
-    openings: sample.openings,
-    entered,
-    supplied,
-    indentation,
-  }
-
-  if numbers.any(number => model.has_chain(number, numbers.size)) {
-    circle = refused_circle(model)
-    expect not circle.is_empty()
-    for at, number in circle {
-      expect model.mentions(number).has(circle[(at + 1) % circle.size])
-    }
-
-    expect variable_names(sample.source) fails InvalidSnippet { problem: :circle(_), .. }
-    return [:circle]
-  }
-
-  in_order = sample.variables.sorted_by(variable => variable.offset)
-  expect variable_names(sample.source) == Set.of(in_order.map(variable => variable.name)).keys()
-  if model.first_missing(sample.body) is some(variable) {
-    expect refused_variable(model) == (variable.name, variable.offset)
-    return [:missing]
-  }
-
-  model.write(sample.body, "")
-  expansion = expand(sample.source, indentation, entered, variables: supplied)
-  expect (sample.source, expansion.text) == (sample.source, model.text)
-  expect_places(expansion, model)
-  expect expansion.values == Map.of(numbers, number => (number, model.value(number)))
-
-  // A limit never changes an answer, and one that's ample is never reported as too small.
-  limited =
-    expand(sample.source, indentation, entered, model.ample_size(sample.variables), supplied)
-  expect limited == expansion
-  tight = sample.rng.below(2 * expansion.text.size + 1)
-  fitting = within(tight, model)
-  if fitting is some(whole) { expect whole == expansion and whole.text.size <= tight }
-  features = features_of(model, numbers.size)
-    + sample.variables.flat_map(variable => features_of_variable(model, variable))
-
-  model.trim()
-  trimmed = expand(sample.source, indentation, entered, variables: supplied, trim_line_ends: true)
-  expect (sample.source, trimmed.text) == (sample.source, model.text)
-  expect_places(trimmed, model)
-  expect trimmed.values == expansion.values
-  expect within(tight, model, trim_line_ends: true) == fitting.map(_ => trimmed)
-  features
-}
-
-fn expect_places(expansion: Expansion, model: Model) {
-  blanks = model.places(are_visited: true)
-  expect expansion.blanks
-    == blanks.filter(place => place.number > 0).sorted_by(place => place.number)
-      + blanks.filter(place => place.number == 0)
-  expect expansion.copies == model.places(are_visited: false)
-}
-
-fn within(max_size: Size, model: Model, trim_line_ends: Bool = false) -> Expansion? {
-  expand(
-    model.source, model.indentation, model.entered, max_size, model.supplied, trim_line_ends,
-  ) catch TooLarge(refusal) {
-    expect refusal.max_size == max_size
-    return none
-  }
-}
-
-fn refused_circle(model: Model) -> List<Int> {
-  _ = expand(model.source, "", model.entered, variables: model.supplied) catch InvalidSnippet {
-    problem: :circle(circle),
-    ..,
-  } {
-    return circle
-  }
-
-  []
-}
-
-fn refused_variable(model: Model) -> (Text, Int)? {
-  _ = expand(
-    model.source,
-    "",
-    model.entered,
-    variables: model.supplied,
-  ) catch MissingVariable(refusal) {
-    return (refusal.name, refusal.offset)
-  }
-
-  none
-}
+import ./samples { Sample, Variable }
+import ./varied { varied_sample }
 
 test "random snippets expand as the model says" {
   tried = List.filled_by(5000, seed => compare(seed, has_variables: false))
@@ -138,25 +27,122 @@ test "so do snippets from other seeds" (seed: Int) {
 test "whichever defaults are overwritten, each blank is visited at the best place that's left" {
   set_time_limit(120s)
 
-  // A's fallbacks aren't used, and B's are.
   has_variables = each(false, true)
-  supplied: Map<Text, Text> = Map.of_pairs([("A", "a")])
   var outcomes = List<Outcome>()
   for seed in 0..200 {
-    sample = crowded_sample(seed, has_variables)
-    defaults = sample.marks.filter(mark => mark.default is not none)
-    for choice in 0..(1 << defaults.size) {
-      var entered = Map<Int, Text>()
-      for bit, mark in defaults {
-        if (choice >> bit) % 2 == 1 { entered[mark.number] = "v" }
+    var sample = crowded_sample(seed, has_variables)
+    sample.supplied["A"] = "a"  // So A's fallbacks aren't used, and B's are.
+    defaulted = sample.marks.filter(mark => mark.default is not none).map(mark => mark.number)
+    for choice in 0..(1 << defaulted.size) {
+      sample.entered = Map()
+      for bit, number in defaulted {
+        if (choice >> bit) % 2 == 1 { sample.entered[number] = "v" }
       }
 
-      var model = Model { source: sample.source, marks: sample.marks, entered, supplied }
+      var model = Model.new(sample)
       model.write(sample.body, "")
-      expect_places(expand(sample.source, "", entered, variables: supplied), model)
+      expect_text_and_places(expanded(sample), model)
       outcomes.extend(sample.numbers().filter_map(number => outcome_of(model, number)))
     }
   }
 
   for outcome in Outcome.all { expect outcomes.count(each => each == outcome) >= 50 }
+}
+
+// Makes every comparison that applies to a seed's sample, and returns what that turned out to try.
+fn compare(seed: Int, has_variables: Bool) -> List<Feature> {
+  var sample = varied_sample(seed, has_variables)
+  var model = Model.new(sample)
+  if model.has_circle(sample.numbers()) {
+    expect_circle(sample, model)
+    return [:circle]
+  }
+
+  expect_names(sample)
+  if model.first_missing(sample.body) is some(variable) {
+    expect_missing(sample, variable)
+    return [:missing]
+  }
+
+  model.write(sample.body, "")
+  features = features_of(sample, model)
+  tight_size = sample.rng.below(2 * model.text.size + 1)
+  expect_expansion(sample, model)
+  expect_limits(sample, model.ample_size(sample.variables), tight_size)
+
+  model.trim()
+  expect_expansion(sample, model, trim_line_ends: true)
+  features
+}
+
+fn expect_circle(sample: Sample, model: Model) {
+  expect variable_names(sample.source) fails InvalidSnippet { problem: :circle(_), .. }
+  _ = expanded(sample) catch InvalidSnippet { problem: :circle(circle), .. } {
+    expect not circle.is_empty()
+    for at, number in circle {
+      expect model.mentions(number).has(circle[(at + 1) % circle.size])
+    }
+
+    return
+  }
+
+  panic("the circle wasn't refused")
+}
+
+fn expect_names(sample: Sample) {
+  in_order = sample.variables.sorted_by(variable => variable.offset)
+  expect variable_names(sample.source) == Set.of(in_order.map(variable => variable.name)).keys()
+}
+
+fn expect_missing(sample: Sample, variable: Variable) {
+  _ = expanded(sample) catch MissingVariable(refusal) {
+    expect (refusal.name, refusal.offset) == (variable.name, variable.offset)
+    return
+  }
+
+  panic("the missing variable wasn't refused")
+}
+
+fn expect_expansion(sample: Sample, model: Model, trim_line_ends: Bool = false) {
+  expansion = expanded(sample, trim_line_ends: trim_line_ends)
+  expect_text_and_places(expansion, model)
+  expect expansion.values == Map.of(sample.numbers(), number => (number, model.value(number)))
+}
+
+fn expect_text_and_places(expansion: Expansion, model: Model) {
+  expect (model.source, expansion.text) == (model.source, model.text)
+
+  blanks = model.places(are_visited: true)
+  expect expansion.blanks
+    == blanks.filter(place => place.number > 0).sorted_by(place => place.number)
+      + blanks.filter(place => place.number == 0)
+  expect expansion.copies == model.places(are_visited: false)
+}
+
+// A limit never changes an answer, and one that's ample is never reported as too small. Trimming
+// doesn't change what fits.
+fn expect_limits(sample: Sample, ample_size: Size, tight_size: Size) {
+  whole = expanded(sample)
+  expect expanded(sample, ample_size) == whole
+
+  fitting = if_it_fits(sample, tight_size)
+  if fitting is some(expansion) { expect expansion == whole and whole.text.size <= tight_size }
+  expect if_it_fits(sample, tight_size, trim_line_ends: true)
+    == fitting.map(_ => expanded(sample, trim_line_ends: true))
+}
+
+fn if_it_fits(sample: Sample, max_size: Size, trim_line_ends: Bool = false) -> Expansion? {
+  expanded(sample, max_size, trim_line_ends) catch TooLarge(refusal) {
+    expect refusal.max_size == max_size
+    return none
+  }
+}
+
+fn expanded(
+  sample: Sample,
+  max_size: Size = system.default_decode_limit,
+  trim_line_ends: Bool = false,
+) -> Expansion {
+  Sample { source, indentation, entered, supplied, .. } = sample
+  expand(source, indentation, entered, max_size, supplied, trim_line_ends)
 }

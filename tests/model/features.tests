@@ -1,6 +1,6 @@
 // Says what a sample turned out to try, so that the tests can make sure of meeting plenty of each.
 import ./model { Model, numbers_in }
-import ./samples { Variable, margin_at }
+import ./samples { Sample, Variable, margin_at }
 
 pub type Feature =
   | circle
@@ -34,7 +34,13 @@ pub const variable_features: List<Feature> = [
   :stray_space_in_fallback,
 ]
 
-pub fn features_of(model: Model, count_of_blanks: Int) -> List<Feature> {
+// The model has to have written the sample, and not trimmed it.
+pub fn features_of(sample: Sample, model: Model) -> List<Feature> {
+  features_of_blanks(model, sample.numbers().size)
+    + sample.variables.flat_map(variable => features_of_variable(model, variable))
+}
+
+fn features_of_blanks(model: Model, count_of_blanks: Int) -> List<Feature> {
   blanks = model.places(are_visited: true)
   var features: List<Feature> = [
     if blanks.size < count_of_blanks { :some_removed } else { :all_visited },
@@ -82,7 +88,7 @@ pub fn features_of(model: Model, count_of_blanks: Int) -> List<Feature> {
   features
 }
 
-pub fn features_of_variable(model: Model, variable: Variable) -> List<Feature> {
+fn features_of_variable(model: Model, variable: Variable) -> List<Feature> {
   supplied = model.supplied.get(variable.name)
   nodes = variable.fallback else {
     return if supplied is none and not variable.is_bare { [:missing_but_unneeded] } else { [] }

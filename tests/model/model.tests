@@ -1,14 +1,14 @@
 // A slow, recursive model of the package, which works from a sample's tree.
 import snippets { Place, Transform }
 import ../transforming { changed }
-import ./samples { Mark, Node, Opening, Variable, margin_at }
+import ./samples { Mark, Node, Opening, Sample, Variable, margin_at }
 
 // A Model writes out either the whole text, or one blank's value. A value leaves out the margin
 // that its lines share, which is then `left_out`.
 pub data Model {
   source: Text,
   marks: List<Mark>,
-  openings: List<Opening> = [],
+  openings: List<Opening>,
   entered: Map<Int, Text>,
   supplied: Map<Text, Text>,
   indentation: Text = "",
@@ -16,6 +16,18 @@ pub data Model {
   text: Text = "",
   shown: List<(Mark, Place)> = [],     // In the order of the text.
   supplied_at: List<(Int, Int)> = [],  // Where each variable's value starts and ends.
+}
+
+// A model that has written nothing yet.
+pub fn Model.new(sample: Sample) -> Model {
+  Model {
+    source: sample.source,
+    marks: sample.marks,
+    openings: sample.openings,
+    entered: sample.entered,
+    supplied: sample.supplied,
+    indentation: sample.indentation,
+  }
 }
 
 // The margin of the mark or the variable at an offset. It goes along the line, and steps over the
@@ -115,7 +127,11 @@ pub fn Model.first_missing(self, body: [Node]) -> Variable? {
 }
 
 // Without a circle, no chain of defaults is longer than the count of blanks.
-pub fn Model.has_chain(self, number: Int, length: Int) -> Bool {
+pub fn Model.has_circle(self, numbers: [Int]) -> Bool {
+  numbers.any(number => @has_chain(number, numbers.size))
+}
+
+fn Model.has_chain(self, number: Int, length: Int) -> Bool {
   length == 0 or @mentions(number).any(next => @has_chain(next, length - 1))
 }
 

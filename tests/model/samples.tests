@@ -31,6 +31,7 @@ pub data Opening { start: Int, end: Int, closed_at: Int }
 
 pub const highest_number = 6
 
+// A snippet, and the other arguments to expand it with.
 pub data Sample {
   rng: random.Rng,
   has_variables: Bool,
@@ -40,6 +41,9 @@ pub data Sample {
   variables: List<Variable> = [],
   openings: List<Opening> = [],
   defaulted: Set<Int> = Set(),
+  indentation: Text = "",
+  entered: Map<Int, Text> = Map(),
+  supplied: Map<Text, Text> = Map(),
 }
 
 // The numbers of its blanks, in rising order.

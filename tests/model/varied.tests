@@ -4,13 +4,28 @@ import snippets { Style, Transform }
 import ../transforming { written }
 import ./samples { Mark, Node, Opening, Sample, Variable, highest_number, margin_at }
 
-pub const names: List<Text> = ["A", "a", "_b2"]
+const values: List<Text> = ["", "a", "ß a", "a\n b\n", "\r\n\n", `$1}`, " aB-cD\nE a "]
+const names: List<Text> = ["A", "a", "_b2"]
 const margins: List<Text> = ["", "\t", "  "]
 
 pub fn varied_sample(seed: Int, has_variables: Bool) -> Sample {
   var sample = Sample { rng: random.new(seed), has_variables }
   sample.body = sample.add_nodes(0)
+  sample.add_arguments()
   sample
+}
+
+fn Sample.add_arguments(edit self) {
+  @indentation = ["", "  ", "> "][@rng.below(3)]
+  for number in @numbers() {
+    if @rng.below(3) == 0 { @entered[number] = values[@rng.below(values.size)] }
+  }
+
+  for name in names {
+    if @has_variables and @rng.below(3) > 0 {
+      @supplied[name] = @rng.choice(values + ["", " \n"]) else panic("there are values")
+    }
+  }
 }
 
 fn Sample.add_nodes(edit self, depth: Int) -> List<Node> {
