@@ -17,7 +17,7 @@ import ./src/indenting { with_indentation }
 import ./src/layout { home_shows_default, lay_out, layout_is_reported }
 import ./src/parser
 import ./src/places {
-  Appearance, are_all_copies, are_homes, is_outside_hidden_fallbacks,
+  PlacedCopy, are_all_copies, are_homes, is_outside_hidden_fallbacks,
   places_are_outside_hidden_fallbacks,
 }
 import ./src/transforms
@@ -272,7 +272,7 @@ spec fn Expansion.is_laid_out(self, form: Form) -> Bool {
         and (every number, blank in form.snippet.blanks {
           homes.has(number) == is_reached(blank, homes.keys(), form)
         })
-        and any copies: List<Appearance> {
+        and any copies: List<PlacedCopy> {
           are_all_copies(copies, form, homes, @values)
             and are_visited(@blanks, homes, copies)
             and @copies == unvisited(homes, copies)

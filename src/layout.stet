@@ -3,7 +3,7 @@ import ./budget { Budget }
 import ./filling { Filled, all_show, parts_join }
 import ./form { Form, margin_is_due }
 import ./indenting { indented, indented_size, indenting_twice, with_indentation }
-import ./places { Appearance, Place, are_all_copies, are_homes }
+import ./places { PlacedCopy, Place, are_all_copies, are_homes }
 import ./syntax { Address, Slot }
 import ./transforms { under }
 import ./variables { Choices }
@@ -13,7 +13,7 @@ pub data Layout {
   text: Text,
   values: Map<Int, Text>,
   homes: Map<Int, Place> = Map(),
-  copies: List<Appearance> = [],
+  copies: List<PlacedCopy> = [],
 }
 
 // `showing_default` has the blanks whose defaults are in the text, each after its parent.
@@ -165,7 +165,7 @@ fn Layout.record(edit self, form: Form, slot: Slot, take place: Place, at: Proof
     @homes[slot.number] = place
   } else {
     can_stand_in = slot.is_repeat or not blank.has_default
-    @copies.push(Appearance { offset: slot.offset, depth: slot.depth, can_stand_in, place })
+    @copies.push(PlacedCopy { offset: slot.offset, depth: slot.depth, can_stand_in, place })
   }
 }
 
@@ -247,7 +247,7 @@ pub proof fn layout_is_reported(
   layout: Layout,
   form: Form,
   showing_default: [Int],
-  copies: [Appearance],
+  copies: [PlacedCopy],
 ) {
   require layout.is_right() and layout.follows(form) and layout.has_just(form, showing_default)
   require every number: Int {

@@ -21,8 +21,8 @@ pub fn leading_spaces(source: Str, start: Size) -> Str {
   if end == start { "" } else { source[start..end] }
 }
 
-// Whether it holds nothing but spaces and tabs.
-pub fn Line.is_blank(self, source: Str) -> Bool {
+// Whether it holds nothing but spaces and tabs, if even those.
+pub fn Line.has_only_spaces(self, source: Str) -> Bool {
   proved require @is_in(source)
 
   source.bytes[@start + @margin.size..@end] is [] | ['\r']

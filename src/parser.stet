@@ -73,7 +73,7 @@ fn Parser.read_next(edit self) {
   match take token {
     :text(text) => @add_text(:text(text, within))
     :line_break => @add_text(:line_break(@input.eat_while(margin_bytes), within))
-    :slot(slot) => @add_slot(Slot { ..slot, margin, openings, within, depth }, lacks_default: true)
+    :slot(slot) => @add_slot(Slot { ..slot, margin, openings, within, depth })
     :open(slot) => @open_default(Slot { ..slot, margin, openings, within, depth })
     :variable(variable) => @add_variable(Variable { ..variable, margin, openings, within })
     :close => if within is none { @close_default() } else { @close_fallback() }
@@ -148,8 +148,9 @@ fn Parser.move_to_line_of(edit self, offset: Size) {
 
     @line = line_from(@input.text, @line.end + 1)
 
-    // Nobody sees the spaces on a blank line, so they say nothing about the default's margin.
-    if @line.end < offset and @line.is_blank(@input.text) { continue }
+    // Nobody sees the spaces on a line that has nothing else, so they say nothing about the
+    // default's margin.
+    if @line.end < offset and @line.has_only_spaces(@input.text) { continue }
     if edit @fallbacks.last() is some(fallback) {
       fallback.margin = @snippet.margins.shared(fallback.margin, @line)
     }
@@ -184,20 +185,20 @@ fn Parser.narrow_margin(edit self, number: Int, margin: Margin, offset: ProofOnl
   prove @has_leads()
 }
 
-// A blank's home is the slot that has its default, or else the first with the lowest rank.
-fn Parser.add_slot(edit self, take slot: Slot, lacks_default: Bool) {
+// A blank's home is the slot that opens its default, or else the first with the lowest rank.
+fn Parser.add_slot(edit self, take slot: Slot, opens_default: Bool = false) {
   proved require @is_right(slot.offset) and @is_next(slot)
-  proved require lacks_default or (slot.transforms.is_empty() and not @has_default(slot.number))
+  proved require if opens_default { slot.transforms.is_empty() and not @has_default(slot.number) }
   claim @is_right(@input.offset()) and identical(@input, old @input)
   claim identical(@open, old @open)
-  claim if not lacks_default {
+  claim if opens_default {
     @has_default(slot.number)
       and @snippet.blanks[slot.number].parent == @owner()
       and @snippet.blanks[slot.number].margin == @lead().margin
   }
 
   rank = Rank(slot.transforms, slot.depth)
-  is_beaten = lacks_default and @home_ranks.get(slot.number) is some(best) and best <= rank
+  is_beaten = not opens_default and @home_ranks.get(slot.number) is some(best) and best <= rank
   is_home = not is_beaten and not @has_default(slot.number)
   if is_home { @home_ranks[slot.number] = rank }
 
@@ -205,7 +206,7 @@ fn Parser.add_slot(edit self, take slot: Slot, lacks_default: Bool) {
   spec added = slot
   prove before.can_add(@owner(), added, is_home)
   prove before.has_margin_of(added, @owner(), @input.text)
-  @snippet.add_slot(@owner(), slot, is_home, has_default: not lacks_default)
+  @snippet.add_slot(@owner(), slot, is_home, opens_default)
   proof added_slot_is_linked(before, @snippet, @owner(), added, is_home)
   proof added_slot_has_margins(before, @snippet, @owner(), added, is_home, @input.text)
   prove every number: Int {
@@ -235,12 +236,12 @@ fn Parser.open_default(edit self, take slot: Slot) {
   number = slot.number
   if not @has_default(number) {
     offset = slot.offset
-    @add_slot(slot, lacks_default: false)
+    @add_slot(slot, opens_default: true)
     lead = @lead_inside(offset)
     @open.push(OpenDefault { number, start: @input.offset(), lead })
   } else if @written_defaults.get(number) is some(written) and @input.eat(written) {
     // Editors' snippets often repeat a default word for word.
-    @add_slot(Slot { ..slot, is_repeat: true }, lacks_default: true)
+    @add_slot(Slot { ..slot, is_repeat: true })
   } else {
     // Of two defaults that differ, one would be lost.
     fail invalid(@input.text, slot.offset, :two_defaults(number))

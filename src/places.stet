@@ -16,10 +16,10 @@ pub data Place {
 
 // A copy that's in the text, with what it takes to choose among a blank's copies. It doesn't borrow
 // its slot, so that a large snippet can be freed before the copies are reported.
-pub data Appearance { offset: Size, depth: Size, can_stand_in: Bool, place: Place }
+pub data PlacedCopy { offset: Size, depth: Size, can_stand_in: Bool, place: Place }
 
 // Any copy can be visited if its blank has no default. If it has one, only a repeat of that can.
-pub spec fn Appearance.is_copy_at(self, at: Address, form: Form) -> Bool {
+pub spec fn PlacedCopy.is_copy_at(self, at: Address, form: Form) -> Bool {
   slot = form.snippet.slot_at(at) else return false
   blank = form.snippet.blanks.get(slot.number) else return false
   blank.home != slot.offset
@@ -85,7 +85,7 @@ pub spec fn are_homes(homes: Map<Int, Place>, form: Form, values: Map<Int, Text>
 // Whether there's one place for each of the other slots that are in the text, and no more.
 // They're in the order in which they're written.
 pub spec fn are_all_copies(
-  copies: [Appearance],
+  copies: [PlacedCopy],
   form: Form,
   homes: Map<Int, Place>,
   values: Map<Int, Text>,
@@ -106,7 +106,7 @@ pub spec fn are_all_copies(
     }
 }
 
-pub spec fn are_in_written_order(copies: [Appearance]) -> Bool {
+pub spec fn are_in_written_order(copies: [PlacedCopy]) -> Bool {
   every j in 0..copies.size {
     every i in 0..j { copies[i].offset < copies[j].offset }
   }
@@ -139,7 +139,7 @@ pub spec fn is_outside_hidden_fallbacks(
 pub proof fn places_are_outside_hidden_fallbacks(
   form: Form,
   homes: Map<Int, Place>,
-  copies: [Appearance],
+  copies: [PlacedCopy],
   values: Map<Int, Text>,
 ) {
   require are_homes(homes, form, values) and are_all_copies(copies, form, homes, values)

@@ -96,17 +96,17 @@ fn Search.next(edit self) -> (Str, Str)? {
   gap = @haystack[@done..].bytes.find_bytes(@needle) else {
     spec all = with_endings(@rest, "\n").size
     proof unmatched_text_is_kept(@rest, @part, @replacement, all)
-    proof span_cuts_both(@rest, all)
+    proof steps_cut_both(@rest, all)
     return none
   }
 
   proof unmatched_text_is_kept(@rest, @part, @replacement, gap)
-  proof span_cuts_both(@rest, gap)
+  proof steps_cut_both(@rest, gap)
   kept = @rest[..size_of_first(@rest, gap)]
   @rest = @rest[kept.size..]
   prove appears_at(with_endings(@rest, "\n"), @needle, 0)
   proof matching_ignores_endings(@rest, @part)
-  proof span_cuts_both(@rest, @needle.size)
+  proof steps_cut_both(@rest, @needle.size)
   found = @rest[..size_of_first(@rest, @needle.size)]
   @rest = @rest[found.size..]
   @done += gap + @needle.size
@@ -132,12 +132,12 @@ fn with_lf(text: Str) -> Text {
 // The size of a text's first `count` bytes, if a CR LF counts as one.
 fn size_of_first(text: [u8], count: Size) -> Size {
   proved require count <= with_endings(text, "\n").size
-  claim result == span(text, count)
+  claim result == size_of_steps(text, count)
 
   var size = 0
   for done in 0..count {
     invariant 0 <= size <= text.size
-      and size + span(text[size..], count - done) == span(text, count)
+      and size + size_of_steps(text[size..], count - done) == size_of_steps(text, count)
     invariant count - done <= with_endings(text[size..], "\n").size
 
     size += if text[size..].starts_with("\r\n") { 2 } else { 1 }
@@ -197,16 +197,21 @@ spec fn first_ending(text: [u8]) -> [u8] {
 
 spec fn is_at_break(text: [u8]) -> Bool { text is ['\n', ..] | ['\r', '\n', ..] }
 
+// A step is one byte, or a whole CR LF.
 spec fn step(text: [u8]) -> Int {
   if text is ['\r', '\n', ..] { 2 } else { 1 }
 }
 
 // The size of the first `count` steps.
-spec fn span(text: [u8], count: Int) -> Int {
+spec fn size_of_steps(text: [u8], count: Int) -> Int {
   decreases text.size
   claim 0 <= result <= text.size
 
-  if count <= 0 or text.is_empty() { 0 } else { step(text) + span(text[step(text)..], count - 1) }
+  if count <= 0 or text.is_empty() {
+    0
+  } else {
+    step(text) + size_of_steps(text[step(text)..], count - 1)
+  }
 }
 
 spec fn Search.is_for(self, part: [u8], replacement: [u8]) -> Bool {
@@ -244,14 +249,14 @@ proof fn first_byte_is_replaced(text: [u8]) {
     == (if text[0] == '\n' { "\r\n" } else { text[..1] }) + text[1..].replace("\n", "\r\n")
 }
 
-// A position in the text with only LFs is the same place as its span is in the text itself.
-proof fn span_cuts_both(text: [u8], count: Int) {
+// A position in the text with only LFs is the same place as that many steps into the text itself.
+proof fn steps_cut_both(text: [u8], count: Int) {
   require 0 <= count <= with_endings(text, "\n").size
   decreases count
-  claim with_endings(text[span(text, count)..], "\n") == with_endings(text, "\n")[count..]
-  claim text.is_boundary(span(text, count)) == with_endings(text, "\n").is_boundary(count)
+  claim with_endings(text[size_of_steps(text, count)..], "\n") == with_endings(text, "\n")[count..]
+  claim text.is_boundary(size_of_steps(text, count)) == with_endings(text, "\n").is_boundary(count)
 
-  if count > 0 { span_cuts_both(text[step(text)..], count - 1) }
+  if count > 0 { steps_cut_both(text[step(text)..], count - 1) }
 }
 
 proof fn matching_ignores_endings(text: [u8], part: [u8]) {
@@ -259,7 +264,7 @@ proof fn matching_ignores_endings(text: [u8], part: [u8]) {
 
   spec needle = with_endings(part, "\n")
   claim (match_size(text, part) is not none) == appears_at(with_endings(text, "\n"), needle, 0)
-  claim if match_size(text, part) is some(size) { size == span(text, needle.size) }
+  claim if match_size(text, part) is some(size) { size == size_of_steps(text, needle.size) }
 
   if text.size > 0 and part.size > 0 {
     matching_ignores_endings(text[step(text)..], part[step(part)..])
@@ -274,7 +279,7 @@ proof fn unmatched_text_is_kept(text: [u8], part: [u8], replacement: [u8], count
 
   decreases count
 
-  spec size = span(text, count)
+  spec size = size_of_steps(text, count)
   claim across_lines(text, part, replacement)
     == text[..size] + across_lines(text[size..], part, replacement)
 

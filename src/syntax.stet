@@ -18,7 +18,8 @@ pub type Piece = text(Str, Within) | line_break(Str, Within) | slot(Slot) | vari
 // default. That's so even if the default is itself in a fallback, since it has a value anyway.
 pub type Within = Size?
 
-// One appearance of a blank. The offset is where its $ is in the source, and so identifies it.
+// One appearance of a blank, which is its home or a copy. The offset is where its $ is in the
+// source, and so identifies it.
 pub data Slot {
   number: Int,
   offset: Size,
@@ -99,10 +100,16 @@ pub fn Snippet.add(edit self, owner: Int?, take piece: Piece) {
 }
 
 // A slot that's a home takes over from any that its blank had, which can't have had a default.
-pub fn Snippet.add_slot(edit self, owner: Int?, take slot: Slot, is_home: Bool, has_default: Bool) {
+pub fn Snippet.add_slot(
+  edit self,
+  owner: Int?,
+  take slot: Slot,
+  is_home: Bool,
+  opens_default: Bool,
+) {
   proved require @can_add(owner, slot, is_home)
   claim @has_added(old self, owner, old slot, is_home)
-  claim if is_home { @blanks[(old slot).number].has_default == has_default }
+  claim if is_home { @blanks[(old slot).number].has_default == opens_default }
 
   spec before = self
   if is_home {
@@ -111,7 +118,7 @@ pub fn Snippet.add_slot(edit self, owner: Int?, take slot: Slot, is_home: Bool, 
       parent: owner,
       within: slot.within,
       margin: slot.margin,
-      has_default,
+      has_default: opens_default,
     }
 
     prove every at: Address { identical(@slot_at(at), before.slot_at(at)) }

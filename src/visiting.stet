@@ -1,7 +1,7 @@
 // Decides which blanks are visited, where, and in what order.
 import ./dependencies { is_dependency_order, parents_come_later }
 import ./form { Form }
-import ./places { Appearance, Place, are_in_written_order }
+import ./places { PlacedCopy, Place, are_in_written_order }
 import ./syntax { Blank, Rank }
 import ./variables { Choices }
 
@@ -57,7 +57,7 @@ pub spec fn is_reached(blank: Blank, at_home: [Int], form: Form) -> Bool {
 // Sorts the places in the text into those that are visited, in order, and the rest.
 pub fn blanks_and_copies(
   homes: Map<Int, Place>,
-  copies: [Appearance],
+  copies: [PlacedCopy],
 ) -> (List<Place>, List<Place>) {
   proved require every number, home in homes { home.number == number }
   proved require are_in_written_order(copies)
@@ -94,7 +94,7 @@ pub fn blanks_and_copies(
 
 // Finds, by blank number, the copy that's visited in place of each home that has gone, if any can
 // be.
-fn find_stand_ins(homes: Map<Int, Place>, copies: [Appearance]) -> Map<Int, read Appearance> {
+fn find_stand_ins(homes: Map<Int, Place>, copies: [PlacedCopy]) -> Map<Int, read PlacedCopy> {
   from copies
 
   proved require are_in_written_order(copies)
@@ -110,7 +110,7 @@ fn find_stand_ins(homes: Map<Int, Place>, copies: [Appearance]) -> Map<Int, read
     }
   }
 
-  var stand_ins = Map<Int, read Appearance>()
+  var stand_ins = Map<Int, read PlacedCopy>()
   for index, entry in copies {
     invariant every number, chosen in stand_ins {
       any done in copies[..index] { identical(done, chosen) }
@@ -133,10 +133,10 @@ fn find_stand_ins(homes: Map<Int, Place>, copies: [Appearance]) -> Map<Int, read
   stand_ins
 }
 
-fn rank_of(entry: Appearance) -> Rank { Rank(entry.place.transforms, entry.depth) }
+fn rank_of(entry: PlacedCopy) -> Rank { Rank(entry.place.transforms, entry.depth) }
 
 // Whether the blanks are just the homes, and the copies that stand in for those that have gone.
-pub spec fn are_visited(blanks: [Place], homes: Map<Int, Place>, copies: [Appearance]) -> Bool {
+pub spec fn are_visited(blanks: [Place], homes: Map<Int, Place>, copies: [PlacedCopy]) -> Bool {
   (every _, home in homes { blanks.has(home) })
     and (every entry in copies {
       if stands_in(entry, homes, copies) { blanks.has(entry.place) }
@@ -147,12 +147,12 @@ pub spec fn are_visited(blanks: [Place], homes: Map<Int, Place>, copies: [Appear
     }
 }
 
-pub spec fn unvisited(homes: Map<Int, Place>, copies: [Appearance]) -> [Place] {
+pub spec fn unvisited(homes: Map<Int, Place>, copies: [PlacedCopy]) -> [Place] {
   copies.filter_map(entry => if stands_in(entry, homes, copies) { none } else { entry.place })
 }
 
 // Whether a copy's home has gone, and it's the one that's preferred of those that can be visited.
-spec fn stands_in(entry: Appearance, homes: Map<Int, Place>, copies: [Appearance]) -> Bool {
+spec fn stands_in(entry: PlacedCopy, homes: Map<Int, Place>, copies: [PlacedCopy]) -> Bool {
   not homes.has(entry.place.number) and entry.can_stand_in and every other in copies {
     if other.place.number == entry.place.number and other.can_stand_in {
       (entry.place.transforms.size > 0, entry.depth, entry.offset)
