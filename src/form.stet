@@ -1,7 +1,6 @@
 // A snippet with all that its caller supplied, and what its pieces are then meant to show.
 import ./indenting { with_indentation, without_margin }
-import ./lines { are_spaces }
-import ./margins { margin_at }
+import ./lines { are_spaces, margin_at }
 import ./syntax { Address, Piece, Slot, Snippet, Variable, Within }
 import ./transforms { under }
 
@@ -74,8 +73,8 @@ pub spec fn Form.filled_up_to(self, owner: Int?, count: Int, values: Map<Int, Te
 pub spec fn Form.shown(self, piece: Piece, outer: [u8], values: Map<Int, Text>) -> [u8] {
   match piece {
     :text(text, within) => if @is_in_use(within) { text } else { [] }
-    :line_break(margin, within) => if @is_in_use(within) {
-      "\n" + without_margin(@line_margin(margin, within), outer)
+    :line_break(spaces, within) => if @is_in_use(within) {
+      "\n" + without_margin(@line_margin(spaces, within), outer)
     } else {
       []
     }

@@ -4,8 +4,9 @@
 // depth.
 import scan { Scanner }
 import ./errors { invalid }
-import ./lines { Line, line_from, line_start, margin_bytes }
-import ./margins { Lead, Margin, Margins, Opening }
+import ./lines { Line, Opening, line_from, line_start, space_bytes }
+import ./margin_store { Margin, MarginStore }
+import ./margins { Lead, lead_inside, lead_of }
 import ./syntax {
   Address, Blank, Piece, Rank, Slot, Snippet, Variable, Within, are_in_source_order,
   added_slot_has_margins, added_slot_is_linked, margins_are_comparable, margins_are_kept,
@@ -34,10 +35,10 @@ type OpenFallback { variable: Size, owner: Int?, margin: Margin, lead: Lead }
 pub fn parse(source: Str) -> Snippet {
   claim if succeeds { result.is_well_formed(source) }
 
-  var input = scan.new(source), margins = Margins.new()
+  var input = scan.new(source), margins = MarginStore.new()
   line = line_from(source, 0)
-  line_lead = margins.lead_of(source, line)
-  snippet = Snippet { body: [:text(input.eat_while(margin_bytes), none)], blanks: Map(), margins }
+  line_lead = lead_of(edit margins, source, line)
+  snippet = Snippet { body: [:text(input.eat_while(space_bytes), none)], blanks: Map(), margins }
   var parser = Parser { input, line, line_lead, snippet }
   while not parser.input.is_at_end() {
     decreases parser.input.remaining()
@@ -72,7 +73,7 @@ fn Parser.read_next(edit self) {
   Lead { margin, openings, .. } = @lead()
   match take token {
     :text(text) => @add_text(:text(text, within))
-    :line_break => @add_text(:line_break(@input.eat_while(margin_bytes), within))
+    :line_break => @add_text(:line_break(@input.eat_while(space_bytes), within))
     :slot(slot) => @add_slot(Slot { ..slot, margin, openings, within, depth })
     :open(slot) => @open_default(Slot { ..slot, margin, openings, within, depth })
     :variable(variable) => @add_variable(Variable { ..variable, margin, openings, within })
@@ -118,7 +119,7 @@ fn Parser.lead_inside(edit self, start: Size) -> Lead {
 
   spec before = @snippet
   opening = Opening { start, end: @input.offset() }
-  lead = @snippet.margins.lead_inside(@input.text, @lead(), opening)
+  lead = lead_inside(edit @snippet.margins, @input.text, @lead(), opening)
   proof margins_are_kept(before, @snippet, @input.text)
   lead
 }
@@ -141,7 +142,7 @@ fn Parser.move_to_line_of(edit self, offset: Size) {
   while @line.end < offset {
     invariant @is_right_but_for_line(offset) and identical(@input, old @input)
     invariant @line.is_in(@input.text) and @line.start <= offset
-    invariant @line.end < offset or @snippet.margin_in(@owner()).is_prefix_of(@line.margin)
+    invariant @line.end < offset or @snippet.margin_in(@owner()).is_prefix_of(@line.spaces)
     invariant every open in @open { open.lead.line_start <= old @line.start }
     invariant @line.start > old @line.start or @line.end < offset
     invariant @line.start >= old @line.start
@@ -152,16 +153,16 @@ fn Parser.move_to_line_of(edit self, offset: Size) {
     // default's margin.
     if @line.end < offset and @line.has_only_spaces(@input.text) { continue }
     if edit @fallbacks.last() is some(fallback) {
-      fallback.margin = @snippet.margins.shared(fallback.margin, @line)
+      fallback.margin = @snippet.margins.shared(fallback.margin, @line.spaces)
     }
 
     number = @owner() else continue
-    shared = @snippet.margins.shared(@snippet.blanks[number].margin, @line)
+    shared = @snippet.margins.shared(@snippet.blanks[number].margin, @line.spaces)
     @narrow_margin(number, shared, proof_only(offset))
   }
 
   spec before = @snippet
-  @line_lead = @snippet.margins.lead_of(@input.text, @line)
+  @line_lead = lead_of(edit @snippet.margins, @input.text, @line)
   proof margins_are_kept(before, @snippet, @input.text)
 }
 
@@ -335,7 +336,7 @@ spec fn Parser.has_counted_line(self) -> Bool {
   every i, open in @open {
     open.lead.line_start == @line.start
       or (@open.get(i + 1) is some(inner) and inner.lead.line_start != @line.start)
-      or @snippet.margin_in(open.number).is_prefix_of(@line.margin)
+      or @snippet.margin_in(open.number).is_prefix_of(@line.spaces)
   }
 }
 

@@ -1,17 +1,18 @@
 // What a snippet is made of, once it has been read. It borrows the snippet's source.
 part well_formed
 
-import ./margins { Margin, Margins, Openings, margin_at }
+import ./lines { Openings, margin_at }
+import ./margin_store { Margin, MarginStore }
 import ./transforms { Transform }
 
 pub data Snippet {
   body: List<Piece>,
   blanks: Map<Int, Blank>,
   variables: List<Variable> = [],  // In the order in which they're written.
-  margins: Margins,
+  margins: MarginStore,
 }
 
-// A line break comes with the next line's margin, which is the spaces and tabs that it begins with.
+// A line break comes with the spaces and tabs that the next line begins with, as they're written.
 // A variable is known by its index in the snippet's list. Its fallback's pieces come right after
 // it, whether or not they'll be used, and so are part of the same body or default.
 pub type Piece = text(Str, Within) | line_break(Str, Within) | slot(Slot) | variable(Size)
