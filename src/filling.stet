@@ -3,6 +3,8 @@ import ./budget { Budget }
 import ./dependencies { is_dependency_order }
 import ./form { Form, margin_is_due }
 import ./indenting { indented }
+import ./margin_store { Margin }
+import ./margins { line_indentation, slot_indentation, variable_indentation }
 import ./syntax { Address, Piece }
 import ./transforms { transformed }
 import ./variables { Choices }
@@ -70,8 +72,9 @@ fn fill_pieces(
   (pieces, outer) = form.snippet.contents_of(owner)
   var parts = List<Text>()
   for index, piece in pieces {
-    invariant parts.size == index
-      and every i in 0..index { shows(form, pieces[i], outer, parts[i], values) }
+    invariant parts.size == index and every i in 0..index {
+      shows(form, pieces[i], form.bytes_of(outer), parts[i], values)
+    }
 
     proof margin_is_due(form, Address { owner, index })
     parts.push(fill_piece(form, choices, piece, outer, values, edit budget))
@@ -85,38 +88,33 @@ fn fill_piece(
   form: Form,
   choices: Choices,
   piece: Piece,
-  outer: Str,
+  outer: Margin,
   values: Map<Int, Text>,
   edit budget: Budget,
 ) -> Text {
-  proved require if piece is :slot(slot) { values.has(slot.number) and form.can_place(slot, outer) }
-  proved require if piece is :variable(index) { form.can_place_variable(index, outer) }
+  proved require if piece is :slot(slot) {
+    values.has(slot.number) and form.can_place(slot, form.bytes_of(outer))
+  }
+
+  proved require if piece is :variable(index) {
+    form.can_place_variable(index, form.bytes_of(outer))
+  }
+
   proved require choices.are_right(form) and form.snippet.holds_margins()
+  proved require form.snippet.margins.has(outer)
   claim budget.left <= old budget.left
-  claim if succeeds { shows(form, piece, outer, result, values) }
+  claim if succeeds { shows(form, piece, form.bytes_of(outer), result, values) }
 
   match piece {
     :text(text, within) => if choices.is_in_use(within) { text } else { "" }
-    :line_break(margin, within) => {
+    :line_break(spaces, within) => {
       if not choices.is_in_use(within) { return "" }
-
-      // Only a blank line can lack its fallback's or its default's margin. It's then taken as
-      // empty, and is given a fallback's here, and a default's when the value is indented.
-      var whole = margin
-      if within is some(index) {
-        shared = form.snippet.margins.get(form.snippet.variables[index].fallback_margin)
-        if not margin.starts_with(shared) {
-          budget.spend(shared.size)
-          whole = shared
-        }
-      }
-
-      if whole.starts_with(outer) { "\n{whole.trim_prefix(outer)}" } else { "\n" }
+      "\n{line_indentation(form, spaces, within, outer, edit budget)}"
     }
     :slot(slot) => {
       if not choices.is_in_use(slot.within) { return "" }
       shown = transformed(values[slot.number], slot.transforms, edit budget)
-      indented(shown, form.margin_of(slot, outer), edit budget)
+      indented(shown, slot_indentation(form, slot, outer), edit budget)
     }
     :variable(index) => fill_variable(form, choices, index, outer, edit budget)
   }
@@ -126,12 +124,13 @@ fn fill_variable(
   form: Form,
   choices: Choices,
   index: Size,
-  outer: Str,
+  outer: Margin,
   edit budget: Budget,
 ) -> Text {
-  proved require form.can_place_variable(index, outer) and choices.are_right(form)
+  proved require form.can_place_variable(index, form.bytes_of(outer)) and choices.are_right(form)
+  proved require form.snippet.margins.has(outer)
   claim budget.left <= old budget.left
-  claim if succeeds { result == form.shown_for(index, outer) }
+  claim if succeeds { result == form.shown_for(index, form.bytes_of(outer)) }
 
   variable = form.snippet.variables[index]
 
@@ -140,9 +139,9 @@ fn fill_variable(
 
   // Only a bare name can be needed and not supplied.
   value = form.supplied.get(variable.name) else return "${variable.name}"
-  margin = form.snippet.margins.get(variable.margin)[outer.size..]
-  if choices.transformed.get(index) is some(shown) { return indented(shown, margin, edit budget) }
-  indented(transformed(value, variable.transforms, edit budget), margin, edit budget)
+  spaces = variable_indentation(form, index, outer)
+  if choices.transformed.get(index) is some(shown) { return indented(shown, spaces, edit budget) }
+  indented(transformed(value, variable.transforms, edit budget), spaces, edit budget)
 }
 
 // Whether the body and the defaults all show the final values, and none that came before them.

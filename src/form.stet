@@ -1,6 +1,7 @@
 // A snippet with all that its caller supplied, and what its pieces are then meant to show.
 import ./indenting { with_indentation, without_margin }
 import ./lines { are_spaces, margin_at }
+import ./margin_store { Margin }
 import ./syntax { Address, Piece, Slot, Snippet, Variable, Within }
 import ./transforms { under }
 
@@ -12,20 +13,7 @@ pub data Form {
   supplied: read Map<Text, Text>,
 }
 
-// The margin that goes before each line of what a slot shows, but the first. That's its own,
-// except that a default gets back just what its value left out, and so comes out as it was written.
-//
-// It leaves out `outer`, the margin of the default that the slot is in. That's cut off by its size,
-// since comparing a long one for each slot would take time that `max_size` doesn't limit.
-pub fn Form.margin_of(self, slot: Slot, outer: Str) -> Str {
-  proved require @can_place(slot, outer)
-  claim result == without_margin(@due_margin(slot), outer)
-
-  blank = @snippet.blanks[slot.number]
-  shows_default = blank.home == slot.offset and not @entered.has(slot.number)
-  margin = if shows_default { blank.margin } else { slot.margin }
-  @snippet.margins.get(margin)[outer.size..]
-}
+pub spec fn Form.bytes_of(self, margin: Margin) -> [u8] { @snippet.margins.bytes_of(margin) }
 
 // Whether a slot has a blank and the margin that's written, which begins with `outer` and has no
 // line break.
@@ -114,8 +102,9 @@ pub spec fn Form.lacks_any(self) -> Bool {
   any variable in @snippet.variables { @lacks(variable) }
 }
 
-// A fallback's blank lines get the margin that its other lines share, unless they begin with it.
-spec fn Form.line_margin(self, written: [u8], within: Within) -> [u8] {
+// A fallback's lines of just spaces get the margin that its others share, unless they begin with
+// it.
+pub spec fn Form.line_margin(self, written: [u8], within: Within) -> [u8] {
   index = within else return written
   variable = @snippet.variables.get(index) else return written
   shared = @snippet.margins.bytes_of(variable.fallback_margin)

@@ -34,8 +34,8 @@ pub spec fn with_indentation(text: [u8], indentation: [u8]) -> [u8] {
   text.flat_map(byte => if byte == '\n' { [byte] + indentation } else { [byte] })
 }
 
-// What's left of a line's margin inside a default that has a margin of its own. Only a blank line
-// can lack some of that, and then it's taken as empty.
+// What's left of a line's margin inside a default that has a margin of its own. Only a line of
+// just spaces can lack some of that, and then it's taken as empty.
 pub spec fn without_margin(margin: [u8], outer: [u8]) -> [u8] {
   if outer.is_prefix_of(margin) { margin[outer.size..] } else { [] }
 }

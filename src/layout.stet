@@ -3,6 +3,7 @@ import ./budget { Budget }
 import ./filling { Filled, all_show, parts_join }
 import ./form { Form, margin_is_due }
 import ./indenting { indented, indented_size, indenting_twice, with_indentation }
+import ./margins { slot_indentation }
 import ./places { PlacedCopy, Place, are_all_copies, are_homes }
 import ./syntax { Address, Slot }
 import ./transforms { under }
@@ -127,16 +128,16 @@ fn Layout.add(
       spec at = Address { owner, index }
       prove identical(form.snippet.slot_at(at), some(slot))
       proof margin_is_due(form, at)
-      margin = form.margin_of(slot, outer)
-      budget.spend(indentation.size + margin.size)
-      proof indenting_twice(under(@values[slot.number], slot.transforms), margin, indentation)
+      spaces = slot_indentation(form, slot, outer)
+      budget.spend(indentation.size + spaces.size)
+      proof indenting_twice(under(@values[slot.number], slot.transforms), spaces, indentation)
       proof parts_join(form, owner, parts, index, @values)
       place = Place {
         number: slot.number,
         start: position,
         end,
         transforms: slot.transforms,
-        indentation: indentation + margin,
+        indentation: indentation + spaces,
       }
 
       prove place.matches(@text, @values)

@@ -18,6 +18,15 @@ pub fn MarginStore.get(self, margin: Margin) -> Str {
   @text[margin.start..margin.start + margin.size]
 }
 
+// What a margin has after `outer`, which it begins with. That's cut off by its size, since
+// comparing a long one for each slot would take time that `max_size` doesn't limit.
+pub fn MarginStore.beyond(self, margin: Margin, outer: Margin) -> Str {
+  proved require @has(margin) and @has(outer) and @bytes_of(outer).is_prefix_of(@bytes_of(margin))
+  claim result == @bytes_of(margin)[outer.size..]
+
+  @get(margin)[outer.size..]
+}
+
 // The first part of a margin, as far as some spaces begin the same way.
 pub fn MarginStore.shared(self, margin: Margin, spaces: Str) -> Margin {
   proved require @has(margin)

@@ -131,13 +131,13 @@ pub fn Snippet.add_slot(
   @add(owner, :slot(slot))
 }
 
-// An owner's pieces and its margin.
-pub fn Snippet.contents_of(self, owner: Int?) -> ([Piece], Str) {
-  proved require @holds_margins() and if owner is some(number) { @blanks.has(number) }
+// An owner's pieces, and the margin that its lines share.
+pub fn Snippet.contents_of(self, owner: Int?) -> ([Piece], Margin) {
+  proved require if owner is some(number) { @blanks.has(number) }
 
-  number = owner else return (@body, "")
+  number = owner else return (@body, Margin {})
   blank = @blanks[number]
-  (blank.default, @margins.get(blank.margin))
+  (blank.default, blank.margin)
 }
 
 pub fn Snippet.set_margin(edit self, number: Int, margin: Margin) {
