@@ -100,7 +100,8 @@ fn fill_piece(
     form.can_place_variable(index, form.bytes_of(outer))
   }
 
-  proved require choices.are_right(form) and form.snippet.holds_margins()
+  proved require choices.are_right(form)
+    and form.snippet.shared_margins_are_in(form.snippet.margins)
   proved require form.snippet.margins.has(outer)
   claim budget.left <= old budget.left
   claim if succeeds { shows(form, piece, form.bytes_of(outer), result, values) }

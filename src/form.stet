@@ -19,7 +19,7 @@ pub spec fn Form.bytes_of(self, margin: Margin) -> [u8] { @snippet.margins.bytes
 // line break.
 pub spec fn Form.can_place(self, slot: Slot, outer: [u8]) -> Bool {
   @snippet.blanks.has(slot.number)
-    and @snippet.holds_margins()
+    and @snippet.shared_margins_are_in(@snippet.margins)
     and @snippet.margins.has(slot.margin)
     and @snippet.margins.bytes_of(slot.margin) == margin_at(@source, slot.offset, slot.openings)
     and outer.is_prefix_of(@due_margin(slot))
@@ -107,7 +107,7 @@ pub spec fn Form.lacks_any(self) -> Bool {
 pub spec fn Form.line_margin(self, written: [u8], within: Within) -> [u8] {
   index = within else return written
   variable = @snippet.variables.get(index) else return written
-  shared = @snippet.margins.bytes_of(variable.fallback_margin)
+  shared = @snippet.margins.bytes_of(variable.shared_margin)
   if shared.is_prefix_of(written) { written } else { shared }
 }
 

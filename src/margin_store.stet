@@ -21,7 +21,7 @@ pub fn MarginStore.get(self, margin: Margin) -> Str {
 // What a margin has after `outer`, which it begins with. That's cut off by its size, since
 // comparing a long one for each slot would take time that `max_size` doesn't limit.
 pub fn MarginStore.beyond(self, margin: Margin, outer: Margin) -> Str {
-  proved require @has(margin) and @has(outer) and @bytes_of(outer).is_prefix_of(@bytes_of(margin))
+  proved require @starts_with(margin, outer)
   claim result == @bytes_of(margin)[outer.size..]
 
   @get(margin)[outer.size..]
@@ -30,9 +30,7 @@ pub fn MarginStore.beyond(self, margin: Margin, outer: Margin) -> Str {
 // The first part of a margin, as far as some spaces begin the same way.
 pub fn MarginStore.shared(self, margin: Margin, spaces: Str) -> Margin {
   proved require @has(margin)
-  claim @has(result)
-  claim @bytes_of(result).is_prefix_of(@bytes_of(margin))
-  claim @bytes_of(result).is_prefix_of(spaces)
+  claim @starts_with(margin, result) and @bytes_of(result).is_prefix_of(spaces)
 
   Margin { ..margin, size: @get(margin).common_prefix(spaces).size }
 }
@@ -69,10 +67,16 @@ pub spec fn MarginStore.bytes_of(self, margin: Margin) -> [u8] {
   if @has(margin) { @text.bytes[margin.start..margin.start + margin.size] } else { [] }
 }
 
+pub spec fn MarginStore.holds(self, margin: Margin, spaces: [u8]) -> Bool {
+  @has(margin) and @bytes_of(margin) == spaces
+}
+
+pub spec fn MarginStore.starts_with(self, margin: Margin, first: Margin) -> Bool {
+  @has(margin) and @has(first) and @bytes_of(first).is_prefix_of(@bytes_of(margin))
+}
+
 pub spec fn MarginStore.keeps(self, before: MarginStore) -> Bool {
   every margin: Margin {
-    if before.has(margin) {
-      @has(margin) and @bytes_of(margin) == before.bytes_of(margin)
-    }
+    if before.has(margin) { @holds(margin, before.bytes_of(margin)) }
   }
 }

@@ -8,8 +8,8 @@ import ./transforms { Transform }
 pub data Snippet {
   body: List<Piece>,
   blanks: Map<Int, Blank>,
-  variables: List<Variable> = [],  // In the order in which they're written.
-  margins: MarginStore,
+  variables: List<Variable> = [],            // In the order in which they're written.
+  margins: MarginStore = MarginStore.new(),  // margins.stet says what each margin is.
 }
 
 // A line break comes with the spaces and tabs that the next line begins with, as they're written.
@@ -43,7 +43,7 @@ pub data Variable {
   margin: Margin = Margin {},
   openings: Openings = proof_only([]),
   within: Within = none,
-  fallback_margin: Margin = Margin {},  // What the fallback's lines share, as for a default.
+  shared_margin: Margin = Margin {},  // That of the fallback.
 }
 
 // As in $NAME, ${NAME} and ${NAME:fallback}.
@@ -59,13 +59,11 @@ pub fn Rank.new(transforms: [Transform], depth: Size) -> Rank {
   Rank { is_transformed: not transforms.is_empty(), depth }
 }
 
-// The margin is what the default's lines share, counting that of the slot that has it. The blank's
-// value leaves that out, so that it has no indentation but its own, and suits a copy on any line.
 pub data Blank {
   home: Size,  // The offset of the slot that's visited, if it's in the text. The rest are copies.
   parent: Int?,  // The blank in whose default the home is written.
   within: Within,  // That of the home.
-  margin: Margin,
+  shared_margin: Margin,  // That of the default, or the home's margin if there's no default.
   has_default: Bool,  // Even an empty one.
   default: List<Piece> = [],
 }
@@ -97,7 +95,9 @@ pub fn Snippet.add(edit self, owner: Int?, take piece: Piece) {
           }
   }
 
-  claim every other: Int? { @margin_in(other) == (old self).margin_in(other) }
+  claim every other: Int? {
+    @shared_margin_of(other) == (old self).shared_margin_of(other)
+  }
 
   if owner is some(number) { @blanks[number].default.push(piece) } else { @body.push(piece) }
 }
@@ -120,7 +120,7 @@ pub fn Snippet.add_slot(
       home: slot.offset,
       parent: owner,
       within: slot.within,
-      margin: slot.margin,
+      shared_margin: slot.margin,
       has_default: opens_default,
     }
 
@@ -137,19 +137,17 @@ pub fn Snippet.contents_of(self, owner: Int?) -> ([Piece], Margin) {
 
   number = owner else return (@body, Margin {})
   blank = @blanks[number]
-  (blank.default, blank.margin)
+  (blank.default, blank.shared_margin)
 }
 
-pub fn Snippet.set_margin(edit self, number: Int, margin: Margin) {
-  proved require @blanks.has(number) and @margins.has(margin)
-  proved require @margins.bytes_of(margin).is_prefix_of(@margin_in(number))
+pub fn Snippet.set_shared_margin(edit self, number: Int, margin: Margin) {
+  proved require @blanks.has(number)
   claim every at: Address { identical(@slot_at(at), (old self).slot_at(at)) }
   claim every at: Address { @variable_at(at) == (old self).variable_at(at) }
-  claim @margin_in(number) == @margins.bytes_of(margin)
   claim every owner: Int? {
-    @margin_in(owner).is_prefix_of((old self).margin_in(owner))
-      and (owner == number or @margin_in(owner) == (old self).margin_in(owner))
+    @shared_margin_of(owner)
+      == if owner == number { margin } else { (old self).shared_margin_of(owner) }
   }
 
-  @blanks[number].margin = margin
+  @blanks[number].shared_margin = margin
 }

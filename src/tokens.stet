@@ -1,12 +1,14 @@
 // Splits a snippet's source into plain text and the marks of its blanks and variables.
 import scan { Scanner }
 import ./errors { InvalidSnippet, invalid }
+import ./lines { space_bytes }
 import ./syntax { Slot, Variable }
 import ./transforms { Style, Transform }
 
+// A line break comes with the spaces and tabs that follow it.
 // `open` is a "${1:", which begins a default, and `close` is any "}" that might end one.
 // A variable that has a fallback ends at its colon, and a `close` ends the fallback.
-pub type Token = text(Str) | line_break | slot(Slot) | open(Slot) | variable(Variable) | close
+pub type Token = text(Str) | line_break(Str) | slot(Slot) | open(Slot) | variable(Variable) | close
 
 const digits = ascii_set("0123456789")
 const name_bytes = ascii_set_where(c => c is 'a'..='z' | 'A'..='Z' | '0'..='9' | '_')
@@ -26,7 +28,7 @@ pub fn read_token(edit input: Scanner) -> Token {
   offset = input.offset()
   if input.eat(`\`) { return :text(read_escape(edit input)) }
   if input.eat(`}`) { return :close }
-  if input.eat("\n") { return :line_break }
+  if input.eat("\n") { return :line_break(input.eat_while(space_bytes)) }
   if not input.eat("$") { return :text(input.eat_until_one_of(special)) }
   if input.eat(`{`) { return read_braced(edit input, offset) }
   if read_name(edit input) is some(name) {

@@ -2,16 +2,29 @@ part of syntax
 
 // The conditions that a snippet meets once it has been read, and the lemmas for building one.
 
+pub spec fn Snippet.is_well_formed(self, source: [u8]) -> Bool {
+  @is_linked()
+    and are_in_source_order(@variables)
+    and @has_written_margins(source, @margins)
+    and @shared_margins_are_in(@margins)
+    and @margins_nest((owner, margin) => @margins.starts_with(margin, @shared_margin_of(owner)))
+}
+
 pub spec fn Snippet.pieces_of(self, owner: Int?) -> [Piece] {
   number = owner else return @body
   blank = @blanks.get(number) else return []
   blank.default
 }
 
+pub spec fn Snippet.shared_margin_of(self, owner: Int?) -> Margin {
+  number = owner else return Margin {}
+  blank = @blanks.get(number) else return Margin {}
+  blank.shared_margin
+}
+
+// The spaces and tabs that an owner's text leaves out of its lines.
 pub spec fn Snippet.margin_in(self, owner: Int?) -> [u8] {
-  number = owner else return []
-  blank = @blanks.get(number) else return []
-  @margins.bytes_of(blank.margin)
+  @margins.bytes_of(@shared_margin_of(owner))
 }
 
 // Where a piece is in a snippet.
@@ -65,53 +78,44 @@ pub spec fn Snippet.has_distinct_offsets(self) -> Bool {
   }
 }
 
-// Whether every blank's and variable's margins can be looked up.
-pub spec fn Snippet.holds_margins(self) -> Bool {
-  (every _, blank in @blanks { @margins.has(blank.margin) }) and every variable in @variables {
-    @margins.has(variable.margin) and @margins.has(variable.fallback_margin)
-  }
+pub spec fn Snippet.shared_margins_are_in(self, store: MarginStore) -> Bool {
+  (every _, blank in @blanks { store.has(blank.shared_margin) })
+    and every variable in @variables { store.has(variable.shared_margin) }
 }
 
-// Whether every slot has the margin that's written in the source. That begins with the margin of
-// the default that it's in, and with that of its own default.
-pub spec fn Snippet.has_margins_of(self, source: [u8]) -> Bool {
-  every at: Address {
+// Whether every slot and variable has the margin that the source gives it. One that's in no default
+// or fallback has just its line's spaces.
+pub spec fn Snippet.has_written_margins(self, source: [u8], store: MarginStore) -> Bool {
+  (every at: Address {
     if @slot_at(at) is some(slot) {
-      @has_margin_of(slot, at.owner, source)
-        and if @is_home(slot) {
-          @margin_in(slot.number).is_prefix_of(@margins.bytes_of(slot.margin))
-        }
+      store.holds(slot.margin, margin_at(source, slot.offset, slot.openings))
+        and if at.owner is none and slot.within is none { slot.openings.is_empty() }
     }
-  }
-}
-
-// A slot that's in no default or fallback has just its line's margin.
-pub spec fn Snippet.has_margin_of(self, slot: Slot, owner: Int?, source: [u8]) -> Bool {
-  @margins.has(slot.margin)
-    and @margins.bytes_of(slot.margin) == margin_at(source, slot.offset, slot.openings)
-    and @margin_in(owner).is_prefix_of(@margins.bytes_of(slot.margin))
-    and if owner is none and slot.within is none { slot.openings.is_empty() }
-}
-
-// Whether every default's margin begins with that of the default around it, apart from some.
-pub spec fn Snippet.has_nested_margins(self, apart_from: [Int]) -> Bool {
-  every number, blank in @blanks {
-    apart_from.has(number) or @margin_in(blank.parent).is_prefix_of(@margin_in(number))
-  }
-}
-
-// Whether every variable is in the list, with the margin that's written in the source. That begins
-// with the margin of the default that it's in.
-pub spec fn Snippet.has_variables_of(self, source: [u8]) -> Bool {
-  every at: Address {
-    if @variable_at(at) is some(index) {
-      @variables.get(index) is some(variable)
-        and @margins.bytes_of(variable.margin)
-          == margin_at(source, variable.offset, variable.openings)
-        and @margin_in(at.owner).is_prefix_of(@margins.bytes_of(variable.margin))
-        and if at.owner is none and variable.within is none { variable.openings.is_empty() }
+  })
+    and every at: Address {
+      if @variable_at(at) is some(index) {
+        @variables.get(index) is some(variable)
+          and store.holds(variable.margin, margin_at(source, variable.offset, variable.openings))
+          and if at.owner is none and variable.within is none { variable.openings.is_empty() }
+      }
     }
-  }
+}
+
+// Whether every margin in a default begins with the default's shared margin, as its home's does.
+// The test for that is a parameter, since the reader has to allow for defaults that are still open.
+pub spec fn Snippet.margins_nest(self, has_shared: fn(Int?, Margin) -> Bool) -> Bool {
+  (every at: Address {
+    if @slot_at(at) is some(slot) {
+      has_shared(at.owner, slot.margin)
+        and if @is_home(slot) { has_shared(slot.number, slot.margin) }
+    }
+  })
+    and (every at: Address {
+      if @variable_at(at) is some(index) and @variables.get(index) is some(variable) {
+        has_shared(at.owner, variable.margin)
+      }
+    })
+    and every _, blank in @blanks { has_shared(blank.parent, blank.shared_margin) }
 }
 
 // Whether they're in the order of the source, and each comes after the one whose fallback it's in.
@@ -120,15 +124,6 @@ pub spec fn are_in_source_order(variables: [Variable]) -> Bool {
     (if variable.within is some(outer) { outer < j })
       and every i in 0..j { variables[i].offset < variable.offset }
   }
-}
-
-pub spec fn Snippet.is_well_formed(self, source: [u8]) -> Bool {
-  @is_linked()
-    and @holds_margins()
-    and @has_margins_of(source)
-    and @has_nested_margins([])
-    and @has_variables_of(source)
-    and are_in_source_order(@variables)
 }
 
 // Whether the numbers are those of blanks, and each comes after its parent.
@@ -161,14 +156,13 @@ pub spec fn Snippet.has_added(
     and (every at: Address { at == end or identical(@slot_at(at), before.slot_at(at)) })
     and (every at: Address { @variable_at(at) == before.variable_at(at) })
     and identical(@variables, before.variables)
-    and identical(@margins, before.margins)
     and every number: Int {
       if is_home and number == slot.number {
         @blanks.get(number) is some(blank)
           and blank.home == slot.offset
           and blank.parent == owner
           and blank.within == slot.within
-          and blank.margin == slot.margin
+          and blank.shared_margin == slot.margin
           and blank.default.is_empty()
       } else if before.blanks.get(number) is some(was) {
         @blanks.get(number) is some(blank)
@@ -197,43 +191,4 @@ pub proof fn added_slot_is_linked(
   }
 
   claim after.is_linked()
-}
-
-pub proof fn added_slot_has_margins(
-  before: Snippet,
-  after: Snippet,
-  owner: Int?,
-  slot: Slot,
-  is_home: Bool,
-  source: [u8],
-) {
-  require before.can_add(owner, slot, is_home) and after.has_added(before, owner, slot, is_home)
-  require before.holds_margins() and before.has_margins_of(source)
-  require before.has_variables_of(source) and before.has_margin_of(slot, owner, source)
-  require every at: Address {
-    if before.slot_at(at) is some(other) { other.offset < slot.offset }
-  }
-
-  claim after.holds_margins() and after.has_margins_of(source) and after.has_variables_of(source)
-}
-
-// Storing more margins changes none of a snippet's.
-pub proof fn margins_are_kept(before: Snippet, after: Snippet, source: [u8]) {
-  require identical(after.body, before.body) and identical(after.blanks, before.blanks)
-  require identical(after.variables, before.variables) and after.margins.keeps(before.margins)
-  require before.holds_margins() and before.has_margins_of(source)
-  require before.has_variables_of(source)
-  claim every at: Address { identical(after.slot_at(at), before.slot_at(at)) }
-  claim every at: Address { after.variable_at(at) == before.variable_at(at) }
-  claim every owner: Int? { after.margin_in(owner) == before.margin_in(owner) }
-  claim after.holds_margins() and after.has_margins_of(source) and after.has_variables_of(source)
-}
-
-// A default's margin and that of the one around it are both part of its slot's.
-pub proof fn margins_are_comparable(snippet: Snippet, source: [u8], number: Int) {
-  require snippet.is_linked() and snippet.has_margins_of(source) and snippet.blanks.has(number)
-
-  spec inner = snippet.margin_in(number)
-  spec outer = snippet.margin_in(snippet.blanks[number].parent)
-  claim if inner.size < outer.size { inner.is_prefix_of(outer) } else { outer.is_prefix_of(inner) }
 }
