@@ -7,31 +7,23 @@ pub module
 
 import system
 import ./src/budget { Budget }
-import ./src/dependencies {
-  dependency_order, has_circle, is_circle, linked_blanks_mention_each_other,
-}
+import ./src/dependencies { dependency_order, has_circle, is_circle }
 import ./src/errors
-import ./src/filling { fill, parts_join }
+import ./src/filling { fill, refuse_unknown_blanks }
 import ./src/form { Form }
 import ./src/indenting { with_indentation }
-import ./src/layout { home_shows_default, lay_out, layout_is_reported }
+import ./src/layout { lay_out }
 import ./src/parser
-import ./src/places {
-  PlacedCopy, are_all_copies, are_homes, is_outside_hidden_fallbacks,
-  places_are_outside_hidden_fallbacks,
-}
+import ./src/places { is_outside_hidden_fallbacks }
+import ./src/reporting { is_laid_out, report }
 import ./src/transforms
-import ./src/trimming {
-  Span, are_inside, are_variables_before, is_moved, kept_before, only_spaces_go, span_is_kept,
-  span_of, trim, variable_spans, without_spaces,
-}
+import ./src/trimming { is_trimmed_from, trimmed, variable_spans, without_spaces }
 import ./src/variables {
   choose_fallbacks, first_mentions, has_chain_and_fallback, is_first_missing, names_of,
 }
-import ./src/visiting {
-  are_visited, blanks_and_copies, blanks_at_home, is_in_visiting_order, is_reached, unvisited,
-}
+import ./src/visiting { is_in_visiting_order }
 
+pub type Expansion = reporting.Expansion
 pub type InvalidSnippet = errors.InvalidSnippet
 pub type MissingVariable = errors.MissingVariable
 pub type Problem = errors.Problem
@@ -40,16 +32,6 @@ pub type UnknownBlank = errors.UnknownBlank
 pub type Place = places.Place
 pub type Style = transforms.Style
 pub type Transform = transforms.Transform
-
-pub data Expansion {
-  text: Text,
-  blanks: List<Place>,     // In the order for visiting them.
-  copies: List<Place>,     // In the order of the text.
-  values: Map<Int, Text>,  // Every blank's current value, whether or not it's still visited.
-}
-
-// Returns the blanks' numbers, in the order for visiting them.
-pub fn Expansion.order(self) -> List<Int> { @blanks.map(blank => blank.number) }
 
 // Expands a snippet with the values that have been entered so far, by blank number. The indentation
 // is that of the line where the text will be inserted, and goes before each later line. It can be
@@ -86,13 +68,10 @@ pub fn expand(
     form = Form { source, snippet: parsed, indentation, entered, supplied: variables }
     if trim_line_ends {
       any whole: Expansion {
-        whole.is_laid_out(form) and any shown: List<Span> {
-          are_variables_before(shown, form, whole.values, parsed.body.size)
-            and result.is_trimmed_from(whole, shown)
-        }
+        is_laid_out(whole, form) and is_trimmed_from(result, whole, form)
       }
     } else {
-      result.is_laid_out(form)
+      is_laid_out(result, form)
     }
   }
 
@@ -127,6 +106,8 @@ pub fn expand(
   }
 
   // I'm never sent to a blank that's only written in the fallbacks of variables that show a value.
+  // This overlaps `is_laid_out` on purpose. That relies on `Form.is_in_use` to say which fallbacks
+  // show, and this doesn't, so it would catch a slip there.
   claim if succeeds and parser.parse(source) returns parsed {
     every blank in result.blanks { is_outside_hidden_fallbacks(blank.number, parsed, variables) }
   }
@@ -174,122 +155,20 @@ pub fn expand(
   claim never panics
 
   snippet = parser.parse(source)
-  proof linked_blanks_mention_each_other(snippet)
-  numbers = dependency_order(source, snippet.blanks)
+  numbers = dependency_order(source, snippet)
   form = Form { source, snippet, indentation, entered, supplied: variables }
   var budget = Budget.new(max_size)
 
   // This comes before anything that depends on what was entered, so that typing can't change it.
   choices = choose_fallbacks(form, edit budget)
-  for number, _ in entered {
-    if not snippet.blanks.has(number) { fail UnknownBlank { number } }
-  }
-
-  prove every number, _ in entered { snippet.blanks.has(number) }
+  refuse_unknown_blanks(form)
   filled = fill(form, choices, numbers, edit budget)
-  prove every number, value in entered { filled.values.get(number) == value }
-  proof parts_join(form, none, filled.body, filled.body.size, filled.values)
-  prove every number, parts in filled.defaults {
-    filled.values[number] == form.filled_in(number, filled.values)
-  } by {
-    parts_join(form, number, parts, parts.size, filled.values)
-  }
+  layout = lay_out(form, choices, numbers, filled, edit budget)
 
-  prove every number, value in filled.values {
-    entered.has(number) or value == form.filled_in(number, filled.values)
-  }
-
-  at_home = blanks_at_home(form, choices, numbers)
-  showing_default = at_home.filter(number => not entered.has(number))
-  layout = lay_out(form, choices, filled, showing_default, edit budget)
-  prove every number in at_home { layout.homes.has(number) } by {
-    home_shows_default(layout, form, showing_default, number)
-  }
-
-  prove every number: Int { layout.homes.has(number) == at_home.has(number) }
-  prove every number, blank in snippet.blanks {
-    layout.homes.has(number) == is_reached(blank, layout.homes.keys(), form)
-  }
-
-  shown_variables = if trim_line_ends {
-    variable_spans(form, filled.body, proof_only(filled.values))
-  } else {
-    []
-  }
-
-  spec laid_out = layout
-  in_order = layout.copies.sorted_by(entry => entry.offset)
-  proof layout_is_reported(laid_out, form, showing_default, in_order)
-  (blanks, copies) = blanks_and_copies(layout.homes, in_order)
-  proof places_are_outside_hidden_fallbacks(form, laid_out.homes, in_order, laid_out.values)
-  prove every blank in blanks {
-    is_outside_hidden_fallbacks(blank.number, snippet, variables)
-  }
-
-  expansion = Expansion { text: layout.text, blanks, copies, values: layout.values }
-  prove expansion.is_laid_out(form)
-  if trim_line_ends { expansion.trimmed(shown_variables) } else { expansion }
-}
-
-fn Expansion.trimmed(take self, shown_variables: [Span]) -> Expansion {
-  proved require @places_match() and are_inside(shown_variables, @text.size)
-  claim result.is_trimmed_from(old self, shown_variables) and result.places_match()
-  claim result.order() == (old self).order()
-  claim result.copies.map(place => place.number) == (old @copies).map(place => place.number)
-  claim result.text.size <= (old @text).size
-  claim without_spaces(result.text) == without_spaces(old @text)
-
-  spans = @blanks.map(span_of) + @copies.map(span_of) + shown_variables
-  trimmed = trim(@text, spans)
-  proof only_spaces_go(@text, spans, @text.size)
-  blanks = @blanks.map(place => trimmed.moved(place))
-  copies = @copies.map(place => trimmed.moved(place))
-  prove every i, place in blanks { place.matches(trimmed.text, @values) } by {
-    span_is_kept(@text, spans, span_of(@blanks[i]))
-  }
-
-  prove every i, place in copies { place.matches(trimmed.text, @values) } by {
-    span_is_kept(@text, spans, span_of(@copies[i]))
-  }
-
-  Expansion { text: trimmed.text, blanks, copies, values: @values }
-}
-
-spec fn Expansion.places_match(self) -> Bool {
-  (every place in @blanks { place.matches(@text, @values) })
-    and every place in @copies { place.matches(@text, @values) }
-}
-
-// Whether the text is the whole snippet, filled in and indented. Each place is for a slot that the
-// snippet has there, and has its transforms and the indentation that's due on its line. No slot in
-// the text is left out, or reported twice. A blank is visited at its home, unless an overwritten
-// default or an unused fallback has taken that away, and then at the best copy that can stand in
-// for it.
-spec fn Expansion.is_laid_out(self, form: Form) -> Bool {
-  @text == with_indentation(form.filled_in(none, @values), form.indentation)
-    and any homes: Map<Int, Place> {
-      are_homes(homes, form, @values)
-        and (every number, blank in form.snippet.blanks {
-          homes.has(number) == is_reached(blank, homes.keys(), form)
-        })
-        and any copies: List<PlacedCopy> {
-          are_all_copies(copies, form, homes, @values)
-            and are_visited(@blanks, homes, copies)
-            and @copies == unvisited(homes, copies)
-        }
-    }
-}
-
-// Whether this has the same values and places as `whole`, in the same order, with its text trimmed
-// around those places and the variables.
-spec fn Expansion.is_trimmed_from(self, whole: Expansion, variables: [Span]) -> Bool {
-  spans = whole.blanks.map(span_of) + whole.copies.map(span_of) + variables
-  @text == kept_before(whole.text, spans, whole.text.size)
-    and identical(@values, whole.values)
-    and @blanks.size == whole.blanks.size
-    and @copies.size == whole.copies.size
-    and (every i, place in @blanks { is_moved(place, whole.blanks[i], whole.text, spans) })
-    and every i, place in @copies { is_moved(place, whole.copies[i], whole.text, spans) }
+  // This is the last use of the snippet, so a large one is freed before the places are reported.
+  shown_variables = if trim_line_ends { variable_spans(form, filled) } else { [] }
+  whole = report(layout, proof_only(form))
+  if trim_line_ends { trimmed(whole, shown_variables) } else { whole }
 }
 
 // Returns the names of the variables that a snippet mentions, so that you only look up those. Each
@@ -305,7 +184,6 @@ pub fn variable_names(source: Str) -> List<Text> fails InvalidSnippet {
   claim never panics
 
   snippet = parser.parse(source)
-  proof linked_blanks_mention_each_other(snippet)
-  _ = dependency_order(source, snippet.blanks)  // This refuses a circle.
+  _ = dependency_order(source, snippet)  // This refuses a circle.
   names_of(snippet.variables)
 }

@@ -17,14 +17,16 @@ type Search {
 
 // Returns the blanks' numbers, each after all those that its default mentions. If there's no such
 // order, it fails with one of the circles, whose first blank is the one that's written first.
-pub fn dependency_order(source: Str, blanks: Map<Int, Blank>) -> List<Int> {
-  proved require mention_only_each_other(blanks)
-  claim if succeeds { is_dependency_order(blanks, result) }
-  claim fails == has_circle(blanks)
+pub fn dependency_order(source: Str, snippet: Snippet) -> List<Int> {
+  proved require snippet.is_linked()
+  claim if succeeds { is_dependency_order(snippet.blanks, result) }
+  claim fails == has_circle(snippet.blanks)
   claim if fails InvalidSnippet { problem, .. } {
-    problem is :circle(circle) and is_circle(blanks, circle)
+    problem is :circle(circle) and is_circle(snippet.blanks, circle)
   }
 
+  proof linked_blanks_mention_each_other(snippet)
+  blanks = snippet.blanks
   var search = Search {}
   for number, _ in blanks {
     invariant search.is_right(blanks) and search.path.is_empty()
@@ -106,7 +108,7 @@ pub spec fn mentions(blanks: Map<Int, Blank>, number: Int, other: Int) -> Bool {
     and any piece in blank.default { piece is :slot(slot) and slot.number == other }
 }
 
-pub spec fn mention_only_each_other(blanks: Map<Int, Blank>) -> Bool {
+spec fn mention_only_each_other(blanks: Map<Int, Blank>) -> Bool {
   every _, blank in blanks {
     every piece in blank.default {
       if piece is :slot(slot) { blanks.has(slot.number) }
@@ -178,7 +180,7 @@ proof fn none_is_in_circle(blanks: Map<Int, Blank>, order: [Int], circle: [Int],
 }
 
 // Every slot has a blank, and so a default can only mention blanks that exist.
-pub proof fn linked_blanks_mention_each_other(snippet: Snippet) {
+proof fn linked_blanks_mention_each_other(snippet: Snippet) {
   require snippet.is_linked()
   claim mention_only_each_other(snippet.blanks)
 

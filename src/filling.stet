@@ -1,6 +1,7 @@
 // Works out every blank's value, and what each piece of a snippet shows.
 import ./budget { Budget }
 import ./dependencies { is_dependency_order }
+import ./errors { UnknownBlank }
 import ./form { Form, margin_is_due }
 import ./indenting { indented }
 import ./margin_store { Margin }
@@ -13,6 +14,21 @@ import ./variables { Choices }
 // default that hasn't been overwritten.
 pub data Filled { values: Map<Int, Text>, defaults: Map<Int, List<Text>>, body: List<Text> }
 
+pub fn refuse_unknown_blanks(form: Form) fails UnknownBlank {
+  claim if succeeds {
+    every number, _ in form.entered { form.snippet.blanks.has(number) }
+  }
+
+  claim if fails UnknownBlank { number } {
+    form.entered.has(number) and not form.snippet.blanks.has(number)
+  }
+
+  for number, _ in form.entered {
+    if not form.snippet.blanks.has(number) { fail UnknownBlank { number } }
+  }
+}
+
+// `numbers` has the blanks in an order in which their defaults can be worked out.
 pub fn fill(form: Form, choices: Choices, numbers: [Int], edit budget: Budget) -> Filled {
   proved require form.snippet.is_well_formed(form.source) and choices.are_right(form)
   proved require is_dependency_order(form.snippet.blanks, numbers)
@@ -29,6 +45,12 @@ pub fn fill(form: Form, choices: Choices, numbers: [Int], edit budget: Budget) -
       } else {
         result.defaults.has(number)
       }
+    }
+  }
+
+  claim if succeeds {
+    every number, value in result.values {
+      form.entered.has(number) or value == form.filled_in(number, result.values)
     }
   }
 
@@ -50,6 +72,10 @@ pub fn fill(form: Form, choices: Choices, numbers: [Int], edit budget: Budget) -
   }
 
   body = fill_pieces(form, choices, none, values, edit budget)
+  prove every number, parts in defaults { values[number] == form.filled_in(number, values) } by {
+    parts_join(form, number, parts, parts.size, values)
+  }
+
   Filled { values, defaults, body }
 }
 

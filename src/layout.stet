@@ -1,5 +1,6 @@
 // Puts the expanded text together, and finds where each blank and each copy is in it.
 import ./budget { Budget }
+import ./dependencies { is_dependency_order }
 import ./filling { Filled, all_show, parts_join }
 import ./form { Form, margin_is_due }
 import ./indenting { indented, indented_size, indenting_twice, with_indentation }
@@ -8,6 +9,7 @@ import ./places { PlacedCopy, Place, are_all_copies, are_homes }
 import ./syntax { Address, Slot }
 import ./transforms { under }
 import ./variables { Choices }
+import ./visiting { blanks_at_home, is_reached }
 
 // The copies are all the slots in the text but the homes, whether or not they'll be visited.
 pub data Layout {
@@ -17,8 +19,48 @@ pub data Layout {
   copies: List<PlacedCopy> = [],
 }
 
-// `showing_default` has the blanks whose defaults are in the text, each after its parent.
+// `numbers` has the blanks in an order in which their defaults can be worked out.
 pub fn lay_out(
+  form: Form,
+  choices: Choices,
+  numbers: [Int],
+  filled: Filled,
+  edit budget: Budget,
+) -> Layout {
+  proved require form.snippet.is_well_formed(form.source) and filled.is_current(form)
+  proved require choices.are_right(form) and is_dependency_order(form.snippet.blanks, numbers)
+  proved require every number, _ in form.snippet.blanks {
+    form.entered.has(number) or filled.defaults.has(number)
+  }
+
+  claim if succeeds {
+    result.is_complete(form) and identical(result.values, filled.values)
+  }
+
+  claim if succeeds {
+    result.text == with_indentation(filled.body.join(""), form.indentation)
+  }
+
+  claim if succeeds { result.text.size <= old budget.left }
+
+  at_home = blanks_at_home(form, choices, numbers)
+  showing_default = at_home.filter(number => not form.entered.has(number))
+  layout = place_slots(form, choices, filled, showing_default, edit budget)
+  proof parts_join(form, none, filled.body, filled.body.size, filled.values)
+  prove every number in at_home { layout.homes.has(number) } by {
+    home_shows_default(layout, form, showing_default, number)
+  }
+
+  prove every number: Int { layout.homes.has(number) == at_home.has(number) }
+  prove every number: Int {
+    layout.showing_default(form).has(number) == showing_default.has(number)
+  }
+
+  layout
+}
+
+// `showing_default` has the blanks whose defaults are in the text, each after its parent.
+fn place_slots(
   form: Form,
   choices: Choices,
   filled: Filled,
@@ -170,6 +212,21 @@ fn Layout.record(edit self, form: Form, slot: Slot, take place: Place, at: Proof
   }
 }
 
+// Whether it has the whole text, and the right place for each slot in that and for no other.
+pub spec fn Layout.is_complete(self, form: Form) -> Bool {
+  @text == with_indentation(form.filled_in(none, @values), form.indentation)
+    and @is_right()
+    and @follows(form)
+    and @has_just(form, @showing_default(form))
+    and every number, blank in form.snippet.blanks {
+      @homes.has(number) == is_reached(blank, @homes.keys(), form)
+    }
+}
+
+spec fn Layout.showing_default(self, form: Form) -> [Int] {
+  @homes.keys().filter(number => not form.entered.has(number))
+}
+
 // Whether each place is that of a slot in the snippet, and no slot has two.
 pub spec fn Layout.follows(self, form: Form) -> Bool {
   (every _, home in @homes {
@@ -231,7 +288,7 @@ pub proof fn part_appears(text: [u8], parts: [Text], index: Int, indentation: [u
 }
 
 // Once its parent has been laid out, a blank has a place, which shows its default as it is.
-pub proof fn home_shows_default(layout: Layout, form: Form, done: [Int], number: Int) {
+proof fn home_shows_default(layout: Layout, form: Form, done: [Int], number: Int) {
   require form.snippet.is_linked() and layout.is_right() and layout.follows(form)
   require layout.has_just(form, done)
   require form.snippet.blanks.get(number) is some(blank)
@@ -244,18 +301,8 @@ pub proof fn home_shows_default(layout: Layout, form: Form, done: [Int], number:
 }
 
 // What a layout's places come to, once the copies are put in order.
-pub proof fn layout_is_reported(
-  layout: Layout,
-  form: Form,
-  showing_default: [Int],
-  copies: [PlacedCopy],
-) {
-  require layout.is_right() and layout.follows(form) and layout.has_just(form, showing_default)
-  require every number: Int {
-    showing_default.has(number) == (not form.entered.has(number) and layout.homes.has(number))
-  }
-
-  require copies == layout.copies.sorted_by(entry => entry.offset)
+pub proof fn layout_is_reported(layout: Layout, form: Form, copies: [PlacedCopy]) {
+  require layout.is_complete(form) and copies == layout.copies.sorted_by(entry => entry.offset)
   claim are_homes(layout.homes, form, layout.values)
   claim are_all_copies(copies, form, layout.homes, layout.values)
 }

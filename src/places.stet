@@ -118,7 +118,7 @@ spec fn is_in_text(owner: Int?, form: Form, homes: Map<Int, Place>) -> Bool {
 }
 
 // Whether a blank is written somewhere that isn't the fallback of a variable that has a value to
-// show.
+// show. It's for a second check in `expand`, and so mustn't use Form's account of fallbacks.
 pub spec fn is_outside_hidden_fallbacks(
   number: Int,
   snippet: Snippet,

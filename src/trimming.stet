@@ -1,35 +1,61 @@
 // Removes the spaces and tabs at the ends of lines, and finds where the places are afterwards.
-import ./filling { all_show, parts_join }
+import ./filling { Filled, parts_join }
 import ./form { Form }
 import ./indenting { indented_size, with_indentation }
 import ./layout { part_appears }
 import ./places { Place }
+import ./reporting { Expansion, places_match }
 
 // A part of the text that shows a value, and so is never trimmed. Even an empty one counts as text.
 pub data Span { start: Size, end: Size }
 
-pub data Trimmed { text: Text, cuts: List<Cut>, whole: ProofOnly<Str>, spans: ProofOnly<[Span]> }
+type Trimmed { text: Text, cuts: List<Cut>, whole: ProofOnly<Str>, spans: ProofOnly<[Span]> }
 
 // A run of bytes that was removed, by where it ended, and how many had been removed by then.
-pub data Cut { end: Size, removed: Size }
+type Cut { end: Size, removed: Size }
 
-pub fn span_of(place: Place) -> Span { Span { start: place.start, end: place.end } }
+// Trims the text around its blanks, its copies and the variables, and moves the places to match.
+pub fn trimmed(take whole: Expansion, variables: [Span]) -> Expansion {
+  proved require places_match(whole) and are_inside(variables, whole.text.size)
+  claim is_trimmed_around(result, old whole, variables) and places_match(result)
+  claim result.order() == (old whole).order()
+  claim result.copies.map(place => place.number) == (old whole.copies).map(place => place.number)
+  claim result.text.size <= (old whole.text).size
+  claim without_spaces(result.text) == without_spaces(old whole.text)
 
-// Finds the variables that show something in the body, whose pieces' texts are `parts`. Any that
-// are in a default are inside a place already.
-pub fn variable_spans(form: Form, parts: [Text], values: ProofOnly<Map<Int, Text>>) -> List<Span> {
-  proved require all_show(form, none, parts, values)
-  proved require with_indentation(parts.join(""), form.indentation).size <= Size.max_items()
-  claim are_variables_before(result, form, values, parts.size)
-  claim are_inside(result, with_indentation(parts.join(""), form.indentation).size)
+  spans = whole.blanks.map(span_of) + whole.copies.map(span_of) + variables
+  kept = trim(whole.text, spans)
+  proof only_spaces_go(whole.text, spans, whole.text.size)
+  blanks = whole.blanks.map(place => kept.moved(place))
+  copies = whole.copies.map(place => kept.moved(place))
+  prove every i, place in blanks { place.matches(kept.text, whole.values) } by {
+    span_is_kept(whole.text, spans, span_of(whole.blanks[i]))
+  }
 
-  spec text = with_indentation(parts.join(""), form.indentation)
+  prove every i, place in copies { place.matches(kept.text, whole.values) } by {
+    span_is_kept(whole.text, spans, span_of(whole.copies[i]))
+  }
+
+  Expansion { text: kept.text, blanks, copies, values: whole.values }
+}
+
+fn span_of(place: Place) -> Span { Span { start: place.start, end: place.end } }
+
+// Finds the variables that show something in the body. Any that are in a default are inside a place
+// already.
+pub fn variable_spans(form: Form, filled: Filled) -> List<Span> {
+  spec text = with_indentation(filled.body.join(""), form.indentation)
+  proved require filled.is_current(form) and text.size <= Size.max_items()
+  claim are_variables_before(result, form, filled.values, form.snippet.body.size)
+  claim are_inside(result, text.size)
+
+  parts = filled.body
   var spans = List<Span>(), start = 0
   for index, piece in form.snippet.body {
     invariant start == with_indentation(parts[..index].join(""), form.indentation).size
 
     proof part_appears(text, parts, index, form.indentation, 0)
-    proof parts_join(form, none, parts, index, values)
+    proof parts_join(form, none, parts, index, filled.values)
     end = start + indented_size(parts[index], form.indentation)
     if piece is :variable(_) and start < end { spans.push(Span { start, end }) }
     start = end
@@ -38,7 +64,7 @@ pub fn variable_spans(form: Form, parts: [Text], values: ProofOnly<Map<Int, Text
   spans
 }
 
-pub fn trim(text: Str, spans: [Span]) -> Trimmed {
+fn trim(text: Str, spans: [Span]) -> Trimmed {
   proved require are_inside(spans, text.size)
   claim result.text == kept_before(text, spans, text.size)
   claim result.whole == text and result.spans == spans
@@ -99,7 +125,7 @@ fn covered_bytes(size: Size, spans: [Span]) -> List<Bool> {
   is_covered
 }
 
-pub fn Trimmed.moved(self, place: Place) -> Place {
+fn Trimmed.moved(self, place: Place) -> Place {
   proved require are_cuts(@cuts, @whole, @spans, @whole.size)
   proved require are_inside(@spans, @whole.size) and @spans.has(span_of(place))
   claim is_moved(result, place, @whole, @spans)
@@ -118,8 +144,28 @@ fn Trimmed.position_of(self, position: Size) -> Size {
   if count == 0 { position } else { position - @cuts[count - 1].removed }
 }
 
+// Whether an expansion is what trimming leaves of `whole`.
+pub spec fn is_trimmed_from(expansion: Expansion, whole: Expansion, form: Form) -> Bool {
+  any variables: List<Span> {
+    are_variables_before(variables, form, whole.values, form.snippet.body.size)
+      and is_trimmed_around(expansion, whole, variables)
+  }
+}
+
+// Whether it has the same values and places as `whole`, in the same order, with its text trimmed
+// around those places and the variables.
+pub spec fn is_trimmed_around(expansion: Expansion, whole: Expansion, variables: [Span]) -> Bool {
+  spans = whole.blanks.map(span_of) + whole.copies.map(span_of) + variables
+  expansion.text == kept_before(whole.text, spans, whole.text.size)
+    and identical(expansion.values, whole.values)
+    and expansion.blanks.size == whole.blanks.size
+    and expansion.copies.size == whole.copies.size
+    and (every i, place in expansion.blanks { is_moved(place, whole.blanks[i], whole.text, spans) })
+    and every i, place in expansion.copies { is_moved(place, whole.copies[i], whole.text, spans) }
+}
+
 // What trimming means, one byte at a time: what's left of the text before a position.
-pub spec fn kept_before(text: [u8], spans: [Span], end: Int) -> [u8] {
+spec fn kept_before(text: [u8], spans: [Span], end: Int) -> [u8] {
   decreases max(end, 0)
 
   byte = text.get(end - 1) else return []
@@ -156,7 +202,7 @@ pub spec fn are_inside(spans: [Span], size: Int) -> Bool {
 }
 
 // Whether a place is the same as it was, apart from being counted in the trimmed text.
-pub spec fn is_moved(place: Place, was: Place, text: [u8], spans: [Span]) -> Bool {
+spec fn is_moved(place: Place, was: Place, text: [u8], spans: [Span]) -> Bool {
   place == Place { ..was, start: place.start, end: place.end }
     and place.start == kept_before(text, spans, was.start).size
     and place.end == kept_before(text, spans, was.end).size
@@ -191,7 +237,7 @@ spec fn start_of_piece(form: Form, values: Map<Int, Text>, index: Int) -> Int {
 
 // Whether the cuts are in order and counted right, and there's one for each run that's trimmed and
 // ends by `end`.
-pub spec fn are_cuts(cuts: [Cut], text: [u8], spans: [Span], end: Int) -> Bool {
+spec fn are_cuts(cuts: [Cut], text: [u8], spans: [Span], end: Int) -> Bool {
   (every j, cut in cuts {
     cut.end <= end
       and cut.end - cut.removed == kept_before(text, spans, cut.end).size
@@ -233,7 +279,7 @@ proof fn nothing_goes_between_cuts(text: [u8], spans: [Span], cuts: [Cut], start
 }
 
 // No value is harmed: what a span held is in the trimmed text, between its new positions.
-pub proof fn span_is_kept(text: [u8], spans: [Span], span: Span) {
+proof fn span_is_kept(text: [u8], spans: [Span], span: Span) {
   require are_inside(spans, text.size) and spans.has(span)
 
   spec start = kept_before(text, spans, span.start).size
@@ -262,7 +308,7 @@ proof fn kept_text_grows(text: [u8], spans: [Span], start: Int, end: Int) {
   if start < end { kept_text_grows(text, spans, start, end - 1) }
 }
 
-pub proof fn only_spaces_go(text: [u8], spans: [Span], end: Int) {
+proof fn only_spaces_go(text: [u8], spans: [Span], end: Int) {
   require 0 <= end <= text.size
   decreases end
   claim kept_before(text, spans, end).size <= end
