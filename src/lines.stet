@@ -28,7 +28,7 @@ pub fn leading_spaces(source: Str, start: Size) -> Str {
   if end == start { "" } else { source[start..end] }
 }
 
-// Whether it holds nothing but spaces and tabs, if even those.
+// Whether it's empty, or holds nothing but spaces and tabs.
 pub fn Line.has_only_spaces(self, source: Str) -> Bool {
   proved require @is_in(source)
 

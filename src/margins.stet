@@ -1,17 +1,18 @@
 // How a line gets its indentation.
 //
-// 1. Each slot and variable has a margin, which is the spaces and tabs that begin its line. They go
-//    on through the opening of each default or fallback that it's inside, and stop at anything
-//    else.
-// 2. Each default and fallback has a shared margin, which is what its own margin has in common with
-//    the spaces that begin its later lines. A line of just spaces has no say in that.
+// 1. Each slot and variable has a margin: the spaces and tabs that begin its line. They go on
+//    through the opening of each default or fallback that it's inside, and stop at anything else.
+// 2. Each default and fallback has a shared margin: what its own margin has in common with the
+//    spaces that begin its later lines. A line of just spaces has no say in that, and if it lacks
+//    any of it, it comes out with just the shared margin.
 // 3. A default's value leaves out its shared margin, so that it suits a copy on any line. A
 //    fallback isn't a value, and leaves out nothing.
-// 4. Wherever a value is shown, each line break in it is followed by the margin there.
+// 4. Wherever a value is shown, each line break in it is followed by the margin there. A default
+//    that's still showing at its home gets its shared margin back instead.
 // 5. Last, `lay_out` puts the caller's indentation after every line break in the whole text.
 //
-// A MarginTracker does the first two while the snippet is read. The functions after it do the next
-// two while the snippet is filled in.
+// A MarginTracker finds the margins while the snippet is read. The `_indentation` functions after
+// it say what follows each line break while the snippet is filled in.
 import ./budget { Budget }
 import ./form { Form }
 import ./indenting { without_margin }
@@ -154,8 +155,8 @@ fn lead_inside(source: Str, outside: Lead, opening: Opening, edit store: MarginS
 // The three functions below give the spaces and tabs that follow a line break. Each leaves out
 // `outer`, the shared margin of the default that it's in.
 
-// For a line break in what a slot shows. That gets the slot's margin, except that a default gets
-// back just what its value left out, and so comes out as it was written.
+// For a line break in what a slot shows. A default at its home gets back just what its value left
+// out, and so comes out as it was written.
 pub fn slot_indentation(form: Form, slot: Slot, outer: Margin) -> Str {
   proved require form.can_place(slot, form.bytes_of(outer)) and form.snippet.margins.has(outer)
   claim result == without_margin(form.due_margin(slot), form.bytes_of(outer))
