@@ -24,14 +24,13 @@ example() {
     "$package/README.md"
 }
 
-# Releases the program on standard input. Its comments say what it prints, apart from a space at the
-# end of a line, which a comment can't show.
+# Releases the program on standard input. Its comments say exactly what it prints.
 release() {
   cat > src/main.stet
   stet release
   out/main > "$work/printed"
   sed -n 's|.*// ||p' src/main.stet > "$work/expected"
-  sed 's/ $//' "$work/printed" | diff "$work/expected" -
+  diff "$work/expected" "$work/printed"
 }
 
 # Makes a program of the statements on standard input.
