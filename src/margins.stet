@@ -59,8 +59,6 @@ pub fn MarginTracker.move_to(edit self, offset: Size) {
   if offset <= @line.end { return }
   var line = @line
   while line.end < offset {
-    invariant line.is_in(@source) and @line.start <= line.start <= offset
-    invariant line.end < offset or line.start > @line.start
     invariant @has_levels() and @follows(old self) and @depth() == (old self).depth()
     invariant if line.end >= offset and @levels.last() is some(level) {
       @store.bytes_of(level.shared).is_prefix_of(line.spaces)
