@@ -50,6 +50,13 @@ expansion = snippets.expand("$A \nb", variables: variables, trim_line_ends: true
 Console.print(expansion.text.replace("\n", "|"))  // a|b
 END
 
+# Expansion is declared in a private module, but a caller can build one and take one apart.
+program <<'END' | release
+plain = snippets.Expansion { text: "a", blanks: [], copies: [], values: Map() }
+snippets.Expansion { text, .. } = plain
+Console.print("{text} {plain.order()} {snippets.expand(text) == plain}")  // a [] true
+END
+
 # Only the first example is a whole program.
 example 1 | release
 for n in $(seq 2 "$(grep -c '^```stet' "$package/README.md")"); do
