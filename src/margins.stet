@@ -99,11 +99,16 @@ pub fn MarginTracker.open(edit self, opening: Opening) {
 
   outside = @lead()
   @levels.push(Level { shared: outside.margin, lead: outside })
+  prove @follows(old self) and @has_counted(@depth() - 1, outside.margin)
+  prove @has_levels()
 
   // A chain of transforms can take the opening on to later lines, which are the fallback's too.
   @move_to(opening.end)
+  spec moved = self
   inside = lead_inside(@source, @lead(), opening, edit @store)
   @levels[@levels.size - 1].lead = inside
+  prove @follows(moved)
+  prove @has_levels()
 }
 
 // Leaves the innermost default or fallback, whose brace is on this line. Returns its shared margin.

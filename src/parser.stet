@@ -44,7 +44,11 @@ pub fn parse(source: Str) -> Snippet {
     fail invalid(source, parser.snippet.blanks[number].home, :unclosed)
   }
 
-  Snippet { ..parser.snippet, margins: parser.tracker.store }
+  spec before = parser.snippet
+  snippet = Snippet { ..parser.snippet, margins: parser.tracker.store }
+  prove every at: Address { identical(snippet.slot_at(at), before.slot_at(at)) }
+  prove every at: Address { snippet.variable_at(at) == before.variable_at(at) }
+  snippet
 }
 
 fn Parser.read_next(edit self) {
@@ -125,6 +129,8 @@ fn Parser.add_slot(edit self, take slot: Slot, opens_default: Bool = false) {
   prove @knows_its_blanks()
   prove @has_marks_before(@input.offset())
   prove @knows_whats_open()
+  prove @snippet.has_written_margins(@input.text, @tracker.store)
+  prove @margins_nest()
 }
 
 fn Parser.has_default(self, number: Int) -> Bool {
@@ -168,6 +174,10 @@ fn Parser.add_variable(edit self, take variable: Variable) {
   @snippet.add(@owner(), :variable(index))
   prove every at: Address { identical(@snippet.slot_at(at), before.slot_at(at)) }
   prove @snippet.is_linked()
+  prove @keeps_shared(old self)
+  prove @snippet.has_written_margins(@input.text, @tracker.store)
+  prove @margins_nest()
+  prove @is_right(@input.offset())
   if notation == :with_fallback { @enter(offset, owner: @owner(), within: index) }
 }
 
@@ -179,6 +189,8 @@ fn Parser.enter(edit self, offset: Size, owner: Int?, within: Within) {
 
   @tracker.open(Opening { start: offset, end: @input.offset() })
   @open.push(Open { owner, within, start: @input.offset() })
+  prove @knows_whats_open()
+  prove @keeps_shared(old self)
 }
 
 fn Parser.close(edit self) {
@@ -197,6 +209,11 @@ fn Parser.close(edit self) {
 
   prove every at: Address { identical(@snippet.slot_at(at), before.slot_at(at)) }
   prove every at: Address { @snippet.variable_at(at) == before.variable_at(at) }
+  prove @knows_whats_open()
+  prove @keeps_shared(old self)
+  prove @snippet.is_linked()
+  prove @snippet.has_written_margins(@input.text, @tracker.store)
+  prove @margins_nest()
 }
 
 // What holds between tokens, when all the slots and variables so far are before the offset.
@@ -211,7 +228,19 @@ spec fn Parser.is_right(self, offset: Int) -> Bool {
     and @tracker.line.start <= offset
     and @snippet.has_written_margins(@input.text, @tracker.store)
     and @snippet.shared_margins_are_in(@tracker.store)
-    and @snippet.margins_nest((owner, margin) => @has_shared(owner, margin))
+    and @margins_nest()
+}
+
+spec fn Parser.margins_nest(self) -> Bool {
+  @snippet.margins_nest((owner, margin) => @has_shared(owner, margin))
+}
+
+spec fn Parser.keeps_shared(self, before: Parser) -> Bool {
+  every owner: Int? {
+    every margin: Margin {
+      if before.has_shared(owner, margin) { @has_shared(owner, margin) }
+    }
+  }
 }
 
 // Whether a margin begins with an owner's shared margin, or is sure to once that has been closed.
