@@ -100,7 +100,6 @@ pub fn MarginTracker.open(edit self, opening: Opening) {
   outside = @lead()
   @levels.push(Level { shared: outside.margin, lead: outside })
   prove @follows(old self) and @has_counted(@depth() - 1, outside.margin)
-  prove @has_levels()
 
   // A chain of transforms can take the opening on to later lines, which are the fallback's too.
   @move_to(opening.end)

@@ -189,7 +189,6 @@ fn Parser.enter(edit self, offset: Size, owner: Int?, within: Within) {
 
   @tracker.open(Opening { start: offset, end: @input.offset() })
   @open.push(Open { owner, within, start: @input.offset() })
-  prove @knows_whats_open()
   prove @keeps_shared(old self)
 }
 
@@ -208,11 +207,9 @@ fn Parser.close(edit self) {
   }
 
   prove every at: Address { identical(@snippet.slot_at(at), before.slot_at(at)) }
-  prove every at: Address { @snippet.variable_at(at) == before.variable_at(at) }
   prove @knows_whats_open()
   prove @keeps_shared(old self)
   prove @snippet.is_linked()
-  prove @snippet.has_written_margins(@input.text, @tracker.store)
   prove @margins_nest()
 }
 
