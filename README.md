@@ -242,4 +242,4 @@ These are tested, and not proved:
 
 Besides examples, the tests compare 5,000 random snippets with a separate model, and try damaged ones. The random ones have repeated defaults, spaces just inside defaults and alone on a line, lines that are less indented than their default's first, and all eleven transformations, which have a model of their own. Another 40,000 have variables and fallbacks too. Each that expands is also tried with trimming. A further 400 are crowded with copies, half of them with fallbacks too, and are tried with every choice of defaults overwritten. Capitalizing and splitting are also tried with every letter that has a capital, and `snake` with every letter, numeral and sign.
 
-That a program which imports the package can be released is tested by test/release_callers.sh, on each example above. A program's first release takes about half a minute, since it proves the package's claims again.
+That a program which imports the package can be released is tested by test/release_callers.sh, on each example above. A program's first release can take about a minute, since it proves the package's claims again.
